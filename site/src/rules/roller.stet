@@ -1,0 +1,46 @@
+// Rollers, and what they do to hair. Hair is measured in whole centimeters from its root.
+pub const max_length = 30
+pub const max_quarters = 4
+
+pub type Length = Int where 1 <= it <= max_length
+pub type Place = Int where 0 <= it < max_length
+pub type Quarters = Int where 1 <= it <= max_quarters
+
+// A wider roller takes more hair to go a quarter of the way round it.
+pub table RollerSize | cm_per_quarter: Int {
+  small              | 1
+  medium             | 2
+  large              | 3
+  jumbo              | 4
+}
+
+// Which way the hair turns in the mirror, as you follow it from the root.
+pub type Winding = counterclockwise | clockwise
+
+pub fn Winding.opposite(self) -> Winding {
+  if self == :clockwise { :counterclockwise } else { :clockwise }
+}
+
+// What one centimeter of hair does once it's dry.
+pub type Bend = straight | curl(size: RollerSize, winding: Winding)
+
+pub data Roller { lock: Size, start: Place, size: RollerSize, winding: Winding, quarters: Quarters }
+
+// How much hair is wound on the roller.
+pub fn Roller.span(self) -> Int {
+  claim 1 <= result <= 16
+
+  @size.cm_per_quarter * @quarters
+}
+
+pub fn Roller.end(self) -> Int { @start + @span() }
+pub fn Roller.bend(self) -> Bend { :curl(@size, @winding) }
+
+// Whether the centimeter that begins at `place` is wound on this roller.
+pub fn Roller.holds(self, lock: Int, place: Int) -> Bool {
+  @lock == lock and @start <= place < @end()
+}
+
+pub fn Roller.is_clear_of(self, other: Roller) -> Bool {
+  @lock != other.lock or @end() <= other.start or other.end() <= @start
+}

@@ -1,0 +1,124 @@
+// A head of hair with its rollers in. Other files can change one only by the functions here.
+import ./roller { Bend, Length, Roller, RollerSize }
+
+// How many rollers of each size there are, whether they're in the hair or not.
+pub data Cart { small: u8 = 0, medium: u8 = 0, large: u8 = 0, jumbo: u8 = 0 }
+
+pub fn Cart.stock(self, size: RollerSize) -> Int {
+  match size {
+    :small => @small
+    :medium => @medium
+    :large => @large
+    :jumbo => @jumbo
+  }
+}
+
+pub type Refusal = past_the_tip | in_the_way | none_left(RollerSize)
+
+pub type Setting {
+  pub readonly lengths: List<Length>,
+  pub readonly cart: Cart,
+  pub readonly rollers: List<Roller>,
+}
+  // Every roller is wholly on its lock.
+  claim every roller in @rollers {
+    roller.lock < @lengths.size and roller.end() <= @lengths[roller.lock]
+  }
+  // No stretch of hair is on two rollers.
+  claim every i in 0..@rollers.size {
+    every j in 0..@rollers.size { i == j or @rollers[i].is_clear_of(@rollers[j]) }
+  }
+  // Every roller came from the cart.
+  claim every size: RollerSize { @rollers.count(it => it.size == size) <= @cart.stock(size) }
+
+pub fn Setting.new(lengths: [Length], cart: Cart) -> Setting {
+  claim result.lengths == lengths and result.cart == cart and result.rollers.is_empty()
+
+  Setting { lengths, cart, rollers: [] }
+}
+
+// Whether the two have the same locks, at the same lengths, and the same cart.
+pub fn Setting.has_same_kit(self, other: Setting) -> Bool {
+  @lengths == other.lengths and @cart == other.cart
+}
+
+pub fn Setting.left_on_cart(self, size: RollerSize) -> Int {
+  claim result >= 0
+
+  @cart.stock(size) - @rollers.count(it => it.size == size)
+}
+
+pub fn Setting.is_long_enough(self, roller: Roller) -> Bool {
+  roller.lock < @lengths.size and roller.end() <= @lengths[roller.lock]
+}
+
+pub fn Setting.add(edit self, roller: Roller) {
+  spec has_room =
+    (old self).is_long_enough(roller) and (old @rollers).all(it => it.is_clear_of(roller))
+  claim succeeds == (has_room and (old self).left_on_cart(roller.size) > 0)
+  claim if fails { identical(self, old self) } else { @rollers == old @rollers + [roller] }
+  claim @has_same_kit(old self)
+
+  if @left_on_cart(roller.size) == 0 { fail Refusal.none_left(roller.size) }
+  if not @is_long_enough(roller) { fail Refusal.past_the_tip }
+  if not @rollers.all(it => it.is_clear_of(roller)) { fail Refusal.in_the_way }
+  @rollers.push(roller)
+}
+
+// Puts `roller` in place of the one at `index`, which is how one is slid, wound or swapped.
+pub fn Setting.change(edit self, index: Size, roller: Roller) {
+  require index < @rollers.size
+  claim if fails { identical(self, old self) } else { @rollers[index] == roller }
+  claim @rollers.size == old @rollers.size
+  claim every i in 0..@rollers.size { i == index or @rollers[i] == (old @rollers)[i] }
+  claim @has_same_kit(old self)
+
+  if roller.size != @rollers[index].size and @left_on_cart(roller.size) == 0 {
+    fail Refusal.none_left(roller.size)
+  }
+
+  if not @is_long_enough(roller) { fail Refusal.past_the_tip }
+  for i, other in @rollers {
+    if i != index and not other.is_clear_of(roller) { fail Refusal.in_the_way }
+  }
+
+  @rollers[index] = roller
+}
+
+pub fn Setting.remove(edit self, index: Size) {
+  require index < @rollers.size
+  claim @rollers == (old @rollers)[..index] + (old @rollers)[index + 1..]
+  claim @has_same_kit(old self)
+
+  _ = @rollers.remove(index)
+}
+
+// The index of the roller that a centimeter of hair is wound on.
+pub fn Setting.roller_at(self, lock: Int, place: Int) -> Size? {
+  // It's the only one.
+  claim every i in 0..@rollers.size { @rollers[i].holds(lock, place) == (result == some(i)) }
+
+  @rollers.find_where(it => it.holds(lock, place))
+}
+
+pub fn Setting.bend_at(self, lock: Int, place: Int) -> Bend {
+  claim every roller in @rollers {
+    if roller.holds(lock, place) { result == roller.bend() }
+  }
+
+  claim (result == :straight) == not @rollers.any(it => it.holds(lock, place))
+
+  index = @roller_at(lock, place) else return :straight
+  @rollers[index].bend()
+}
+
+// The shape that a lock dries into, with a bend for each centimeter from root to tip.
+pub fn Setting.shape(self, lock: Size) -> List<Bend> {
+  require lock < @lengths.size
+
+  // Curling neither adds hair nor loses any.
+  claim result.size == @lengths[lock]
+  claim every place in 0..result.size { result[place] == @bend_at(lock, place) }
+
+  List.filled_by(@lengths[lock], place => @bend_at(lock, place))
+}
