@@ -1,0 +1,46 @@
+// The hairdos that customers bring pictures of.
+import ./roller { Bend }
+import ./setting { Setting }
+
+// Where a lock leaves the scalp, and which way it points. Both are degrees clockwise from the top.
+pub data Root { around: Int, heading: Int }
+
+// A picture is only ever the shape of a real setting, so there's no way to draw one that the cart
+// can't make.
+pub type Style { pub readonly roots: List<Root>, recipe: Setting }
+  claim @roots.size == @recipe.lengths.size
+
+pub fn Style.new(roots: [Root], recipe: Setting) -> Style {
+  require roots.size == recipe.lengths.size
+
+  Style { roots, recipe }
+}
+
+// The straight locks and the full cart that the player starts with.
+pub fn Style.blank(self) -> Setting {
+  claim result.rollers.is_empty() and result.lengths.size == @roots.size
+
+  Setting(@recipe.lengths, @recipe.cart)
+}
+
+pub fn Style.suits(self, setting: Setting) -> Bool { setting.has_same_kit(@recipe) }
+
+// One lock of the picture.
+pub fn Style.shape(self, lock: Size) -> List<Bend> {
+  require lock < @roots.size
+
+  @recipe.shape(lock)
+}
+
+// Makes the style as a player would, one roller at a time. The page never calls this. It's here for
+// its claim, which is that every pictured style can be made with the rollers on the cart.
+pub fn Style.make(self) -> Setting {
+  claim succeeds
+  claim if succeeds {
+    @suits(result) and every lock in 0..@roots.size { result.shape(lock) == @shape(lock) }
+  }
+
+  var setting = @blank()
+  for roller in @recipe.rollers { setting.add(roller) }
+  setting
+}
