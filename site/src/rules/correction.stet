@@ -1,0 +1,135 @@
+// Finding where a lock first strays from the picture, and what to do about it.
+import ./roller { Bend, Quarters, Roller, max_quarters }
+import ./setting { Setting }
+
+// Each names a roller by its index in the setting.
+pub type Fix =
+  | add(roller: Roller)
+  | slide(index: Size, roller: Roller)
+  | wind(index: Size, roller: Roller)
+  | swap(index: Size, roller: Roller)
+  | remove(index: Size)
+
+// At `place` the lock does what's `found`, where the picture does what's `wanted`.
+pub data Correction { lock: Size, place: Size, found: Bend, wanted: Bend, fix: Fix }
+
+pub fn first_stray(shape: [Bend], picture: [Bend]) -> Size? {
+  require shape.size == picture.size
+  claim (result is none) == (shape == picture)
+  claim if result is some(place) {
+    place < shape.size and shape[place] != picture[place] and shape[..place] == picture[..place]
+  }
+
+  for place, bend in shape {
+    if bend != picture[place] { return place }
+  }
+
+  none
+}
+
+pub fn correct(setting: Setting, lock: Size, picture: [Bend]) -> Correction? {
+  require lock < setting.lengths.size and picture.size == setting.lengths[lock]
+
+  // There's a correction just when the lock is wrong.
+  claim (result is none) == (setting.shape(lock) == picture)
+
+  // It's about a bend that's wrong, and every bend between there and the root is right.
+  claim if result is some(it) {
+    it.lock == lock
+      and it.found == setting.bend_at(lock, it.place)
+      and it.wanted == picture[it.place]
+      and it.found != it.wanted
+      and every earlier in 0..it.place { setting.bend_at(lock, earlier) == picture[earlier] }
+  }
+
+  shape = setting.shape(lock)
+  place = try first_stray(shape, picture)
+  fix = match setting.roller_at(lock, place) {
+    some(index) => fix_curl(setting.rollers[index], index, place, picture)
+    none => fix_straight(setting, pictured_roller(lock, place, picture))
+  }
+
+  Correction { lock, place, found: shape[place], wanted: picture[place], fix }
+}
+
+// The hair at `place` is on `roller`, and the picture does something else there.
+fn fix_curl(roller: Roller, index: Size, place: Size, picture: [Bend]) -> Fix {
+  if roller.start < place {
+    return :wind(index, Roller { ..roller, quarters: quarters_in(picture, roller.start) })
+  }
+
+  if picture[place] != :straight {
+    return :swap(index, pictured_roller(roller.lock, place, picture))
+  }
+
+  next_curl = picture[place..].find_where(it => it != :straight) else return :remove(index)
+  moved = Roller { ..roller, start: place + next_curl }
+  is_wanted_there = picture[moved.start] == roller.bend() and moved.end() <= picture.size
+  if is_wanted_there { :slide(index, moved) } else { :remove(index) }
+}
+
+// The hair is straight where `missing` should begin. A neighbor that curls the same way is put to
+// use before another roller is taken from the cart.
+fn fix_straight(setting: Setting, missing: Roller) -> Fix {
+  if setting.roller_at(missing.lock, missing.start - 1) is some(index) {
+    before = setting.rollers[index]
+    if before.bend() == missing.bend() and before.quarters < max_quarters {
+      quarters = min(before.quarters + missing.quarters, max_quarters)
+      return :wind(index, Roller { ..before, quarters })
+    }
+  }
+
+  for place in missing.start..setting.lengths[missing.lock] {
+    index = setting.roller_at(missing.lock, place) else continue
+    after = setting.rollers[index]
+    if after.bend() != missing.bend() { break }
+    return :slide(index, Roller { ..after, start: missing.start })
+  }
+
+  :add(missing)
+}
+
+// The roller that makes the picture's curl from `start` on, or as much of it as one roller can.
+fn pictured_roller(lock: Size, start: Size, picture: [Bend]) -> Roller {
+  :curl(size, winding) = picture[start] else panic("the picture is straight here")
+  Roller { lock, start, size, winding, quarters: quarters_in(picture, start) }
+}
+
+// Hair that matches up to `start` has turned by whole quarters, so whole quarters are left.
+fn quarters_in(picture: [Bend], start: Size) -> Quarters {
+  :curl(size, _) = picture[start] else panic("the picture is straight here")
+  length = picture[start..].find_where(it => it != picture[start]) else (picture.size - start)
+  min(length / size.cm_per_quarter, max_quarters)
+}
+
+// The roller that the fix moves, winds, swaps or takes out.
+pub fn Fix.index(self) -> Size? {
+  match self {
+    :add(_) => none
+    :slide(index, _) | :wind(index, _) | :swap(index, _) | :remove(index) => index
+  }
+}
+
+// The roller that the fix leaves in the hair.
+pub fn Fix.roller(self) -> Roller? {
+  match self {
+    :add(roller) | :slide(_, roller) | :wind(_, roller) | :swap(_, roller) => roller
+    :remove(_) => none
+  }
+}
+
+// Carries out the fix. Rollers that are in its way go back on the cart, and its own roller comes
+// last in the list. It's refused if the cart has run out.
+pub fn Fix.applied_to(self, setting: Setting) -> Setting {
+  claim if succeeds { result.has_same_kit(setting) }
+
+  var fixed = setting
+  if @index() is some(index) { fixed.remove(index) }
+  roller = @roller() else return fixed
+  while fixed.rollers.find_where(it => not it.is_clear_of(roller)) is some(index) {
+    fixed.remove(index)
+  }
+
+  fixed.add(roller)
+  fixed
+}

@@ -1,0 +1,100 @@
+import ./customers { customers }
+import ./roller { Place, RollerSize, Winding }
+import ./setting { Cart, Refusal }
+
+const plenty = Cart { small: 40, medium: 40, large: 40, jumbo: 40 }
+
+fn roller(start: Place, size: RollerSize, quarters: Quarters) -> Roller {
+  Roller { lock: 0, start, size, winding: :clockwise, quarters }
+}
+
+// One lock of 20 cm, with as many of the rollers as will go in.
+fn lock_with(rollers: [Roller]) -> Setting {
+  var setting = Setting([20], plenty)
+  for it in rollers {
+    setting.add(Roller { ..it, lock: 0 }) catch _ {}
+  }
+
+  setting
+}
+
+fn advice(rollers: [Roller], pictured: [Roller]) -> (Int, Fix)? {
+  correction = try correct(lock_with(rollers), 0, lock_with(pictured).shape(0))
+  (correction.place, correction.fix)
+}
+
+test "each kind of mistake gets its own fix" {
+  wanted = roller(4, :medium, 2)
+  expect advice([wanted], [wanted]) is none
+  expect advice([], [wanted]) == some((4, :add(wanted)))
+  expect advice([roller(7, :medium, 2)], [wanted]) == some((4, :slide(0, wanted)))
+  expect advice([roller(1, :medium, 2)], [wanted]) == some((1, :slide(0, wanted)))
+  expect advice([roller(4, :medium, 1)], [wanted]) == some((6, :wind(0, wanted)))
+  expect advice([roller(4, :medium, 4)], [wanted]) == some((8, :wind(0, wanted)))
+  expect advice([roller(4, :large, 2)], [wanted]) == some((4, :swap(0, wanted)))
+  expect advice([Roller { ..wanted, winding: :counterclockwise }], [wanted])
+    == some((4, :swap(0, wanted)))
+  expect advice([roller(0, :small, 1), wanted], [wanted]) == some((0, :remove(0)))
+  expect advice([wanted, roller(19, :small, 1)], [wanted]) == some((19, :remove(1)))
+}
+
+test "the mistake nearest the root comes first, whichever roller went in first" {
+  expect advice([roller(15, :small, 1), roller(2, :small, 1)], []) == some((2, :remove(1)))
+}
+
+test "a curl that overruns the next one is unwound, and then the next one is added" {
+  (first, second) = (roller(4, :medium, 1), roller(6, :small, 1))
+  expect advice([roller(4, :medium, 2)], [first, second]) == some((6, :wind(0, first)))
+  expect advice([first], [first, second]) == some((6, :add(second)))
+}
+
+test "two rollers that do the work of one are right" {
+  expect advice([roller(4, :medium, 1), roller(6, :medium, 2)], [roller(4, :medium, 3)]) is none
+}
+
+test "a fix clears its way, and is refused when the cart has run out" {
+  wanted = roller(4, :medium, 3)
+  crowded = lock_with([roller(6, :small, 1), roller(12, :small, 1), roller(9, :large, 1)])
+  expect Fix.add(wanted).applied_to(crowded).rollers == [roller(12, :small, 1), wanted]
+  expect Fix.add(wanted).applied_to(Setting([20], Cart {})) fails Refusal.none_left(:medium)
+}
+
+// Follows the corrections, and expects each to mend its bend without spoiling any before it.
+fn follow_all(edit setting: Setting, lock: Size, picture: [Bend]) {
+  while correct(setting, lock, picture) is some(correction) {
+    setting = correction.fix.applied_to(setting)
+    expect setting.shape(lock)[..correction.place] == picture[..correction.place]
+
+    // Where one curl overruns another, the first fix frees the hair and a second one curls it.
+    is_overrun = correction.fix is :wind(_, _) and correction.found != :straight
+    expect setting.bend_at(lock, correction.place)
+      == if is_overrun { Bend.straight } else { correction.wanted }
+  }
+}
+
+test "corrections lead from any lock to any picture" (
+  rollers: List<Roller>,
+  pictured: List<Roller>,
+) {
+  var setting = lock_with(rollers)
+  follow_all(edit setting, 0, lock_with(pictured).shape(0))
+}
+
+// Rollers that are all alike run together into long curls, which random ones seldom do.
+test "corrections lead through curls that span several rollers" (
+  spots: List<(Place, Quarters)>,
+  pictured: List<(Place, Quarters)>,
+  size: RollerSize,
+) {
+  var setting = lock_with(spots.map(it => roller(it.0, size, it.1)))
+  follow_all(edit setting, 0, lock_with(pictured.map(it => roller(it.0, size, it.1))).shape(0))
+}
+
+test "corrections lead from straight hair to each customer's style, with just that cart" {
+  for customer in customers {
+    var setting = customer.style.blank()
+    for lock in 0..setting.lengths.size {
+      follow_all(edit setting, lock, customer.style.shape(lock))
+    }
+  }
+}
