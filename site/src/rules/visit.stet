@@ -1,0 +1,108 @@
+// One customer's time in the chair: what's in the hair, what the dryer showed, and the score.
+import ./correction { Correction, correct, first_stray }
+import ./setting { Setting }
+import ./style { Style }
+
+pub const max_stars = 3
+const dryings_for_two_stars = 3
+
+// What the player knows about a lock. It's `wet` until it has been dried as it is now.
+pub type Verdict = wet | right | strays(Correction)
+
+pub type Visit {
+  pub readonly style: Style,
+  pub readonly setting: Setting,
+  // The rollers as they were at the latest drying.
+  pub readonly dried: Setting?,
+  pub readonly dryings: Int,
+  pub readonly has_peeked: Bool,
+}
+  // Whatever the player does, the locks have the picture's lengths and the cart is the same cart.
+  claim @style.suits(@setting)
+  claim if @dried is some(dried) { @style.suits(dried) }
+
+pub fn Visit.new(style: Style, dryings: Int = 0, has_peeked: Bool = false) -> Visit {
+  Visit { style, setting: style.blank(), dried: none, dryings, has_peeked }
+}
+
+pub fn Visit.set(edit self, setting: Setting) {
+  require @style.suits(setting)
+
+  @setting = setting
+}
+
+pub fn Visit.peek(edit self) { @has_peeked = true }
+
+pub fn Visit.lock_count(self) -> Size { @setting.lengths.size }
+
+pub fn Visit.is_dry(self, lock: Size) -> Bool {
+  require lock < @lock_count()
+
+  @dried is some(dried) and dried.shape(lock) == @setting.shape(lock)
+}
+
+pub fn Visit.is_all_dry(self) -> Bool {
+  for lock in 0..@lock_count() {
+    if not @is_dry(lock) { return false }
+  }
+
+  @dried is not none
+}
+
+// Drying hair that's already dry shows nothing new, so it isn't counted.
+pub fn Visit.dry(edit self) {
+  if not @is_all_dry() { @dryings += 1 }
+  @dried = @setting
+}
+
+// A correction outlasts changes to its lock for as long as the marked bend is still the first that
+// strays. After that it would be out of date, and only the dryer can give another.
+pub fn Visit.verdict(self, lock: Size) -> Verdict {
+  require lock < @lock_count()
+  spec shape = @setting.shape(lock)
+  spec picture = @style.shape(lock)
+
+  // A lock is called right just when it's dry and matches the picture.
+  claim (result == :right) == (@is_dry(lock) and shape == picture)
+
+  // A dry lock always gets an answer.
+  claim if @is_dry(lock) { result != :wet }
+
+  // The correction is for the first stray bend of the lock as it is now.
+  claim if result is :strays(it) {
+    it.lock == lock
+      and shape[it.place] != picture[it.place]
+      and every earlier in 0..it.place { shape[earlier] == picture[earlier] }
+  }
+
+  dried = @dried else return :wet
+  pictured = @style.shape(lock)
+  correction = correct(@setting, lock, pictured) else {
+    return if @is_dry(lock) { :right } else { :wet }
+  }
+
+  is_marked = first_stray(dried.shape(lock), pictured) == some(correction.place)
+  if is_marked { :strays(correction) } else { :wet }
+}
+
+pub fn Visit.is_finished(self) -> Bool {
+  // Nobody leaves with the wrong hair, and nobody with the right hair is kept waiting.
+  claim result == every lock in 0..@lock_count() {
+    @is_dry(lock) and @setting.shape(lock) == @style.shape(lock)
+  }
+
+  for lock in 0..@lock_count() {
+    if @verdict(lock) != :right { return false }
+  }
+
+  true
+}
+
+// The stars that the visit has earned, or else those that it earns if the next drying is right.
+pub fn Visit.stars(self) -> Int {
+  claim 1 <= result <= max_stars
+
+  dryings = if @is_finished() { @dryings } else { @dryings + 1 }
+  if dryings > dryings_for_two_stars { return 1 }
+  if dryings > 1 or @has_peeked { 2 } else { max_stars }
+}
