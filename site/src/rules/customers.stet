@@ -1,7 +1,8 @@
 // The appointment book. Each style is written as its locks, from root to tip.
+import ./curve { Root }
 import ./roller { Quarters, Roller, RollerSize, Winding }
 import ./setting { Cart, Setting }
-import ./style { Root, Style }
+import ./style { Style }
 
 // What a customer looks like. Hair is a hue, a saturation and a lightness.
 pub data Looks { hair: (Int, Int, Int), skin: Text, cape: Text }

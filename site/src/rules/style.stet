@@ -1,9 +1,7 @@
 // The hairdos that customers bring pictures of.
+import ./curve { Pose, Root, curvatures, trace }
 import ./roller { Bend }
 import ./setting { Setting }
-
-// Where a lock leaves the scalp, and which way it points. Both are degrees clockwise from the top.
-pub data Root { around: Int, heading: Int }
 
 // A picture is only ever the shape of a real setting, so there's no way to draw one that the cart
 // can't make.
@@ -30,6 +28,11 @@ pub fn Style.shape(self, lock: Size) -> List<Bend> {
   require lock < @roots.size
 
   @recipe.shape(lock)
+}
+
+// Where each lock of the picture goes.
+pub fn Style.traces(self) -> List<List<Pose>> {
+  List.filled_by(@roots.size, lock => trace(@roots[lock], curvatures(@shape(lock))))
 }
 
 // Makes the style as a player would, one roller at a time. The page never calls this. It's here for

@@ -1,6 +1,6 @@
 import ./roller { Place, Roller }
 import ./setting { Cart }
-import ./style { Root }
+import ./curve { Root }
 
 fn curl(lock: Size, start: Place) -> Roller {
   Roller { lock, start, size: :small, winding: :clockwise, quarters: 2 }
