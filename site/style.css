@@ -2,4 +2,4 @@
 
 /* The build works out the page's colors from this one. `stet doc PAGE-PARTS.look` has the other settings, and the classes. */
 @palette { color: #2a5bd7 }
-.cameo { width: 300px; height: 260px; }
+.cameo { width: 400px; height: 260px; display: inline; }

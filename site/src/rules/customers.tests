@@ -16,3 +16,7 @@ test "a pair of locks curl in opposite ways, and are listed from left to right" 
     == [:straight, :curl(:small, :counterclockwise), :curl(:small, :counterclockwise)]
   expect style.shape(1) == [:straight, :curl(:small, :clockwise), :curl(:small, :clockwise)]
 }
+
+test "no two customers share a name, since saved work goes by it" {
+  expect Set.of(customers.map(it => it.name)).size == customers.size
+}
