@@ -1,5 +1,94 @@
 @import "stet/look";
 
-/* The build works out the page's colors from this one. `stet doc PAGE-PARTS.look` has the other settings, and the classes. */
-@palette { color: #2a5bd7 }
-.cameo { width: 400px; height: 260px; display: inline; }
+@palette { color: #c92a62 }
+
+:root {
+  --ink: #3a1f47;
+  --cream: #fff7ea;
+  --rose: #ee7f9f;
+  --alarm: #c8202f;
+  --leaf: #13704f;
+  --radius: 10px;
+  --font-heading: Georgia, "Liberation Serif", serif;
+}
+
+body {
+  color: var(--ink);
+  background: repeating-linear-gradient(90deg, #fde4e6 0 44px, #fcd9de 44px 88px);
+}
+
+.salon {
+  display: grid;
+  grid-template-rows: auto 1fr;
+  min-height: 100dvh;
+  color: var(--ink);
+  background: none;
+}
+
+/* The shop's sign, over a scalloped awning. */
+.marquee {
+  display: flex;
+  align-items: center;
+  gap: 4px;
+  padding: 6px 24px 16px;
+  color: var(--cream);
+  background:
+    linear-gradient(var(--ink) 0 0) top / 100% calc(100% - 10px) no-repeat,
+    radial-gradient(circle at 50% -4px, var(--ink) 13.5px, transparent 14.5px) bottom / 26px 10px repeat-x;
+}
+
+.marquee h1 {
+  margin: 0 auto 0 0;
+  color: #ffd0dc;
+  font-size: 1.7rem;
+  font-style: italic;
+  white-space: nowrap;
+  text-shadow: 0 0 14px #ff5f93;
+}
+
+.salon > main {
+  display: grid;
+  grid-template-columns: minmax(0, 1fr) minmax(0, 1.12fr);
+  align-items: start;
+  gap: 24px;
+  width: 100%;
+  max-width: 1560px;
+  margin: 0 auto;
+  padding: 12px 24px 16px;
+}
+
+/* The mirror stays in view while the bench scrolls, since each roller is judged against it. */
+.chair {
+  position: sticky;
+  top: 12px;
+  z-index: 5;
+  display: grid;
+  grid-template-rows: minmax(0, 1fr) auto;
+  gap: 14px;
+  height: clamp(20rem, 100dvh - 92px, 60rem);
+}
+
+.station {
+  display: grid;
+  grid-template-columns: minmax(0, 1fr);
+  gap: 10px;
+}
+
+@media (max-width: 860px) {
+  .marquee { padding-inline: 12px; }
+  .marquee h1 { font-size: 1.3rem; }
+
+  .salon > main {
+    display: block;
+    padding: 0 10px 16px;
+  }
+
+  .chair {
+    top: 0;
+    gap: 8px;
+    height: 48dvh;
+    margin: 0 -10px;
+    padding: 8px 10px;
+    background: #fde4e6;
+  }
+}

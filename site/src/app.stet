@@ -1,8 +1,19 @@
-import ./rules/customers { customers }
-import ./views/cameo { Cameo }
+import ./salon
+import ./views/mirror { Mirror }
 
 view Page() {
-  <main>
-    for customer in customers key customer.name { <Cameo customer={customer}/> }
-  </main>
+  <div class="salon light">
+    <header class="marquee">
+      <h1>"Set the Curls"</h1>
+    </header>
+    <main>
+      <div class="chair"><Mirror/></div>
+      <div class="station">
+        <section class="speech">
+          <h2>{salon.customer.title}</h2>
+          <p><b>"{salon.customer.name}: "</b> "“{salon.customer.request}”"</p>
+        </section>
+      </div>
+    </main>
+  </div>
 }

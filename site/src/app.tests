@@ -1,6 +1,7 @@
-import test_tabs { open_tab, role }
+import test_tabs { css, open_tab, role }
 
-test "the page shows the first customer's picture" with test_tabs {
+test "the first customer is in the chair with her picture" with test_tabs {
   tab = open_tab("/")
-  expect tab.is_visible(role(:img, "A silhouette of The Big Flip"))
+  expect tab.texts(css("h2")) == ["The Big Flip"]
+  expect tab.is_visible(role(:img, "Dot in the mirror, with a silhouette of The Big Flip"))
 }

@@ -1,12 +1,14 @@
 // Locks of hair, as a silhouette and in color.
 import browser
 import ../rules/curve { Point, Pose, steps_per_cm }
-import ./pen { Pen, cream, fill, ink, line_through, stroke, write }
+import ./pen { Pen, circle, cream, fill, ink, line_through, stroke, write }
+
+const root_half_width = 0.66
 
 // A lock narrows gently, and comes to a point in its last centimeter.
 fn half_width(step: Int, last_step: Int) -> F64 {
   to_tip = F64(last_step - step) / F64(steps_per_cm)
-  (0.66 - 0.2 * F64(step) / F64(last_step)) * min(0.04 + to_tip / 1.2, 1.0).sqrt()
+  (root_half_width - 0.2 * F64(step) / F64(last_step)) * min(0.04 + to_tip / 1.2, 1.0).sqrt()
 }
 
 // A line along the lock. `across` runs from -1 at its left edge to 1 at its right.
@@ -14,14 +16,12 @@ fn strand(poses: [Pose], across: F64) -> List<Point> {
   List.filled_by(poses.size, step => poses[step].beside(half_width(step, poses.size - 1) * across))
 }
 
-// The lock's edge, which begins a little inside the scalp so that there's no gap.
-fn outline(poses: [Pose]) -> List<Point> {
-  anchor = poses[0].at * 0.72
-  [anchor] + strand(poses, -1.0) + strand(poses, 1.0).reversed() + [anchor]
-}
+fn outline(poses: [Pose]) -> List<Point> { strand(poses, -1.0) + strand(poses, 1.0).reversed() }
 
 pub fn paint_silhouette(pen: Pen, poses: [Pose]) {
   line_through(pen, outline(poses))
+  fill(pen, ink)
+  circle(pen, poses[0].at, root_half_width)
   fill(pen, ink)
 }
 
@@ -30,6 +30,8 @@ pub fn paint_measure(pen: Pen, poses: [Pose]) {
   for cm in 1..poses.size / steps_per_cm {
     pose = poses[cm * steps_per_cm]
     if cm % 5 == 0 {
+      circle(pen, pose.at, 0.44)
+      fill(pen, ink)
       write(pen, "{cm}", pose.at, 0.62, cream)
     } else {
       line_through(pen, [pose.beside(-0.2), pose.beside(0.2)])
