@@ -1,4 +1,6 @@
 import ./salon
+import ./views/bench { Bench }
+import ./views/cart { Cart }
 import ./views/mirror { Mirror }
 
 view Page() {
@@ -13,6 +15,9 @@ view Page() {
           <h2>{salon.customer.title}</h2>
           <p><b>"{salon.customer.name}: "</b> "“{salon.customer.request}”"</p>
         </section>
+        <Cart/>
+        <Bench/>
+        <p role="alert">{salon.notice}</p>
       </div>
     </main>
   </div>

@@ -1,6 +1,27 @@
 // Who is in the chair, and what has been done to their hair.
 import ./rules/customers { Customer, customers }
+import ./rules/setting { Setting }
 import ./rules/visit { Visit }
 
 pub var customer: Customer = customers[0]
 pub var visit = Visit(customers[0].style)
+
+// The index of the roller that the tools work on.
+pub var selected: Size? = none
+
+// Why the latest thing that the player tried was refused.
+pub var notice = ""
+
+pub live setting = @visit.setting
+
+pub fn select(index: Size?) {
+  @selected = index
+  @notice = ""
+}
+
+pub fn set(setting: Setting, selected: Size?) {
+  @visit.set(setting)
+  select(selected)
+}
+
+pub fn refuse(reason: Str) { @notice = reason }

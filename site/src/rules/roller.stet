@@ -7,11 +7,11 @@ pub type Place = Int where 0 <= it < max_length
 pub type Quarters = Int where 1 <= it <= max_quarters
 
 // A wider roller takes more hair to go a quarter of the way round it.
-pub table RollerSize | cm_per_quarter: Int {
-  small              | 1
-  medium             | 2
-  large              | 3
-  jumbo              | 4
+pub table RollerSize | cm_per_quarter: Int | label: Str | color: Literal {
+  small              | 1                   | "Small"    | "#ffd95a"
+  medium             | 2                   | "Medium"   | "#7fd3f7"
+  large              | 3                   | "Large"    | "#ffa3c7"
+  jumbo              | 4                   | "Jumbo"    | "#9be08c"
 }
 
 // Which way the hair turns in the mirror, as you follow it from the root.

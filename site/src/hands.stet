@@ -1,0 +1,129 @@
+// Picking up rollers, and dragging them with a mouse or a finger.
+import page
+import ./rules/placing { put_near }
+import ./rules/roller { Roller, RollerSize }
+import ./rules/setting { Refusal, Setting }
+import ./rules/wording { explain }
+import ./salon
+
+// `index` is none for a roller that has just come off the cart, and `grip` is how many centimeters
+// along the roller it's held. Each move starts over from `before`, so a drag can be called off.
+data Drag { pointer: Int, before: Setting, index: Size?, roller: Roller, grip: F64 }
+
+var drag: Drag? = none
+
+// The size that the next roller will be.
+pub var chosen_size = RollerSize.large
+
+// Where in the window a roller is, while it's on its way from the cart to the hair.
+pub var carried_at: (F64, F64)? = none
+
+pub live is_dragging = @drag is not none
+
+pub fn choose(size: RollerSize) { @chosen_size = size }
+
+fn fresh_roller(lock: Size) -> Roller {
+  Roller { lock, start: 0, size: @chosen_size, winding: :clockwise, quarters: 1 }
+}
+
+// Adds a roller just past the lock's last one, for those who use a keyboard.
+pub fn add_to(lock: Size) {
+  if @is_dragging { return }
+  aim = salon.setting.rollers.filter(it => it.lock == lock).map(it => it.end()).max() else 0
+  place(copy salon.setting, none, fresh_roller(lock), aim)
+}
+
+fn place(take before: Setting, index: Size?, roller: Roller, aim: Int) {
+  var setting = copy before
+  put_near(edit setting, index, roller, aim) catch refusal {
+    salon.set(before, index)
+    return salon.refuse(explain(refusal))
+  }
+
+  salon.set(setting, index else before.rollers.size)
+}
+
+fn can_start(event: PointerEvent) -> Bool { event.button == 0 and not @is_dragging }
+
+fn start(event: PointerEvent, index: Size?, roller: Roller, grip: F64) {
+  @drag = Drag { pointer: event.id, before: salon.setting, index, roller, grip }
+}
+
+// A press on a roller takes hold of it, and a press on bare hair puts a new one there.
+pub fn press_lock(event: PointerEvent, lock: Size) {
+  if not can_start(event) { return }
+  along = distance_along(lock, event)
+  index = salon.setting.roller_at(lock, along.floor().to_int_clamped())
+  roller = if index is some(i) { salon.setting.rollers[i] } else { fresh_roller(lock) }
+  start(event, index, roller, if index is none { 0.5 } else { along - F64(roller.start) })
+  slide(event, lock)
+}
+
+pub fn press_cart(event: PointerEvent, size: RollerSize) {
+  if not can_start(event) { return }
+  choose(size)
+  start(event, none, fresh_roller(0), F64(size.cm_per_quarter) / 2.0)
+}
+
+pub fn slide(event: PointerEvent, lock: Size) {
+  held = drag_by(event) else return
+  aim = (distance_along(lock, event) - held.grip).round().to_int_clamped(-99, 99)
+  place(held.before, held.index, Roller { ..held.roller, lock }, aim)
+}
+
+// A roller from the cart snaps to whichever lock it's over.
+pub fn carry(event: PointerEvent) {
+  held = drag_by(event) else return
+  if lock_under(event) is some(lock) {
+    @carried_at = none
+    return slide(event, lock)
+  }
+
+  @carried_at = (event.client_x, event.client_y)
+  salon.set(held.before, none)
+}
+
+pub fn let_go(event: PointerEvent) {
+  if drag_by(event) is none { return }
+  @drag = none
+  @carried_at = none
+}
+
+// The browser takes a finger away when it starts to scroll.
+pub fn interrupt(event: PointerEvent) {
+  if drag_by(event) is not none { cancel_drag() }
+}
+
+pub fn cancel_drag() {
+  held = @drag.take() else return
+  @carried_at = none
+  salon.set(held.before, held.index)
+}
+
+// A button that's let go in another window may never be reported.
+task cancel_on_blur {
+  loop {
+    await Window.wait_for(["blur"])
+    cancel_drag()
+  }
+}
+
+// A second finger doesn't get to move what the first one holds.
+fn drag_by(event: PointerEvent) -> Drag? {
+  held = try @drag
+  if held.pointer == event.id { held } else { none }
+}
+
+fn distance_along(lock: Size, event: PointerEvent) -> F64 {
+  box = page.rect("#lock-{lock}") else panic("every lock is on the bench")
+  (event.client_x - box.x) / box.width * F64(salon.setting.lengths[lock])
+}
+
+fn lock_under(event: PointerEvent) -> Size? {
+  pointer = page.Rect { x: event.client_x, y: event.client_y, width: 1.0, height: 1.0 }
+  for lock in 0..salon.setting.lengths.size {
+    if page.rect("#lock-{lock}") is some(box) and box.overlaps(pointer) { return lock }
+  }
+
+  none
+}

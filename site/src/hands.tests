@@ -1,0 +1,78 @@
+import test_tabs { css, open_tab, role, wait }
+import ./playing { cart, click_along, point_along, rollers }
+
+with test_tabs
+
+// Dot's locks are 14, 10 and 14 cm long.
+const full_cart: List<Text> = ["Small ×1", "Medium ×2", "Large ×3"]
+
+test "a click on a lock takes a roller from the cart, and it's drawn where it was put" {
+  tab = open_tab("/")
+  expect cart(tab) == full_cart
+  playing.choose(tab, "Medium")
+  click_along(tab, 1, 10, 4.8)
+  expect rollers(tab, 1) == ["Medium roller on lock B, 4 to 6 cm, 1 quarter turn clockwise"]
+  expect cart(tab) == ["Small ×1", "Medium ×1", "Large ×3"]
+
+  (hair, roller) = (tab.bounding_box(css("#lock-1")), tab.bounding_box(css(".roller")))
+  expect (roller.x - hair.x).is_near(hair.width * 0.4, 1.0)
+  expect roller.width.is_near(hair.width * 0.2, 1.0)
+  expect hair.width.is_near(tab.bounding_box(css("#lock-0")).width * 10.0 / 14.0, 1.0)
+  expect tab.texts(css("#lock-0 .ruler span")) == ["0", "5", "10", "14"]
+}
+
+test "a roller slides by the part that's held, stops at its neighbor, and then hops over it" {
+  tab = open_tab("/")
+  click_along(tab, 0, 14, 0.5)
+  click_along(tab, 0, 14, 6.5)
+  point_along(tab, 0, 14, 2.5)
+  tab.pointer_down()
+  for (cm, stretch) in [(3.5, "1 to 4"), (7.5, "3 to 6"), (9.5, "9 to 12"), (15.0, "11 to 14")] {
+    point_along(tab, 0, 14, cm)
+    expect rollers(tab, 0)[0] == "Large roller on lock A, {stretch} cm, 1 quarter turn clockwise"
+  }
+
+  tab.pointer_up()
+  point_along(tab, 0, 14, 1.0)
+  expect rollers(tab, 0)[0].contains("11 to 14") and rollers(tab, 0)[1].contains("6 to 9")
+}
+
+test "a roller dragged from the cart lands on just the lock where it's let go" {
+  tab = open_tab("/")
+  tab.hover(css(".tray", showing: "Medium"))
+  tab.pointer_down()
+  point_along(tab, 0, 14, 3.0)
+  point_along(tab, 2, 14, 8.0)
+  tab.pointer_up()
+  expect rollers(tab, 0).is_empty()
+  expect rollers(tab, 2) == ["Medium roller on lock C, 7 to 9 cm, 1 quarter turn clockwise"]
+}
+
+test "a roller that's dropped off the hair goes back on the cart" {
+  tab = open_tab("/")
+  tab.hover(css(".tray", showing: "Small"))
+  tab.pointer_down()
+  point_along(tab, 0, 14, 3.0)
+  tab.point_at(css("h2"), 5.0, 5.0)
+  expect tab.count(css(".carried")) == 1
+  tab.pointer_up()
+  expect cart(tab) == full_cart and tab.count(css(".carried")) == 0
+}
+
+test "the page says so when the cart runs out" {
+  tab = open_tab("/")
+  playing.choose(tab, "Small")
+  tab.click("Add a roller to lock A")
+  tab.click("Add a roller to lock B")
+  expect rollers(tab, 1).is_empty()
+  expect tab.is_visible("The cart has no small rollers left. Take one out of the hair.")
+}
+
+test "a touch that's interrupted leaves nothing behind, and a second finger is ignored" {
+  tab = open_tab("/")
+  tab.finger_down(css("#lock-0"), 60.0, 22.0)
+  tab.finger_down(css("#lock-1"), 60.0, 22.0, finger: 2)
+  expect rollers(tab, 0).size == 1 and rollers(tab, 1).is_empty()
+  tab.cancel_touch()
+  expect cart(tab) == full_cart
+}

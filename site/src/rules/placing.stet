@@ -1,0 +1,43 @@
+// Turning a rough aim into a place where a roller fits.
+import ./roller { Place, Roller, max_length }
+import ./setting { Refusal, Setting }
+
+// Puts the roller as near to `aim` as it will go, either as a new one or in place of the one at
+// `index`. It hops over its neighbors, and never pushes them.
+pub fn put_near(edit setting: Setting, index: Size?, roller: Roller, aim: Int) {
+  require if index is some(i) { i < setting.rollers.size }
+  claim setting.has_same_kit(old setting)
+
+  starts = free_starts(setting, index, roller)
+  start = starts.min_by(it => (it - aim).abs()) else fail Refusal.in_the_way
+  match index {
+    some(i) => setting.change(i, Roller { ..roller, start })
+    none => setting.add(Roller { ..roller, start })
+  }
+}
+
+// The next place where the roller at `index` fits, toward the tip or toward the root.
+pub fn next_start(setting: Setting, index: Size, is_toward_tip: Bool) -> Place? {
+  roller = setting.rollers[index]
+  starts = free_starts(setting, index, roller)
+  if is_toward_tip {
+    starts.first_where(it => it > roller.start)
+  } else {
+    starts.last_where(it => it < roller.start)
+  }
+}
+
+// Every place where the roller could start, if the one at `ignored` weren't there.
+fn free_starts(setting: Setting, ignored: Size?, roller: Roller) -> List<Place> {
+  var others = copy setting
+  if ignored is some(index) { others.remove(index) }
+
+  var starts = List<Place>()
+  for start in 0..max_length {
+    moved = Roller { ..roller, start }
+    is_free = others.is_long_enough(moved) and others.rollers.all(it => it.is_clear_of(moved))
+    if is_free { starts.push(start) }
+  }
+
+  starts
+}

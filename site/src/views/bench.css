@@ -1,0 +1,97 @@
+.bench {
+  display: grid;
+  gap: 2px;
+  padding: 8px 10px 8px 12px;
+  border: 2px solid var(--ink);
+  border-radius: 16px;
+  background: var(--cream);
+}
+
+.lock {
+  display: grid;
+  grid-template-columns: auto minmax(0, 1fr) auto;
+  align-items: start;
+  column-gap: 6px;
+}
+
+.lock > button { margin-top: 8px; }
+
+.letter {
+  display: grid;
+  place-items: center;
+  width: 26px;
+  height: 26px;
+  margin-top: 9px;
+  border: 2px solid var(--ink);
+  border-radius: 50%;
+  font-weight: 700;
+}
+
+.hair {
+  --cm: calc(100% / var(--length));
+  position: relative;
+  height: 58px;
+  cursor: copy;
+  touch-action: pan-y;
+  user-select: none;
+}
+
+.hair::before {
+  content: "";
+  position: absolute;
+  inset: 11px 0 25px;
+  border: 1.5px solid color-mix(in srgb, var(--hair), black 45%);
+  border-radius: 4px 30% 30% 4px / 4px 50% 50% 4px;
+  background:
+    linear-gradient(transparent 18%, #fff7 18% 28%, transparent 28% 45%, #0002 45% 51%, transparent 51% 72%, #0002 72%),
+    var(--hair);
+}
+
+.ruler {
+  position: absolute;
+  inset: 36px 0 auto;
+  height: 9px;
+  border-right: 1px solid #3a1f4788;
+  background: linear-gradient(90deg, #3a1f4788 1px, transparent 1px) 0 0 / var(--cm) 100%;
+}
+
+.ruler span {
+  position: absolute;
+  top: 10px;
+  left: calc(var(--at) * var(--cm));
+  translate: -50%;
+  font-size: 11px;
+  line-height: 1;
+}
+
+/* A roller is as long as the hair that it takes, with a seam at each quarter turn. */
+.roller {
+  position: absolute;
+  top: 22px;
+  left: calc(var(--at) * var(--cm));
+  display: grid;
+  place-items: center;
+  width: calc(var(--span) * var(--cm));
+  min-width: 0;
+  height: calc(22px + var(--girth) * 5px);
+  min-height: 0;
+  padding: 0;
+  border: 2px solid var(--ink);
+  border-radius: 7px;
+  color: var(--ink);
+  background-image:
+    linear-gradient(#fff8, transparent 40% 65%, #3a1f4730),
+    linear-gradient(90deg, #3a1f4744 1px, transparent 1px);
+  background-size: 100% 100%, calc(100% / var(--quarters)) 100%;
+  background-origin: border-box;
+  translate: 0 -50%;
+  cursor: grab;
+  transition: left 90ms, width 120ms, height 120ms;
+}
+
+.roller :global(svg) { width: min(16px, 100%); }
+
+.roller[aria-pressed="true"] {
+  z-index: 1;
+  box-shadow: 0 0 0 2px white, 0 0 0 4px var(--ink);
+}

@@ -1,0 +1,48 @@
+// The rollers that aren't in the hair.
+import ../hands
+import ../rules/roller { RollerSize }
+import ../salon
+
+pub view Cart() {
+  <section class="cart" aria-label="Cart">
+    for size in RollerSize.all {
+      if salon.setting.cart.stock(size) > 0 { <Tray size={size}/> }
+    }
+  </section>
+  if hands.carried_at is some((x, y)) {
+    <div class="carried" style.left="{x}px" style.top="{y}px">
+      <Barrel size={hands.chosen_size}/>
+    </div>
+  }
+}
+
+view Tray(size: RollerSize) {
+  left = salon.setting.left_on_cart(size)
+
+  <button
+    class="plain tray"
+    class.bare={left == 0}
+    aria-label="{size.label} rollers, {left} left, {size.cm_per_quarter} cm a quarter turn"
+    aria-pressed={hands.chosen_size == size}
+    on.click={hands.choose(size)}
+    on.pointerdown={hands.press_cart(event, size)}
+    on.pointermove={hands.carry(event)}
+    on.pointerup={hands.let_go(event)}
+    on.pointercancel={hands.interrupt(event)}
+  >
+    <Barrel size={size}/>
+    <span>
+      <b>"{size.label} ×{left}"</b>
+      <small>"{size.cm_per_quarter} cm a quarter"</small>
+    </span>
+  </button>
+}
+
+// A roller, seen end on.
+view Barrel(size: RollerSize) {
+  <span
+    class="barrel"
+    style.--girth={size.cm_per_quarter}
+    style.background-color={size.color}
+  ></span>
+}
