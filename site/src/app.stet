@@ -2,6 +2,7 @@ import ./salon
 import ./views/bench { Bench }
 import ./views/cart { Cart }
 import ./views/mirror { Mirror }
+import ./views/tools { Tools }
 
 view Page() {
   <div class="salon light">
@@ -17,7 +18,7 @@ view Page() {
         </section>
         <Cart/>
         <Bench/>
-        <p role="alert">{salon.notice}</p>
+        <Tools/>
       </div>
     </main>
   </div>

@@ -1,6 +1,7 @@
 // Locks of hair, as a silhouette and in color.
 import browser
 import ../rules/curve { Point, Pose, steps_per_cm }
+import ../rules/roller { Roller }
 import ./pen { Pen, circle, cream, fill, ink, line_through, stroke, write }
 
 const root_half_width = 0.66
@@ -23,6 +24,18 @@ pub fn paint_silhouette(pen: Pen, poses: [Pose]) {
   fill(pen, ink)
   circle(pen, poses[0].at, root_half_width)
   fill(pen, ink)
+}
+
+// Edges the stretch of the picture that a roller would curl, and leaves its middle dark.
+pub fn paint_stretch(pen: Pen, poses: [Pose], roller: Roller, is_selected: Bool) {
+  (first, last) = (roller.start * steps_per_cm, roller.end() * steps_per_cm)
+  line_through(pen, strand(poses, -1.0)[first..=last] + strand(poses, 1.0)[first..=last].reversed())
+  pen.close_path()
+  stroke(pen, ink, if is_selected { 0.4 } else { 0.26 })
+  stroke(pen, roller.size.color, if is_selected { 0.26 } else { 0.14 })
+  pen.global_alpha = if is_selected { 0.35 } else { 0.15 }
+  fill(pen, roller.size.color)
+  pen.global_alpha = 1
 }
 
 // A notch at each centimeter and a number at every fifth, to match the ruler on the bench.

@@ -2,14 +2,15 @@
 import browser
 import ../rules/curve { Pose, toward }
 import ../rules/customers { Looks }
+import ../rules/roller { Roller }
 import ../rules/style { Style }
 import ../rules/wording { letter }
 import ./camera { bounds_around }
-import ./hair { paint_measure, paint_silhouette }
+import ./hair { paint_measure, paint_silhouette, paint_stretch }
 import ./pen { Pen, begin, circle, cream, fill, ink, stroke, write }
 import ./portrait { Mood, paint_portrait }
 
-pub data Scene { looks: Looks, style: Style, mood: Mood }
+pub data Scene { looks: Looks, style: Style, rollers: List<Roller>, selected: Size?, mood: Mood }
 
 pub fn paint_scene(canvas: HTMLCanvasElement, scene: Scene, is_blinking: Bool) {
   pen = canvas.get_context("2d") else return
@@ -17,6 +18,10 @@ pub fn paint_scene(canvas: HTMLCanvasElement, scene: Scene, is_blinking: Bool) {
   _ = begin(canvas, pen, bounds_around(pictured))
   paint_portrait(pen, scene.looks, scene.mood, is_blinking)
   for poses in pictured { paint_silhouette(pen, poses) }
+  for index, roller in scene.rollers {
+    paint_stretch(pen, pictured[roller.lock], roller, scene.selected == some(index))
+  }
+
   for lock, poses in pictured {
     paint_measure(pen, poses)
     paint_letter(pen, lock, poses[0])

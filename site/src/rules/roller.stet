@@ -15,7 +15,10 @@ pub table RollerSize | cm_per_quarter: Int | label: Str | color: Literal {
 }
 
 // Which way the hair turns in the mirror, as you follow it from the root.
-pub type Winding = counterclockwise | clockwise
+pub table Winding  | label: Str {
+  counterclockwise | "Counterclockwise"
+  clockwise        | "Clockwise"
+}
 
 pub fn Winding.opposite(self) -> Winding {
   if self == :clockwise { :counterclockwise } else { :clockwise }

@@ -4,6 +4,7 @@ import ../hands
 import ../rules/roller { Roller }
 import ../rules/wording { describe, letter }
 import ../salon
+import ./tools { WindingIcon }
 
 live longest = salon.setting.lengths.max() else 1
 
@@ -65,6 +66,6 @@ view WoundRoller(index: Size, roller: Roller) {
     on.focus={salon.select(index)}
     on.click={salon.select(index)}
   >
-    <Icon name={if roller.winding == :clockwise { icons.rotate_cw } else { icons.rotate_ccw }}/>
+    <WindingIcon winding={roller.winding}/>
   </button>
 }

@@ -6,7 +6,13 @@ import ../salon
 const blink_every_ms = 4200.0
 const blink_ms = 140.0
 
-live scene = Scene { looks: salon.customer.looks, style: salon.visit.style, mood: :calm }
+live scene = Scene {
+  looks: salon.customer.looks,
+  style: salon.visit.style,
+  rollers: salon.setting.rollers,
+  selected: salon.selected,
+  mood: :calm,
+}
 
 // What a frame depends on, so that a still mirror isn't painted again.
 data Frame { scene: Scene, is_blinking: Bool, size: (Int, Int, F64) }

@@ -1,0 +1,35 @@
+// Changes to the selected roller.
+import ./hands
+import ./rules/placing { next_start }
+import ./rules/roller { Quarters, Roller, RollerSize, Winding }
+import ./rules/wording { explain }
+import ./salon
+
+pub live roller: Roller? = salon.selected.map(index => salon.setting.rollers[index])
+
+fn change(make_change: fn(edit Roller)) {
+  index = salon.selected else return
+  if hands.is_dragging { return }
+  var setting = copy salon.setting, changed = copy salon.setting.rollers[index]
+  make_change(edit changed)
+  setting.change(index, changed) catch refusal { return salon.refuse(explain(refusal)) }
+  salon.set(setting, index)
+}
+
+pub fn resize(size: RollerSize) { change(it => it.size = size) }
+pub fn turn(winding: Winding) { change(it => it.winding = winding) }
+pub fn wind(quarters: Quarters) { change(it => it.quarters = quarters) }
+
+pub fn nudge(is_toward_tip: Bool) {
+  index = salon.selected else return
+  start = next_start(salon.setting, index, is_toward_tip) else return
+  change(it => it.start = start)
+}
+
+pub fn remove() {
+  index = salon.selected else return
+  if hands.is_dragging { return }
+  var setting = copy salon.setting
+  setting.remove(index)
+  salon.set(setting, none)
+}

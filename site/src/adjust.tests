@@ -1,0 +1,41 @@
+import test_tabs { css, open_tab, role }
+import ./playing { cart, click_along, rollers }
+
+with test_tabs
+
+test "the tools change the selected roller, and no other" {
+  tab = open_tab("/")
+  click_along(tab, 0, 14, 0.5)
+  click_along(tab, 0, 14, 5.5)
+  for label in ["Medium", "3 quarter turns", "Counterclockwise", "Slide toward the tip"] {
+    tab.click(label)
+  }
+
+  expect rollers(tab, 0) == [
+    "Large roller on lock A, 0 to 3 cm, 1 quarter turn clockwise",
+    "Medium roller on lock A, 6 to 12 cm, 3 quarter turns counterclockwise",
+  ]
+  expect tab.is_visible("Lock A, 6 to 12 cm")
+  expect cart(tab) == ["Small ×1", "Medium ×1", "Large ×2"]
+
+  click_along(tab, 0, 14, 1.0)
+  tab.click("Take it out")
+  expect rollers(tab, 0)
+    == ["Medium roller on lock A, 6 to 12 cm, 3 quarter turns counterclockwise"]
+  expect cart(tab) == ["Small ×1", "Medium ×1", "Large ×3"]
+}
+
+test "a roller can't be wound onto its neighbor or past the tip, and the page says why" {
+  tab = open_tab("/")
+  click_along(tab, 1, 10, 5.5)
+  tab.click("2 quarter turns")
+  expect tab.has_text(role(:alert), "There isn't enough hair for that.")
+
+  click_along(tab, 1, 10, 0.5)
+  tab.click("2 quarter turns")
+  expect tab.has_text(role(:alert), "Another roller is in the way")
+  expect rollers(tab, 1).all(it => it.contains("1 quarter turn"))
+
+  tab.click("Small")
+  expect not tab.has_text(css(".tools"), "Another roller is in the way")
+}

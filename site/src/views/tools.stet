@@ -1,0 +1,112 @@
+// The controls for the selected roller.
+import icons { Icon }
+import ../adjust
+import ../rules/roller { Roller, RollerSize, Winding, max_quarters }
+import ../rules/wording { letter, turns }
+import ../salon
+
+pub view Tools() {
+  <section class="tools" aria-label="Selected roller" tabindex="-1">
+    if adjust.roller is some(roller) {
+      <div class="controls">
+        <Sizes roller={roller}/>
+        <Windings roller={roller}/>
+        <Turns roller={roller}/>
+        <Position roller={roller}/>
+      </div>
+    } else {
+      <p class="hint">
+        "Pick a size from the cart, then press a lock where its curl should begin. "
+        "The notches on the picture are centimeters."
+      </p>
+    }
+    <p class="refusal" role="alert">{salon.notice}</p>
+  </section>
+}
+
+view Sizes(roller: Roller) {
+  <fieldset>
+    <legend>"Size"</legend>
+    for size in RollerSize.all {
+      if salon.setting.cart.stock(size) > 0 {
+        <button
+          aria-label={size.label}
+          title={size.label}
+          aria-pressed={roller.size == size}
+          on.click={adjust.resize(size)}
+        >
+          <span
+            class="swatch"
+            style.--girth={size.cm_per_quarter}
+            style.background-color={size.color}
+          ></span>
+        </button>
+      }
+    }
+  </fieldset>
+}
+
+view Windings(roller: Roller) {
+  <fieldset>
+    <legend>"Winding"</legend>
+    for winding in Winding.all {
+      <button
+        aria-label={winding.label}
+        title={winding.label}
+        aria-pressed={roller.winding == winding}
+        on.click={adjust.turn(winding)}
+      >
+        <WindingIcon winding={winding}/>
+      </button>
+    }
+  </fieldset>
+}
+
+pub view WindingIcon(winding: Winding) {
+  <Icon name={if winding == :clockwise { icons.rotate_cw } else { icons.rotate_ccw }}/>
+}
+
+// Each button shows the part of a circle that the hair would go round.
+view Turns(roller: Roller) {
+  <fieldset>
+    <legend>"Quarter turns"</legend>
+    for quarters in 1..=max_quarters {
+      <button
+        aria-label={turns(quarters)}
+        aria-pressed={roller.quarters == quarters}
+        on.click={adjust.wind(quarters)}
+      >
+        <span
+          class="dial"
+          class.mirrored={roller.winding == :counterclockwise}
+          style.--quarters={quarters}
+        >
+          "{quarters}"
+        </span>
+      </button>
+    }
+  </fieldset>
+}
+
+view Position(roller: Roller) {
+  <fieldset>
+    <legend>"Lock {letter(roller.lock)}, {roller.start} to {roller.end()} cm"</legend>
+    <button
+      aria-label="Slide toward the root"
+      title="Slide toward the root"
+      on.click={adjust.nudge(false)}
+    >
+      <Icon name={icons.chevron_left}/>
+    </button>
+    <button
+      aria-label="Slide toward the tip"
+      title="Slide toward the tip"
+      on.click={adjust.nudge(true)}
+    >
+      <Icon name={icons.chevron_right}/>
+    </button>
+    <button aria-label="Take it out" title="Take it out" on.click={adjust.remove()}>
+      <Icon name={icons.trash_2}/>
+    </button>
+  </fieldset>
+}
