@@ -9,7 +9,7 @@ pub live roller: Roller? = salon.selected.map(index => salon.setting.rollers[ind
 
 fn change(make_change: fn(edit Roller)) {
   index = salon.selected else return
-  if hands.is_dragging { return }
+  if hands.is_busy { return }
   var setting = copy salon.setting, changed = copy salon.setting.rollers[index]
   make_change(edit changed)
   setting.change(index, changed) catch refusal { return salon.refuse(explain(refusal)) }
@@ -28,7 +28,7 @@ pub fn nudge(is_toward_tip: Bool) {
 
 pub fn remove() {
   index = salon.selected else return
-  if hands.is_dragging { return }
+  if hands.is_busy { return }
   var setting = copy salon.setting
   setting.remove(index)
   salon.set(setting, none)

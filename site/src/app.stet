@@ -1,6 +1,7 @@
 import ./salon
 import ./views/bench { Bench }
 import ./views/cart { Cart }
+import ./views/counter { Counter }
 import ./views/mirror { Mirror }
 import ./views/tools { Tools }
 
@@ -10,7 +11,7 @@ view Page() {
       <h1>"Set the Curls"</h1>
     </header>
     <main>
-      <div class="chair"><Mirror/></div>
+      <div class="chair"><Mirror/><Counter/></div>
       <div class="station">
         <section class="speech">
           <h2>{salon.customer.title}</h2>

@@ -18,7 +18,8 @@ pub var chosen_size = RollerSize.large
 // Where in the window a roller is, while it's on its way from the cart to the hair.
 pub var carried_at: (F64, F64)? = none
 
-pub live is_dragging = @drag is not none
+// Nothing else may change the rollers during a drag, under the dryer or once the style is made.
+pub live is_busy = @drag is not none or not salon.can_edit
 
 pub fn choose(size: RollerSize) { @chosen_size = size }
 
@@ -28,7 +29,7 @@ fn fresh_roller(lock: Size) -> Roller {
 
 // Adds a roller just past the lock's last one, for those who use a keyboard.
 pub fn add_to(lock: Size) {
-  if @is_dragging { return }
+  if @is_busy { return }
   aim = salon.setting.rollers.filter(it => it.lock == lock).map(it => it.end()).max() else 0
   place(copy salon.setting, none, fresh_roller(lock), aim)
 }
@@ -43,7 +44,7 @@ fn place(take before: Setting, index: Size?, roller: Roller, aim: Int) {
   salon.set(setting, index else before.rollers.size)
 }
 
-fn can_start(event: PointerEvent) -> Bool { event.button == 0 and not @is_dragging }
+fn can_start(event: PointerEvent) -> Bool { event.button == 0 and not @is_busy }
 
 fn start(event: PointerEvent, index: Size?, roller: Roller, grip: F64) {
   @drag = Drag { pointer: event.id, before: salon.setting, index, roller, grip }

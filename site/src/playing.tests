@@ -1,5 +1,5 @@
 // Steps that the page tests share.
-import test_tabs { BrowserTab, css }
+import test_tabs { BrowserTab, css, wait }
 
 // Moves the pointer to a point on a lock, which is `cm` along its `length`.
 pub fn point_along(tab: BrowserTab, lock: Int, length: Int, cm: F64) {
@@ -22,4 +22,37 @@ pub fn rollers(tab: BrowserTab, lock: Int) -> List<Text> {
   List.filled_by(tab.count(css("#lock-{lock} .roller")), i => {
     tab.name_of(css("#lock-{lock} .roller:nth-of-type({i + 1})"))
   })
+}
+
+// Dot's style is a large roller at 5 cm on each side, and a medium one at 4 cm on top.
+pub fn set_dots_left(tab: BrowserTab) {
+  choose(tab, "Large")
+  click_along(tab, 0, 14, 5.5)
+  tab.click("2 quarter turns")
+}
+
+pub fn set_dots_top(tab: BrowserTab) {
+  choose(tab, "Medium")
+  click_along(tab, 1, 10, 4.5)
+  tab.click("3 quarter turns")
+}
+
+pub fn set_dots_right(tab: BrowserTab) {
+  choose(tab, "Large")
+  click_along(tab, 2, 14, 5.5)
+  tab.click("2 quarter turns")
+  tab.click("Counterclockwise")
+}
+
+pub fn set_dots_hair(tab: BrowserTab) {
+  set_dots_left(tab)
+  set_dots_top(tab)
+  set_dots_right(tab)
+}
+
+// Runs the dryer, and waits for the curls to stop bouncing.
+pub fn dry(tab: BrowserTab) {
+  tab.set_frame_rate(8)
+  tab.click("Dry it")
+  wait(4500ms)
 }

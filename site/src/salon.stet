@@ -3,6 +3,8 @@ import ./rules/customers { Customer, customers }
 import ./rules/setting { Setting }
 import ./rules/visit { Visit }
 
+const drying_time = 1700ms
+
 pub var customer: Customer = customers[0]
 pub var visit = Visit(customers[0].style)
 
@@ -13,6 +15,10 @@ pub var selected: Size? = none
 pub var notice = ""
 
 pub live setting = @visit.setting
+pub live is_drying = dry.running
+pub live is_finished = @visit.is_finished()
+pub live can_edit = not @is_drying and not @is_finished
+pub live can_dry = @can_edit and not @visit.is_all_dry()
 
 pub fn select(index: Size?) {
   @selected = index
@@ -25,3 +31,12 @@ pub fn set(setting: Setting, selected: Size?) {
 }
 
 pub fn refuse(reason: Str) { @notice = reason }
+
+pub action dry() {
+  skip if running
+
+  if @visit.is_all_dry() { return }
+  select(none)
+  await sleep(drying_time)
+  @visit.dry()
+}

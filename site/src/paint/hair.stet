@@ -1,8 +1,11 @@
 // Locks of hair, as a silhouette and in color.
 import browser
+import math { pi }
 import ../rules/curve { Point, Pose, steps_per_cm }
+import ../rules/customers { Looks }
 import ../rules/roller { Roller }
 import ./pen { Pen, circle, cream, fill, ink, line_through, stroke, write }
+import ./portrait { hair_color }
 
 const root_half_width = 0.66
 
@@ -33,9 +36,7 @@ pub fn paint_stretch(pen: Pen, poses: [Pose], roller: Roller, is_selected: Bool)
   pen.close_path()
   stroke(pen, ink, if is_selected { 0.4 } else { 0.26 })
   stroke(pen, roller.size.color, if is_selected { 0.26 } else { 0.14 })
-  pen.global_alpha = if is_selected { 0.35 } else { 0.15 }
-  fill(pen, roller.size.color)
-  pen.global_alpha = 1
+  fill(pen, roller.size.color + if is_selected { "55" } else { "22" })
 }
 
 // A notch at each centimeter and a number at every fifth, to match the ruler on the bench.
@@ -49,6 +50,36 @@ pub fn paint_measure(pen: Pen, poses: [Pose]) {
     } else {
       line_through(pen, [pose.beside(-0.2), pose.beside(0.2)])
       stroke(pen, "#b99bc7", 0.08)
+    }
+  }
+}
+
+// The lines that run along a lock, with how far each is from the hair's own lightness.
+table Streak | across: F64 | lighter_by: Int | width: F64 {
+  shine      | -0.45       | 17              | 0.17
+  parting    | 0.1         | -9              | 0.06
+  shade      | 0.66        | -9              | 0.26
+  left_edge  | -1.0        | -30             | 0.11
+  right_edge | 1.0         | -30             | 0.11
+}
+
+// This goes a centimeter at a time, so that a loop passes over the hair that came before it.
+pub fn paint_lock(pen: Pen, poses: [Pose], looks: Looks) {
+  root = poses[0]
+  pen.begin_path()
+  pen.arc(root.at.x, root.at.y, root_half_width, root.heading - 0.2, root.heading + pi + 0.2)
+  fill(pen, hair_color(looks))
+
+  (left, right) = (strand(poses, -1.0), strand(poses, 1.0))
+  streaks = Streak.all.map(streak => strand(poses, streak.across))
+  for cm in 0..poses.size / steps_per_cm {
+    // Each piece laps over the one before, which hides the seam.
+    (first, last) = (max(cm * steps_per_cm - 1, 0), (cm + 1) * steps_per_cm)
+    line_through(pen, left[first..=last] + right[first..=last].reversed())
+    fill(pen, hair_color(looks))
+    for i, streak in Streak.all {
+      line_through(pen, streaks[i][first..=last])
+      stroke(pen, hair_color(looks, lighter_by: streak.lighter_by), streak.width)
     }
   }
 }

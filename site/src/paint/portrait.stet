@@ -4,8 +4,7 @@ import math { pi }
 import ../rules/curve { Point, scalp_radius }
 import ../rules/customers { Looks }
 import ./pen { Pen, circle, cream, fill, ink, oval, stroke }
-
-pub type Mood = calm | dozing | delighted | aghast
+import ./scene { Mood }
 
 const lipstick = "#c92a52"
 const shadow = "rgb(90 30 40 / 0.16)"

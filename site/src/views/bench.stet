@@ -37,6 +37,7 @@ view Lock(lock: Size, length: Int) {
     <button
       class="icon small ghost"
       aria-label="Add a roller to lock {letter(lock)}"
+      disabled={not salon.can_edit}
       on.click={hands.add_to(lock)}
     >
       <Icon name={icons.plus}/>
@@ -58,6 +59,7 @@ view WoundRoller(index: Size, roller: Roller) {
     class="plain roller"
     aria-label={describe(roller)}
     aria-pressed={salon.selected == some(index)}
+    disabled={not salon.can_edit}
     style.--at={roller.start}
     style.--span={roller.span()}
     style.--girth={roller.size.cm_per_quarter}

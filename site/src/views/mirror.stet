@@ -1,6 +1,8 @@
 // The salon's mirror, where the customer sits in front of the picture.
 import browser
-import ../paint/scene { Scene, paint_scene }
+import ../paint/motion { Motion }
+import ../paint/reflection { paint_reflection }
+import ../paint/scene { LockScene, Mood, Scene }
 import ../salon
 
 const blink_every_ms = 4200.0
@@ -8,27 +10,53 @@ const blink_ms = 140.0
 
 live scene = Scene {
   looks: salon.customer.looks,
-  style: salon.visit.style,
+  mood: mood(),
+  picture: salon.visit.style.traces(),
+  shows_picture: not salon.is_finished,
+  locks: List.filled_by(salon.visit.lock_count(), lock => lock_scene(lock)),
   rollers: salon.setting.rollers,
   selected: salon.selected,
-  mood: :calm,
+}
+
+fn mood() -> Mood {
+  if salon.is_drying { return :dozing }
+  if salon.is_finished { return :delighted }
+  if salon.visit.is_all_dry() { :aghast } else { :calm }
+}
+
+fn lock_scene(lock: Size) -> LockScene {
+  LockScene {
+    root: salon.visit.style.roots[lock],
+    shape: salon.setting.shape(lock),
+    is_out: salon.visit.is_dry(lock) and not salon.is_drying,
+  }
 }
 
 // What a frame depends on, so that a still mirror isn't painted again.
-data Frame { scene: Scene, is_blinking: Bool, size: (Int, Int, F64) }
+data Frame { scene: Scene, motion: Motion, is_blinking: Bool, size: (Int, Int, F64) }
 
 fn animate(canvas: HTMLCanvasElement) {
-  var painted: Frame? = none
+  var motion = Motion.at_rest(@scene), painted: Frame? = none
+  var last_frame = await Window.next_frame()
   loop {
     now = await Window.next_frame()
+    if Window.matches_media("(prefers-reduced-motion: reduce)") {
+      motion = Motion.at_rest(@scene)
+    } else {
+      // A hidden tab gets no frames, so a long gap counts as a short one.
+      motion.advance(@scene, min(now - last_frame, 250.0) / 1000.0)
+    }
+
+    last_frame = now
     frame = Frame {
       scene: @scene,
+      motion,
       is_blinking: now.floor_mod(blink_every_ms) > blink_every_ms - blink_ms,
       size: (canvas.client_width, canvas.client_height, window.device_pixel_ratio),
     }
 
     if painted == some(frame) { continue }
-    paint_scene(canvas, frame.scene, frame.is_blinking)
+    paint_reflection(canvas, frame.scene, frame.motion, frame.is_blinking)
     painted = frame
   }
 }

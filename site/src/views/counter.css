@@ -1,0 +1,17 @@
+.counter {
+  display: flex;
+  align-items: center;
+  gap: 8px;
+}
+
+.big {
+  flex: 1;
+  min-height: 48px;
+  border: 2px solid var(--ink);
+  border-radius: 24px;
+  font-size: 1.1rem;
+  font-weight: 700;
+  box-shadow: 0 3px 0 var(--ink);
+}
+
+.big:active { translate: 0 2px; box-shadow: 0 1px 0 var(--ink); }

@@ -1,0 +1,67 @@
+import test_tabs { BrowserTab, css, open_tab, wait }
+import ../paint/camera { Bounds, Camera }
+import ../playing {
+  click_along, dry, rollers, set_dots_hair, set_dots_left, set_dots_right, set_dots_top,
+}
+import ../rules/curve { Point }
+
+with test_tabs
+
+// These were worked out by hand. Dot's side locks reach 9.58 cm from the middle, and her top one
+// rises 8.37 cm, to which the camera adds 1.7 cm.
+const dots_view = Bounds { left: -11.28, top: -10.07, right: 11.28, bottom: 8.0 }
+
+// Halfway between the notches at 11 and 12 cm on her side locks, and at 7 and 8 cm on her top one.
+const left_flip = Point { x: -8.81, y: 0.19 }
+const right_flip = Point { x: 8.81, y: 0.19 }
+const top_curl = Point { x: 2.45, y: -7.59 }
+
+// What's in the mirror at a point that's given in centimeters from the middle of the head.
+fn seen_at(tab: BrowserTab, point: Point, bounds: Bounds = dots_view) -> Text {
+  box = tab.bounding_box(css("#mirror"))
+  pixel = Camera.fitting(bounds, box.width, box.height).pixel(point)
+  color = tab.color_at(css("#mirror"), pixel.x, pixel.y)
+  if color.a == 0 { return "glass" }
+  if color.r > 180 and color.b < 130 and color.r > color.g + 60 { return "hair" }
+  if (color.r, color.g, color.b) == (58, 31, 71) {
+    "picture"
+  } else {
+    "{color.r} {color.g} {color.b}"
+  }
+}
+
+test "the mirror shows the picture until the hair is dried, and then the hair in its place" {
+  tab = open_tab("/")
+  set_dots_hair(tab)
+  wait(200ms)
+  expect seen_at(tab, left_flip) == "picture" and seen_at(tab, right_flip) == "picture"
+  dry(tab)
+  expect [left_flip, top_curl, right_flip].map(it => seen_at(tab, it)) == ["hair", "hair", "hair"]
+}
+
+test "a roller that's wound the wrong way swings its lock off the picture" {
+  tab = open_tab("/")
+  set_dots_left(tab)
+  set_dots_right(tab)
+  set_dots_top(tab)
+  tab.click("Counterclockwise")
+  other_side = Point { ..top_curl, x: -top_curl.x }
+  dry(tab)
+  expect seen_at(tab, top_curl) == "picture" and seen_at(tab, other_side) == "hair"
+
+  // Changing that lock rolls it up again, and leaves the others out.
+  click_along(tab, 1, 10, 5.0)
+  tab.click("2 quarter turns")
+  wait(2s)
+  expect seen_at(tab, other_side) == "glass" and seen_at(tab, left_flip) == "hair"
+}
+
+test "nothing can be changed under the dryer" {
+  tab = open_tab("/")
+  tab.click("Dry it")
+  click_along(tab, 0, 14, 2.0)
+  expect tab.is_disabled("Drying…") and rollers(tab, 0).is_empty()
+  wait(2s)
+  click_along(tab, 0, 14, 2.0)
+  expect rollers(tab, 0).size == 1
+}
