@@ -1,4 +1,4 @@
-// Changes to the selected roller.
+// The changes that are made by a button or a key, most of them to the selected roller.
 import ./hands
 import ./rules/placing { next_start }
 import ./rules/roller { Quarters, Roller, RollerSize, Winding }
@@ -32,4 +32,15 @@ pub fn remove() {
   var setting = copy salon.setting
   setting.remove(index)
   salon.set(setting, none)
+}
+
+// Makes the correction that's on offer for a lock.
+pub fn correct(lock: Size) {
+  :strays(correction) = salon.verdicts[lock] else return
+  if hands.is_busy { return }
+  fixed = correction.fix.applied_to(salon.setting) catch refusal {
+    return salon.refuse(explain(refusal))
+  }
+
+  salon.set(fixed, if correction.fix is :remove(_) { none } else { fixed.rollers.size - 1 })
 }

@@ -1,8 +1,8 @@
-import ./salon
 import ./views/bench { Bench }
 import ./views/cart { Cart }
 import ./views/counter { Counter }
 import ./views/mirror { Mirror }
+import ./views/speech { Speech }
 import ./views/tools { Tools }
 
 view Page() {
@@ -13,10 +13,7 @@ view Page() {
     <main>
       <div class="chair"><Mirror/><Counter/></div>
       <div class="station">
-        <section class="speech">
-          <h2>{salon.customer.title}</h2>
-          <p><b>"{salon.customer.name}: "</b> "“{salon.customer.request}”"</p>
-        </section>
+        <Speech/>
         <Cart/>
         <Bench/>
         <Tools/>

@@ -1,7 +1,88 @@
 import test_tabs { css, open_tab, role }
+import ./playing { cart, click_along, dry, notes, rollers, set_dots_hair, set_dots_left }
 
-test "the first customer is in the chair with her picture" with test_tabs {
+with test_tabs
+
+test "the first customer is in the chair with her picture" {
   tab = open_tab("/")
   expect tab.texts(css("h2")) == ["The Big Flip"]
   expect tab.is_visible(role(:img, "Dot in the mirror, with a silhouette of The Big Flip"))
+}
+
+test "the right rollers make the style on the first drying, and are then left alone" {
+  tab = open_tab("/")
+  set_dots_hair(tab)
+  expect notes(tab).is_empty()
+  dry(tab)
+  expect notes(tab) == List.filled(3, "Just like the picture.")
+  expect tab.texts(css(".remark")) == ["Dot: “They'll see it from the next town!”"]
+  expect tab.is_visible("Made in 1 drying") and tab.is_visible(role(:img, "3 of 3 stars"))
+
+  click_along(tab, 0, 14, 1.0)
+  expect rollers(tab, 0).size == 1
+}
+
+test "each lock is marked where it first strays, and not at a later mistake" {
+  tab = open_tab("/")
+  set_dots_left(tab)
+  playing.choose(tab, "Small")
+  click_along(tab, 2, 14, 12.5)
+  playing.choose(tab, "Medium")
+  click_along(tab, 2, 14, 2.5)
+  dry(tab)
+  expect notes(tab) == [
+    "Just like the picture.",
+    "At 4 cm it should start to curl. Add a medium roller, 3 quarter turns clockwise.",
+    "At 2 cm it should be straight. Take that roller out.",
+  ]
+  expect tab.texts(css(".tally")) == ["1 of 3 locks right."]
+  expect tab.is_visible("Drying 2 can earn") and tab.is_visible(role(:img, "2 of 3 stars"))
+  expect tab.is_disabled("Dry it")
+
+  (hair, pin) = (tab.bounding_box(css("#lock-1")), tab.bounding_box(css("#lock-1 .pin")))
+  expect (pin.x + pin.width / 2.0 - hair.x).is_near(hair.width * 0.4, 1.0)
+}
+
+test "a correction follows the player's tries at its bend, and goes once it's out of date" {
+  tab = open_tab("/")
+  dry(tab)
+  advice = "Use a medium roller, 3 quarter turns clockwise."
+  click_along(tab, 1, 10, 4.5)
+  expect notes(tab)[1] == "At 4 cm it curls too loosely. {advice}"
+  tab.click("Small")
+  expect notes(tab)[1] == "At 4 cm it curls too tightly. {advice}"
+  tab.click("Counterclockwise")
+  expect notes(tab)[1] == "At 4 cm it curls the wrong way. {advice}"
+  tab.click("Slide toward the root")
+  expect notes(tab)[1] == "Changed. Dry it again to see." and tab.count(css("#lock-1 .pin")) == 0
+}
+
+test "corrections for turns and for places say what to do, and Fix it does that" {
+  tab = open_tab("/")
+  click_along(tab, 0, 14, 7.5)
+  tab.click("2 quarter turns")
+  click_along(tab, 2, 14, 5.5)
+  tab.click("Counterclockwise")
+  tab.click("3 quarter turns")
+  playing.choose(tab, "Medium")
+  click_along(tab, 1, 10, 4.5)
+  dry(tab)
+  expect notes(tab) == [
+    "At 5 cm it should start to curl. Slide the next roller to 5 cm.",
+    "At 6 cm it stops curling too soon. Give the roller 3 quarter turns.",
+    "At 11 cm it curls on too far. Give the roller 2 quarter turns.",
+  ]
+
+  for lock in ["A", "B", "C"] { tab.click("Fix it on lock {lock}") }
+  dry(tab)
+  expect tab.is_visible("Made in 2 dryings") and tab.is_visible(role(:img, "2 of 3 stars"))
+}
+
+test "a fix that needs a roller from an empty cart changes nothing, and says why" {
+  tab = open_tab("/")
+  for _ in 0..3 { tab.click("Add a roller to lock A") }
+  dry(tab)
+  tab.click("Fix it on lock C")
+  expect tab.is_visible("The cart has no large rollers left. Take one out of the hair.")
+  expect rollers(tab, 0).size == 3 and rollers(tab, 2).is_empty()
 }

@@ -56,3 +56,5 @@ pub fn dry(tab: BrowserTab) {
   tab.click("Dry it")
   wait(4500ms)
 }
+
+pub fn notes(tab: BrowserTab) -> List<Text> { tab.texts(css(".note p")) }

@@ -15,6 +15,7 @@ pub var selected: Size? = none
 pub var notice = ""
 
 pub live setting = @visit.setting
+pub live verdicts = List.filled_by(@visit.lock_count(), lock => @visit.verdict(lock))
 pub live is_drying = dry.running
 pub live is_finished = @visit.is_finished()
 pub live can_edit = not @is_drying and not @is_finished

@@ -5,7 +5,7 @@ import ../rules/roller { Bend, Roller }
 
 pub type Mood = calm | dozing | delighted | aghast
 
-pub data LockScene { root: Root, shape: List<Bend>, is_out: Bool }
+pub data LockScene { root: Root, shape: List<Bend>, is_out: Bool, stray: Size? = none }
 
 pub data Scene {
   looks: Looks,

@@ -95,3 +95,46 @@
   z-index: 1;
   box-shadow: 0 0 0 2px white, 0 0 0 4px var(--ink);
 }
+
+.note {
+  grid-column: 2 / -1;
+  display: flex;
+  align-items: center;
+  justify-content: space-between;
+  gap: 8px;
+  min-height: 22px;
+  font-size: 13px;
+  line-height: 1.25;
+}
+
+.note p { margin: 0; }
+
+.note button {
+  flex: none;
+  min-height: 22px;
+  height: auto;
+  padding-block: 0;
+  border-color: var(--alarm);
+  color: var(--alarm);
+}
+
+.right .letter { color: white; background: var(--leaf); }
+.right b { color: var(--leaf); }
+.strays .letter { color: white; background: var(--alarm); }
+.strays b { color: var(--alarm); }
+
+.pin {
+  position: absolute;
+  top: 0;
+  left: calc(var(--at) * var(--cm) - 7px);
+  z-index: 2;
+  width: 14px;
+  height: 46px;
+  background: var(--alarm);
+  clip-path: polygon(0 0, 100% 0, 60% 9px, 60% 100%, 40% 100%, 40% 9px);
+  pointer-events: none;
+}
+
+@media (pointer: coarse) {
+  .note button { min-height: 34px; }
+}

@@ -1,8 +1,10 @@
 // The locks, combed out straight along their rulers.
 import icons { Icon }
+import ../adjust
 import ../hands
 import ../rules/roller { Roller }
-import ../rules/wording { describe, letter }
+import ../rules/visit { Verdict }
+import ../rules/wording { describe, diagnose, letter, prescribe }
 import ../salon
 import ./tools { WindingIcon }
 
@@ -12,12 +14,20 @@ pub view Bench() {
   (hue, saturation, lightness) = salon.customer.looks.hair
 
   <section class="bench" aria-label="Locks" style.--hair="hsl({hue} {saturation}% {lightness}%)">
-    for lock, length in salon.setting.lengths key lock { <Lock lock={lock} length={length}/> }
+    for lock, length in salon.setting.lengths key lock {
+      <Lock lock={lock} length={length} verdict={salon.verdicts[lock]}/>
+    }
   </section>
 }
 
-view Lock(lock: Size, length: Int) {
-  <div class="lock" role="group" aria-label="Lock {letter(lock)}, {length} cm">
+view Lock(lock: Size, length: Int, verdict: Verdict) {
+  <div
+    class="lock"
+    class.right={verdict == :right}
+    class.strays={verdict is :strays(_)}
+    role="group"
+    aria-label="Lock {letter(lock)}, {length} cm"
+  >
     <span class="letter" aria-hidden="true">{letter(lock)}</span>
     <div
       class="hair"
@@ -30,6 +40,7 @@ view Lock(lock: Size, length: Int) {
       on.pointercancel={hands.interrupt(event)}
     >
       <Ruler length={length}/>
+      if verdict is :strays(correction) { <span class="pin" style.--at={correction.place}></span> }
       for index, roller in salon.setting.rollers key index {
         if roller.lock == lock { <WoundRoller index={index} roller={roller}/> }
       }
@@ -42,7 +53,26 @@ view Lock(lock: Size, length: Int) {
     >
       <Icon name={icons.plus}/>
     </button>
+    <div class="note" aria-live="polite"><Note lock={lock} verdict={verdict}/></div>
   </div>
+}
+
+view Note(lock: Size, verdict: Verdict) {
+  match verdict {
+    :wet => if salon.visit.dried is not none { <p>"Changed. Dry it again to see."</p> }
+    :right => <p><b>"Just like the picture."</b></p>
+    :strays(correction) => {
+      <p><b>{diagnose(correction)}</b> " {prescribe(correction)}"</p>
+      <button
+        class="small"
+        aria-label="Fix it on lock {letter(lock)}"
+        disabled={not salon.can_edit}
+        on.click={adjust.correct(lock)}
+      >
+        "Fix it"
+      </button>
+    }
+  }
 }
 
 // The tip has a number too, unless that would crowd the one before it.

@@ -29,6 +29,7 @@ fn lock_scene(lock: Size) -> LockScene {
     root: salon.visit.style.roots[lock],
     shape: salon.setting.shape(lock),
     is_out: salon.visit.is_dry(lock) and not salon.is_drying,
+    stray: if salon.verdicts[lock] is :strays(correction) { correction.place } else { none },
   }
 }
 

@@ -22,6 +22,7 @@ fn seen_at(tab: BrowserTab, point: Point, bounds: Bounds = dots_view) -> Text {
   pixel = Camera.fitting(bounds, box.width, box.height).pixel(point)
   color = tab.color_at(css("#mirror"), pixel.x, pixel.y)
   if color.a == 0 { return "glass" }
+  if (color.r, color.g, color.b) == (200, 32, 47) { return "mark" }
   if color.r > 180 and color.b < 130 and color.r > color.g + 60 { return "hair" }
   if (color.r, color.g, color.b) == (58, 31, 71) {
     "picture"
@@ -48,6 +49,9 @@ test "a roller that's wound the wrong way swings its lock off the picture" {
   other_side = Point { ..top_curl, x: -top_curl.x }
   dry(tab)
   expect seen_at(tab, top_curl) == "picture" and seen_at(tab, other_side) == "hair"
+
+  // The curl begins 4 cm above her scalp, and the ring round that place is 0.9 cm in radius.
+  expect seen_at(tab, Point { y: -7.1 + 0.9 }) == "mark"
 
   // Changing that lock rolls it up again, and leaves the others out.
   click_along(tab, 1, 10, 5.0)
