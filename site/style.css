@@ -25,27 +25,6 @@ body {
   background: none;
 }
 
-/* The shop's sign, over a scalloped awning. */
-.marquee {
-  display: flex;
-  align-items: center;
-  gap: 4px;
-  padding: 6px 24px 16px;
-  color: var(--cream);
-  background:
-    linear-gradient(var(--ink) 0 0) top / 100% calc(100% - 10px) no-repeat,
-    radial-gradient(circle at 50% -4px, var(--ink) 13.5px, transparent 14.5px) bottom / 26px 10px repeat-x;
-}
-
-.marquee h1 {
-  margin: 0 auto 0 0;
-  color: #ffd0dc;
-  font-size: 1.7rem;
-  font-style: italic;
-  white-space: nowrap;
-  text-shadow: 0 0 14px #ff5f93;
-}
-
 .salon > main {
   display: grid;
   grid-template-columns: minmax(0, 1fr) minmax(0, 1.12fr);
@@ -74,10 +53,18 @@ body {
   gap: 10px;
 }
 
-@media (max-width: 860px) {
-  .marquee { padding-inline: 12px; }
-  .marquee h1 { font-size: 1.3rem; }
+dialog {
+  border: 2px solid var(--ink);
+  border-radius: 16px;
+  color: var(--ink);
+  background: var(--cream);
+}
 
+dialog header { display: flex; align-items: center; gap: 12px; margin-bottom: 12px; }
+dialog header > * { margin: 0; }
+dialog header h2 { margin-right: auto; font-size: 1.45rem; font-style: italic; }
+
+@media (max-width: 860px) {
   .salon > main {
     display: block;
     padding: 0 10px 16px;

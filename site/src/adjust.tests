@@ -1,10 +1,10 @@
-import test_tabs { css, open_tab, role }
-import ./playing { cart, click_along, rollers }
+import test_tabs { css, role }
+import ./playing { open_salon, cart, click_along, rollers }
 
 with test_tabs
 
 test "the tools change the selected roller, and no other" {
-  tab = open_tab("/")
+  tab = open_salon()
   click_along(tab, 0, 14, 0.5)
   click_along(tab, 0, 14, 5.5)
   for label in ["Medium", "3 quarter turns", "Counterclockwise", "Slide toward the tip"] {
@@ -26,7 +26,7 @@ test "the tools change the selected roller, and no other" {
 }
 
 test "a roller can't be wound onto its neighbor or past the tip, and the page says why" {
-  tab = open_tab("/")
+  tab = open_salon()
   click_along(tab, 1, 10, 5.5)
   tab.click("2 quarter turns")
   expect tab.has_text(role(:alert), "There isn't enough hair for that.")

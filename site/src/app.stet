@@ -1,15 +1,14 @@
 import ./views/bench { Bench }
 import ./views/cart { Cart }
 import ./views/counter { Counter }
+import ./views/marquee { Marquee }
 import ./views/mirror { Mirror }
 import ./views/speech { Speech }
 import ./views/tools { Tools }
 
 view Page() {
   <div class="salon light">
-    <header class="marquee">
-      <h1>"Set the Curls"</h1>
-    </header>
+    <Marquee/>
     <main>
       <div class="chair"><Mirror/><Counter/></div>
       <div class="station">

@@ -1,16 +1,18 @@
-import test_tabs { css, open_tab, role }
-import ./playing { cart, click_along, dry, notes, rollers, set_dots_hair, set_dots_left }
+import test_tabs { css, role }
+import ./playing {
+  open_salon, cart, click_along, dry, notes, rollers, set_dots_hair, set_dots_left,
+}
 
 with test_tabs
 
 test "the first customer is in the chair with her picture" {
-  tab = open_tab("/")
+  tab = open_salon()
   expect tab.texts(css("h2")) == ["The Big Flip"]
   expect tab.is_visible(role(:img, "Dot in the mirror, with a silhouette of The Big Flip"))
 }
 
 test "the right rollers make the style on the first drying, and are then left alone" {
-  tab = open_tab("/")
+  tab = open_salon()
   set_dots_hair(tab)
   expect notes(tab).is_empty()
   dry(tab)
@@ -23,7 +25,7 @@ test "the right rollers make the style on the first drying, and are then left al
 }
 
 test "each lock is marked where it first strays, and not at a later mistake" {
-  tab = open_tab("/")
+  tab = open_salon()
   set_dots_left(tab)
   playing.choose(tab, "Small")
   click_along(tab, 2, 14, 12.5)
@@ -44,7 +46,7 @@ test "each lock is marked where it first strays, and not at a later mistake" {
 }
 
 test "a correction follows the player's tries at its bend, and goes once it's out of date" {
-  tab = open_tab("/")
+  tab = open_salon()
   dry(tab)
   advice = "Use a medium roller, 3 quarter turns clockwise."
   click_along(tab, 1, 10, 4.5)
@@ -58,7 +60,7 @@ test "a correction follows the player's tries at its bend, and goes once it's ou
 }
 
 test "corrections for turns and for places say what to do, and Fix it does that" {
-  tab = open_tab("/")
+  tab = open_salon()
   click_along(tab, 0, 14, 7.5)
   tab.click("2 quarter turns")
   click_along(tab, 2, 14, 5.5)
@@ -79,7 +81,7 @@ test "corrections for turns and for places say what to do, and Fix it does that"
 }
 
 test "a fix that needs a roller from an empty cart changes nothing, and says why" {
-  tab = open_tab("/")
+  tab = open_salon()
   for _ in 0..3 { tab.click("Add a roller to lock A") }
   dry(tab)
   tab.click("Fix it on lock C")

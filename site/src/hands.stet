@@ -12,8 +12,16 @@ data Drag { pointer: Int, before: Setting, index: Size?, roller: Roller, grip: F
 
 var drag: Drag? = none
 
-// The size that the next roller will be.
-pub var chosen_size = RollerSize.large
+var choice = RollerSize.large
+
+// The size that the next roller will be. Not every customer's cart has every size.
+pub live chosen_size = if is_stocked(@choice) {
+  @choice
+} else {
+  RollerSize.all.last_where(size => is_stocked(size)) else @choice
+}
+
+fn is_stocked(size: RollerSize) -> Bool { salon.setting.cart.stock(size) > 0 }
 
 // Where in the window a roller is, while it's on its way from the cart to the hair.
 pub var carried_at: (F64, F64)? = none
@@ -21,7 +29,7 @@ pub var carried_at: (F64, F64)? = none
 // Nothing else may change the rollers during a drag, under the dryer or once the style is made.
 pub live is_busy = @drag is not none or not salon.can_edit
 
-pub fn choose(size: RollerSize) { @chosen_size = size }
+pub fn choose(size: RollerSize) { @choice = size }
 
 fn fresh_roller(lock: Size) -> Roller {
   Roller { lock, start: 0, size: @chosen_size, winding: :clockwise, quarters: 1 }
@@ -32,16 +40,17 @@ pub fn add_to(lock: Size) {
   if @is_busy { return }
   aim = salon.setting.rollers.filter(it => it.lock == lock).map(it => it.end()).max() else 0
   place(copy salon.setting, none, fresh_roller(lock), aim)
+  salon.keep()
 }
 
 fn place(take before: Setting, index: Size?, roller: Roller, aim: Int) {
   var setting = copy before
   put_near(edit setting, index, roller, aim) catch refusal {
-    salon.set(before, index)
+    salon.preview(before, index)
     return salon.refuse(explain(refusal))
   }
 
-  salon.set(setting, index else before.rollers.size)
+  salon.preview(setting, index else before.rollers.size)
 }
 
 fn can_start(event: PointerEvent) -> Bool { event.button == 0 and not @is_busy }
@@ -81,13 +90,14 @@ pub fn carry(event: PointerEvent) {
   }
 
   @carried_at = (event.client_x, event.client_y)
-  salon.set(held.before, none)
+  salon.preview(held.before, none)
 }
 
 pub fn let_go(event: PointerEvent) {
   if drag_by(event) is none { return }
   @drag = none
   @carried_at = none
+  salon.keep()
 }
 
 // The browser takes a finger away when it starts to scroll.
@@ -98,7 +108,7 @@ pub fn interrupt(event: PointerEvent) {
 pub fn cancel_drag() {
   held = @drag.take() else return
   @carried_at = none
-  salon.set(held.before, held.index)
+  salon.preview(held.before, held.index)
 }
 
 // A button that's let go in another window may never be reported.

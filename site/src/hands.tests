@@ -1,5 +1,5 @@
-import test_tabs { css, open_tab, role, wait }
-import ./playing { cart, click_along, point_along, rollers }
+import test_tabs { css, role, wait }
+import ./playing { open_salon, cart, click_along, point_along, rollers }
 
 with test_tabs
 
@@ -7,7 +7,7 @@ with test_tabs
 const full_cart: List<Text> = ["Small ×1", "Medium ×2", "Large ×3"]
 
 test "a click on a lock takes a roller from the cart, and it's drawn where it was put" {
-  tab = open_tab("/")
+  tab = open_salon()
   expect cart(tab) == full_cart
   playing.choose(tab, "Medium")
   click_along(tab, 1, 10, 4.8)
@@ -22,7 +22,7 @@ test "a click on a lock takes a roller from the cart, and it's drawn where it wa
 }
 
 test "a roller slides by the part that's held, stops at its neighbor, and then hops over it" {
-  tab = open_tab("/")
+  tab = open_salon()
   click_along(tab, 0, 14, 0.5)
   click_along(tab, 0, 14, 6.5)
   point_along(tab, 0, 14, 2.5)
@@ -38,7 +38,7 @@ test "a roller slides by the part that's held, stops at its neighbor, and then h
 }
 
 test "a roller dragged from the cart lands on just the lock where it's let go" {
-  tab = open_tab("/")
+  tab = open_salon()
   tab.hover(css(".tray", showing: "Medium"))
   tab.pointer_down()
   point_along(tab, 0, 14, 3.0)
@@ -49,7 +49,7 @@ test "a roller dragged from the cart lands on just the lock where it's let go" {
 }
 
 test "a roller that's dropped off the hair goes back on the cart" {
-  tab = open_tab("/")
+  tab = open_salon()
   tab.hover(css(".tray", showing: "Small"))
   tab.pointer_down()
   point_along(tab, 0, 14, 3.0)
@@ -60,7 +60,7 @@ test "a roller that's dropped off the hair goes back on the cart" {
 }
 
 test "the page says so when the cart runs out" {
-  tab = open_tab("/")
+  tab = open_salon()
   playing.choose(tab, "Small")
   tab.click("Add a roller to lock A")
   tab.click("Add a roller to lock B")
@@ -69,7 +69,7 @@ test "the page says so when the cart runs out" {
 }
 
 test "a touch that's interrupted leaves nothing behind, and a second finger is ignored" {
-  tab = open_tab("/")
+  tab = open_salon()
   tab.finger_down(css("#lock-0"), 60.0, 22.0)
   tab.finger_down(css("#lock-1"), 60.0, 22.0, finger: 2)
   expect rollers(tab, 0).size == 1 and rollers(tab, 1).is_empty()

@@ -1,5 +1,17 @@
 // Steps that the page tests share.
-import test_tabs { BrowserTab, css, wait }
+import test_tabs { BrowserTab, css, open_tab, wait }
+
+// Few frames make for quick tests, and the springs end up in the same place.
+pub fn open_salon(address: Str = "/") -> BrowserTab {
+  tab = open_tab(address)
+  tab.set_frame_rate(4)
+  tab
+}
+
+pub fn seat(tab: BrowserTab, title: Str) {
+  tab.click("Customers")
+  tab.click(css(".appointment", showing: title))
+}
 
 // Moves the pointer to a point on a lock, which is `cm` along its `length`.
 pub fn point_along(tab: BrowserTab, lock: Int, length: Int, cm: F64) {
@@ -52,7 +64,6 @@ pub fn set_dots_hair(tab: BrowserTab) {
 
 // Runs the dryer, and waits for the curls to stop bouncing.
 pub fn dry(tab: BrowserTab) {
-  tab.set_frame_rate(8)
   tab.click("Dry it")
   wait(4500ms)
 }

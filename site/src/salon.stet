@@ -1,12 +1,14 @@
 // Who is in the chair, and what has been done to their hair.
+import ./hands
+import ./progress
 import ./rules/customers { Customer, customers }
 import ./rules/setting { Setting }
 import ./rules/visit { Visit }
 
 const drying_time = 1700ms
 
-pub var customer: Customer = customers[0]
-pub var visit = Visit(customers[0].style)
+pub var customer = first_customer()
+pub var visit = resumed(@customer)
 
 // The index of the roller that the tools work on.
 pub var selected: Size? = none
@@ -21,14 +23,53 @@ pub live is_finished = @visit.is_finished()
 pub live can_edit = not @is_drying and not @is_finished
 pub live can_dry = @can_edit and not @visit.is_all_dry()
 
+fn first_customer() -> Customer {
+  customers.first_where(it => it.name == progress.last_seated()) else customers[0]
+}
+
+fn resumed(customer: Customer) -> Visit {
+  Visit(customer.style, card: progress.card(customer.name))
+}
+
+fn save() { progress.save(@customer.name, @visit) }
+
+// Brings a customer to the chair, with the rollers that they were left in.
+pub fn seat(customer: Customer) { begin(customer, resumed(customer)) }
+
+pub fn start_over() { begin(copy @customer, Visit(@customer.style)) }
+
+fn begin(customer: Customer, visit: Visit) {
+  hands.cancel_drag()
+  dry.stop()
+  @customer = customer
+  @visit = visit
+  select(none)
+  save()
+}
+
+// The next customer in the book who has no stars yet, going round to the top if need be.
+pub live next_customer: Customer? = {
+  after = customers.find_where(it => it.name == @customer.name).map(it => it + 1) else 0
+  (customers[after..] + customers[..after]).first_where(it => progress.best_stars(it.name) == 0)
+}
+
 pub fn select(index: Size?) {
   @selected = index
   @notice = ""
 }
 
-pub fn set(setting: Setting, selected: Size?) {
+// Shows a change that may yet be called off, as it may during a drag.
+pub fn preview(setting: Setting, selected: Size?) {
   @visit.set(setting)
   select(selected)
+}
+
+// Keeps whatever has been previewed.
+pub fn keep() { save() }
+
+pub fn set(setting: Setting, selected: Size?) {
+  preview(setting, selected)
+  keep()
 }
 
 pub fn refuse(reason: Str) { @notice = reason }
@@ -40,4 +81,5 @@ pub action dry() {
   select(none)
   await sleep(drying_time)
   @visit.dry()
+  save()
 }

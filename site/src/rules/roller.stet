@@ -1,4 +1,6 @@
 // Rollers, and what they do to hair. Hair is measured in whole centimeters from its root.
+import json { Json }
+
 pub const max_length = 30
 pub const max_quarters = 4
 
@@ -28,6 +30,8 @@ pub fn Winding.opposite(self) -> Winding {
 pub type Bend = straight | curl(size: RollerSize, winding: Winding)
 
 pub data Roller { lock: Size, start: Place, size: RollerSize, winding: Winding, quarters: Quarters }
+
+pub Roller is Json
 
 // How much hair is wound on the roller.
 pub fn Roller.span(self) -> Int {

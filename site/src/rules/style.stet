@@ -1,6 +1,6 @@
 // The hairdos that customers bring pictures of.
 import ./curve { Pose, Root, curvatures, trace }
-import ./roller { Bend }
+import ./roller { Bend, Roller }
 import ./setting { Setting }
 
 // A picture is only ever the shape of a real setting, so there's no way to draw one that the cart
@@ -19,6 +19,18 @@ pub fn Style.blank(self) -> Setting {
   claim result.rollers.is_empty() and result.lengths.size == @roots.size
 
   Setting(@recipe.lengths, @recipe.cart)
+}
+
+// The style's own locks and cart, with those of the rollers that will go in.
+pub fn Style.set_with(self, rollers: [Roller]) -> Setting {
+  claim @suits(result)
+
+  var setting = @blank()
+  for roller in rollers {
+    setting.add(roller) catch _ { continue }
+  }
+
+  setting
 }
 
 pub fn Style.suits(self, setting: Setting) -> Bool { setting.has_same_kit(@recipe) }

@@ -1,10 +1,14 @@
 // One customer's time in the chair: what's in the hair, what the dryer showed, and the score.
+import json { Json }
 import ./correction { Correction, correct, first_stray }
+import ./roller { Roller }
 import ./setting { Setting }
 import ./style { Style }
 
 pub const max_stars = 3
 const dryings_for_two_stars = 3
+
+pub type Stars = Int where 1 <= it <= max_stars
 
 // What the player knows about a lock. It's `wet` until it has been dried as it is now.
 pub type Verdict = wet | right | strays(Correction)
@@ -14,15 +18,40 @@ pub type Visit {
   pub readonly setting: Setting,
   // The rollers as they were at the latest drying.
   pub readonly dried: Setting?,
-  pub readonly dryings: Int,
+  pub readonly dryings: u32,
   pub readonly has_peeked: Bool,
 }
   // Whatever the player does, the locks have the picture's lengths and the cart is the same cart.
   claim @style.suits(@setting)
   claim if @dried is some(dried) { @style.suits(dried) }
 
-pub fn Visit.new(style: Style, dryings: Int = 0, has_peeked: Bool = false) -> Visit {
-  Visit { style, setting: style.blank(), dried: none, dryings, has_peeked }
+// A visit as it's saved. It may have been edited by hand, so its rollers aren't trusted to fit.
+pub data Card {
+  rollers: List<Roller> = [],
+  dried: List<Roller>? = none,
+  dryings: u32 = 0,
+  has_peeked: Bool = false,
+}
+
+pub Card is Json
+
+pub fn Visit.new(style: Style, card: Card = Card {}) -> Visit {
+  Visit {
+    style,
+    setting: style.set_with(card.rollers),
+    dried: card.dried.map(rollers => style.set_with(rollers)),
+    dryings: card.dryings,
+    has_peeked: card.has_peeked,
+  }
+}
+
+pub fn Visit.card(self) -> Card {
+  Card {
+    rollers: @setting.rollers,
+    dried: @dried?.rollers,
+    dryings: @dryings,
+    has_peeked: @has_peeked,
+  }
 }
 
 pub fn Visit.set(edit self, setting: Setting) {
@@ -51,7 +80,7 @@ pub fn Visit.is_all_dry(self) -> Bool {
 
 // Drying hair that's already dry shows nothing new, so it isn't counted.
 pub fn Visit.dry(edit self) {
-  if not @is_all_dry() { @dryings += 1 }
+  if not @is_all_dry() { @dryings = @dryings.saturating_add(1) }
   @dried = @setting
 }
 
@@ -99,10 +128,8 @@ pub fn Visit.is_finished(self) -> Bool {
 }
 
 // The stars that the visit has earned, or else those that it earns if the next drying is right.
-pub fn Visit.stars(self) -> Int {
-  claim 1 <= result <= max_stars
-
-  dryings = if @is_finished() { @dryings } else { @dryings + 1 }
+pub fn Visit.stars(self) -> Stars {
+  dryings = if @is_finished() { Int(@dryings) } else { Int(@dryings) + 1 }
   if dryings > dryings_for_two_stars { return 1 }
   if dryings > 1 or @has_peeked { 2 } else { max_stars }
 }

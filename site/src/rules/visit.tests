@@ -1,4 +1,4 @@
-import ./roller { Place, Roller }
+import ./roller { Place }
 import ./setting { Cart }
 import ./curve { Root }
 
@@ -71,4 +71,13 @@ test "drying the same hair twice counts once" {
   visit.dry()
   visit.dry()
   expect visit.dryings == 1
+}
+
+test "a visit comes back from its card as it was" (first: List<Place>, second: List<Place>) {
+  var visit = new_visit()
+  visit.set(visit.style.set_with(first.map(it => curl(0, it))))
+  visit.dry()
+  visit.peek()
+  visit.set(visit.style.set_with(second.map(it => curl(1, it))))
+  expect Visit(visit.style, card: visit.card()) == visit
 }

@@ -2,6 +2,7 @@
   display: flex;
   align-items: center;
   gap: 8px;
+  outline: none;
 }
 
 .big {
@@ -15,3 +16,12 @@
 }
 
 .big:active { translate: 0 2px; box-shadow: 0 1px 0 var(--ink); }
+
+.quiet {
+  min-height: 48px;
+  border: 2px solid var(--ink);
+  border-radius: 24px;
+  color: var(--ink);
+  background: white;
+  box-shadow: 0 3px 0 var(--ink);
+}

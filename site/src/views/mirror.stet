@@ -41,7 +41,8 @@ fn animate(canvas: HTMLCanvasElement) {
   var last_frame = await Window.next_frame()
   loop {
     now = await Window.next_frame()
-    if Window.matches_media("(prefers-reduced-motion: reduce)") {
+    is_new_customer = painted?.scene.picture != some(@scene.picture)
+    if is_new_customer or Window.matches_media("(prefers-reduced-motion: reduce)") {
       motion = Motion.at_rest(@scene)
     } else {
       // A hidden tab gets no frames, so a long gap counts as a short one.

@@ -1,7 +1,7 @@
-import test_tabs { BrowserTab, css, open_tab, wait }
+import test_tabs { BrowserTab, css, wait }
 import ../paint/camera { Bounds, Camera }
 import ../playing {
-  click_along, dry, rollers, set_dots_hair, set_dots_left, set_dots_right, set_dots_top,
+  open_salon, click_along, dry, rollers, set_dots_hair, set_dots_left, set_dots_right, set_dots_top,
 }
 import ../rules/curve { Point }
 
@@ -32,16 +32,16 @@ fn seen_at(tab: BrowserTab, point: Point, bounds: Bounds = dots_view) -> Text {
 }
 
 test "the mirror shows the picture until the hair is dried, and then the hair in its place" {
-  tab = open_tab("/")
+  tab = open_salon()
   set_dots_hair(tab)
-  wait(200ms)
+  wait(500ms)
   expect seen_at(tab, left_flip) == "picture" and seen_at(tab, right_flip) == "picture"
   dry(tab)
   expect [left_flip, top_curl, right_flip].map(it => seen_at(tab, it)) == ["hair", "hair", "hair"]
 }
 
 test "a roller that's wound the wrong way swings its lock off the picture" {
-  tab = open_tab("/")
+  tab = open_salon()
   set_dots_left(tab)
   set_dots_right(tab)
   set_dots_top(tab)
@@ -61,7 +61,7 @@ test "a roller that's wound the wrong way swings its lock off the picture" {
 }
 
 test "nothing can be changed under the dryer" {
-  tab = open_tab("/")
+  tab = open_salon()
   tab.click("Dry it")
   click_along(tab, 0, 14, 2.0)
   expect tab.is_disabled("Drying…") and rollers(tab, 0).is_empty()

@@ -34,7 +34,7 @@ pub view Speech() {
 }
 
 fn progress() -> Text {
-  dryings = salon.visit.dryings
+  dryings = Int(salon.visit.dryings)
   if salon.is_finished { return "Made in {dryings.with_noun("drying", "dryings")}" }
   "Drying {dryings + 1} can earn"
 }

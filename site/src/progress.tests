@@ -1,0 +1,92 @@
+import test_tabs { css, role, wait }
+import ./playing {
+  cart, click_along, dry, notes, open_salon, rollers, seat, set_dots_hair, set_dots_left,
+}
+
+with test_tabs
+
+test "a reload keeps the rollers, the marks and the count of dryings" {
+  tab = open_salon()
+  set_dots_left(tab)
+  dry(tab)
+  click_along(tab, 1, 10, 0.5)
+  before = (rollers(tab, 0), rollers(tab, 1), notes(tab))
+  tab.reload()
+  expect (rollers(tab, 0), rollers(tab, 1), notes(tab)) == before
+  expect tab.is_visible("Drying 2 can earn")
+}
+
+test "each customer keeps her own rollers, and the last one seated is there after a reload" {
+  tab = open_salon()
+  set_dots_left(tab)
+  seat(tab, "The Battering Ram")
+  expect cart(tab) == ["Small ×2", "Medium ×2", "Large ×2", "Jumbo ×2"]
+  playing.choose(tab, "Jumbo")
+  tab.reload()
+  expect tab.texts(css("h2")) == ["The Battering Ram"]
+
+  // Dot's cart has no jumbo rollers, so the choice falls to a size that it does have.
+  playing.choose(tab, "Jumbo")
+  seat(tab, "The Big Flip")
+  tab.click("Add a roller to lock A")
+  expect rollers(tab, 0) == [
+    "Large roller on lock A, 5 to 11 cm, 2 quarter turns clockwise",
+    "Large roller on lock A, 11 to 14 cm, 1 quarter turn clockwise",
+  ]
+}
+
+test "changing customers stops the dryer, and it counts for neither" {
+  tab = open_salon()
+  tab.click("Dry it")
+  seat(tab, "The Sweetheart")
+  wait(3s)
+  expect notes(tab).is_empty() and tab.is_visible("Drying 1 can earn")
+  seat(tab, "The Big Flip")
+  expect notes(tab).is_empty() and tab.is_visible("Drying 1 can earn")
+}
+
+test "the book keeps each customer's best stars" {
+  set_time_limit(2m)
+  tab = open_salon()
+  set_dots_hair(tab)
+  dry(tab)
+  tab.click("Set it again")
+  expect rollers(tab, 0).is_empty()
+  dry(tab)
+  set_dots_hair(tab)
+  dry(tab)
+  expect tab.is_visible("Made in 2 dryings")
+
+  tab.click("Next: Valentina")
+  expect tab.texts(css("h2")) == ["The Sweetheart"]
+  tab.click("Customers")
+  expect tab.is_visible("3 of 27 stars")
+  expect tab.name_of(css(".book li:nth-child(1) .stars")) == "3 of 3 stars"
+  expect tab.name_of(css(".book li:nth-child(2) .stars")) == "0 of 3 stars"
+}
+
+test "two tabs don't lose each other's customers" {
+  (one, other) = (open_salon(), open_salon())
+  seat(other, "The Sweetheart")
+  one.click("Add a roller to lock A")
+  other.click("Add a roller to lock B")
+  seat(one, "The Sweetheart")
+  seat(other, "The Big Flip")
+  expect rollers(one, 1).size == 1 and rollers(other, 0).size == 1
+}
+
+test "saved rollers that break the rules are left out" {
+  tab = open_salon()
+  saved = [(0, 2), (0, 3), (0, 13), (7, 0)].map(((lock, start)) => {
+    `{"lock":`
+      + "{lock}"
+      + `,"start":`
+      + "{start}"
+      + `,"size":"large","winding":"clockwise","quarters":1}`
+  })
+
+  tab.store(:local, "set-the-curls", `{"cards":{"Dot":{"rollers":[` + saved.join(",") + "]}}}")
+  tab.reload()
+  expect rollers(tab, 0) == ["Large roller on lock A, 2 to 5 cm, 1 quarter turn clockwise"]
+  expect cart(tab)[2] == "Large ×2"
+}

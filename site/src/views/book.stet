@@ -1,0 +1,53 @@
+// The appointment book, where the player chooses a customer.
+import browser
+import icons { Icon }
+import widgets/dialog
+import ../paint/cameo { paint_cameo }
+import ../progress
+import ../rules/customers { Customer, customers }
+import ../rules/visit { max_stars }
+import ../salon
+import ./speech { Stars }
+
+pub view Book(on.close) {
+  earned = customers.sum(it => progress.best_stars(it.name))
+
+  <dialog.Dialog class="book" aria-label="Appointment book" on.close={on.close()}>
+    <header>
+      <h2>"Appointment book"</h2>
+      <p>"{earned} of {customers.size * max_stars} stars"</p>
+      <button class="icon ghost" aria-label="Close" on.click={on.close()}>
+        <Icon name={icons.x}/>
+      </button>
+    </header>
+    <ul>
+      for customer in customers key customer.name {
+        <li>
+          <Appointment
+            customer={customer}
+            on.choose={
+              salon.seat(customer)
+              on.close()
+            }
+          />
+        </li>
+      }
+    </ul>
+  </dialog.Dialog>
+}
+
+view Appointment(customer: Customer, on.choose) {
+  is_seated = customer.name == salon.customer.name
+
+  <button
+    class="plain appointment"
+    aria-current={is_seated}
+    autofocus={is_seated}
+    on.click={on.choose()}
+  >
+    <canvas aria-hidden="true" on.mount={paint_cameo(element, customer.style)}></canvas>
+    <b>{customer.title}</b>
+    <small>{customer.name}</small>
+    <Stars count={progress.best_stars(customer.name)}/>
+  </button>
+}
