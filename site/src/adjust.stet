@@ -1,7 +1,7 @@
 // The changes that are made by a button or a key, most of them to the selected roller.
 import ./hands
 import ./rules/placing { next_start }
-import ./rules/roller { Quarters, Roller, RollerSize, Winding }
+import ./rules/roller { Quarters, Roller, RollerSize, Winding, max_quarters }
 import ./rules/wording { explain }
 import ./salon
 
@@ -19,6 +19,21 @@ fn change(make_change: fn(edit Roller)) {
 pub fn resize(size: RollerSize) { change(it => it.size = size) }
 pub fn turn(winding: Winding) { change(it => it.winding = winding) }
 pub fn wind(quarters: Quarters) { change(it => it.quarters = quarters) }
+
+pub fn flip() { change(it => it.winding = it.winding.opposite()) }
+
+pub fn wind_by(more: Int) {
+  change(it => it.quarters = (it.quarters + more).clamp(1, max_quarters))
+}
+
+// Goes round the sizes, passing over any that the cart hasn't got or that won't fit.
+pub fn cycle_size() {
+  first = @roller?.size else return
+  for step in 1..RollerSize.all.size {
+    resize(RollerSize.all[(Int(first) + step) % RollerSize.all.size])
+    if @roller?.size != some(first) { return }
+  }
+}
 
 pub fn nudge(is_toward_tip: Bool) {
   index = salon.selected else return
@@ -43,4 +58,8 @@ pub fn correct(lock: Size) {
   }
 
   salon.set(fixed, if correction.fix is :remove(_) { none } else { fixed.rollers.size - 1 })
+}
+
+pub fn remove_all() {
+  if not hands.is_busy { salon.set(salon.visit.style.blank(), none) }
 }

@@ -1,3 +1,4 @@
+import ./commands
 import ./views/bench { Bench }
 import ./views/cart { Cart }
 import ./views/counter { Counter }
@@ -7,7 +8,7 @@ import ./views/speech { Speech }
 import ./views/tools { Tools }
 
 view Page() {
-  <div class="salon light">
+  <div class="salon light" on.keydown={commands.press(event)}>
     <Marquee/>
     <main>
       <div class="chair"><Mirror/><Counter/></div>

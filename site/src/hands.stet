@@ -26,8 +26,10 @@ fn is_stocked(size: RollerSize) -> Bool { salon.setting.cart.stock(size) > 0 }
 // Where in the window a roller is, while it's on its way from the cart to the hair.
 pub var carried_at: (F64, F64)? = none
 
+pub live is_dragging = @drag is not none
+
 // Nothing else may change the rollers during a drag, under the dryer or once the style is made.
-pub live is_busy = @drag is not none or not salon.can_edit
+pub live is_busy = @is_dragging or not salon.can_edit
 
 pub fn choose(size: RollerSize) { @choice = size }
 

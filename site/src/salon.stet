@@ -1,4 +1,5 @@
 // Who is in the chair, and what has been done to their hair.
+import extra/undo { History }
 import ./hands
 import ./progress
 import ./rules/customers { Customer, customers }
@@ -9,6 +10,10 @@ const drying_time = 1700ms
 
 pub var customer = first_customer()
 pub var visit = resumed(@customer)
+
+// The setting as it was before any change that's being previewed, and the ones before that.
+var kept = copy @visit.setting
+var history = History<Setting>.new()
 
 // The index of the roller that the tools work on.
 pub var selected: Size? = none
@@ -21,6 +26,8 @@ pub live verdicts = List.filled_by(@visit.lock_count(), lock => @visit.verdict(l
 pub live is_drying = dry.running
 pub live is_finished = @visit.is_finished()
 pub live can_edit = not @is_drying and not @is_finished
+pub live can_undo = @can_edit and @history.can_undo()
+pub live can_redo = @can_edit and @history.can_redo()
 pub live can_dry = @can_edit and not @visit.is_all_dry()
 
 fn first_customer() -> Customer {
@@ -43,6 +50,8 @@ fn begin(customer: Customer, visit: Visit) {
   dry.stop()
   @customer = customer
   @visit = visit
+  @kept = visit.setting
+  @history.clear()
   select(none)
   save()
 }
@@ -64,12 +73,31 @@ pub fn preview(setting: Setting, selected: Size?) {
   select(selected)
 }
 
-// Keeps whatever has been previewed.
-pub fn keep() { save() }
+// Keeps whatever has been previewed, as one step for Undo.
+pub fn keep() {
+  if @visit.setting == @kept { return }
+  @history.record(replace(edit @kept, @visit.setting))
+  save()
+}
 
 pub fn set(setting: Setting, selected: Size?) {
   preview(setting, selected)
   keep()
+}
+
+pub fn undo() {
+  if not hands.is_busy and @history.undo(edit @kept) { return_to_kept() }
+}
+
+pub fn redo() {
+  if not hands.is_busy and @history.redo(edit @kept) { return_to_kept() }
+}
+
+// The selection stays only if the same rollers are still in.
+fn return_to_kept() {
+  has_same_rollers = @kept.rollers.map(it => it.lock) == @setting.rollers.map(it => it.lock)
+  preview(copy @kept, if has_same_rollers { @selected } else { none })
+  save()
 }
 
 pub fn refuse(reason: Str) { @notice = reason }
@@ -77,7 +105,7 @@ pub fn refuse(reason: Str) { @notice = reason }
 pub action dry() {
   skip if running
 
-  if @visit.is_all_dry() { return }
+  if @visit.is_all_dry() or hands.is_dragging { return }
   select(none)
   await sleep(drying_time)
   @visit.dry()

@@ -25,3 +25,12 @@
   background: white;
   box-shadow: 0 3px 0 var(--ink);
 }
+
+.round { flex: none; width: 48px; padding: 0; }
+.round :global(svg) { width: 20px; height: 20px; }
+
+@media (max-width: 860px) {
+  .counter { gap: 5px; }
+  .big, .quiet { min-height: 40px; font-size: 1rem; }
+  .round { width: 40px; }
+}

@@ -1,20 +1,41 @@
 // The buttons under the mirror.
 import icons { Icon }
-import ../hands
+import ../adjust
 import ../salon
 
 pub view Counter() {
   <div class="counter" tabindex="-1">
-    if salon.is_finished { <Farewell/> } else { <Dryer/> }
+    if salon.is_finished {
+      <Farewell/>
+    } else {
+      <Edits/>
+      <Dryer/>
+    }
   </div>
 }
 
-view Dryer() {
-  <button
-    class="primary big"
-    disabled={not salon.can_dry}
-    on.click={if not hands.is_busy { salon.dry() }}
+view Edits() {
+  <Round label="Undo" disabled={not salon.can_undo} on.click={salon.undo()}>
+    <Icon name={icons.undo_2}/>
+  </Round>
+  <Round label="Redo" disabled={not salon.can_redo} on.click={salon.redo()}>
+    <Icon name={icons.redo_2}/>
+  </Round>
+  <Round
+    label="Take all the rollers out"
+    disabled={not salon.can_edit or salon.setting.rollers.is_empty()}
+    on.click={adjust.remove_all()}
   >
+    <Icon name={icons.shower_head}/>
+  </Round>
+}
+
+view Round(label: Str, children: view(), ...button) {
+  <button class="quiet round" aria-label={label} title={label} ...>children()</button>
+}
+
+view Dryer() {
+  <button class="primary big" disabled={not salon.can_dry} on.click={salon.dry()}>
     <Icon name={icons.wind}/>
     if salon.is_drying { "Drying…" } else { "Dry it" }
   </button>

@@ -1,0 +1,46 @@
+// How to play.
+import icons { Icon }
+import widgets/dialog
+import widgets/shortcuts
+import ../commands
+
+pub view Help(on.close) {
+  <dialog.Dialog class="help" aria-label="How to play" on.close={on.close()}>
+    <header>
+      <h2>"How to play"</h2>
+      <button class="icon ghost" aria-label="Close" on.click={on.close()}>
+        <Icon name={icons.x}/>
+      </button>
+    </header>
+    <div class="columns">
+      <ol class="wide">
+        <li>
+          <b>"Read the picture. "</b>
+          "Follow a dark lock out from its letter, and count the notches to where it starts to "
+          "curl. Each notch is a centimeter."
+        </li>
+        <li>
+          <b>"Put a roller there. "</b>
+          "Pick a size from the cart and press the lock, or drag one over. The picture outlines "
+          "the stretch that it covers."
+        </li>
+        <li>
+          <b>"Wind it. "</b>
+          "Each quarter turn bends the hair by a right angle, and takes from 1 cm on a small "
+          "roller to 4 cm on a jumbo. Clockwise bends to the right as you travel from the root."
+        </li>
+        <li>
+          <b>"Dry it. "</b>
+          "A red ring marks where each lock first strays. Mend that before anything else, since "
+          "every bend swings all the hair beyond it."
+        </li>
+        <li>
+          <b>"Earn stars. "</b>
+          "You get three if the first drying is right, two for the second or third, and one "
+          "after that."
+        </li>
+      </ol>
+      <shortcuts.Sheet commands={commands.commands}/>
+    </div>
+  </dialog.Dialog>
+}
