@@ -18,6 +18,9 @@ var history = History<Setting>.new()
 // The index of the roller that the tools work on.
 pub var selected: Size? = none
 
+// Whether the mirror shows the curls as they're being set.
+pub var is_peeking = false
+
 // Why the latest thing that the player tried was refused.
 pub var notice = ""
 
@@ -52,6 +55,7 @@ fn begin(customer: Customer, visit: Visit) {
   @visit = visit
   @kept = visit.setting
   @history.clear()
+  @is_peeking = false
   select(none)
   save()
 }
@@ -97,6 +101,13 @@ pub fn redo() {
 fn return_to_kept() {
   has_same_rollers = @kept.rollers.map(it => it.lock) == @setting.rollers.map(it => it.lock)
   preview(copy @kept, if has_same_rollers { @selected } else { none })
+  save()
+}
+
+pub fn toggle_peek() {
+  if hands.is_busy { return }
+  @is_peeking = not @is_peeking
+  @visit.peek()
   save()
 }
 

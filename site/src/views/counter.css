@@ -29,8 +29,14 @@
 .round { flex: none; width: 48px; padding: 0; }
 .round :global(svg) { width: 20px; height: 20px; }
 
+.peek { line-height: 1.1; text-align: left; }
+.peek small { display: block; min-width: 5.4em; color: inherit; font-size: 11px; font-weight: 400; }
+.peek[aria-pressed="true"] { background: #ffd95a; }
+
 @media (max-width: 860px) {
   .counter { gap: 5px; }
   .big, .quiet { min-height: 40px; font-size: 1rem; }
-  .round { width: 40px; }
+  .round { width: 38px; }
+  .big, .peek { padding-inline: 10px; }
+  .peek :global(svg) { display: none; }
 }

@@ -1,6 +1,7 @@
 // The buttons under the mirror.
 import icons { Icon }
 import ../adjust
+import ../rules/visit { max_stars }
 import ../salon
 
 pub view Counter() {
@@ -9,6 +10,7 @@ pub view Counter() {
       <Farewell/>
     } else {
       <Edits/>
+      <Peek/>
       <Dryer/>
     }
   </div>
@@ -32,6 +34,25 @@ view Edits() {
 
 view Round(label: Str, children: view(), ...button) {
   <button class="quiet round" aria-label={label} title={label} ...>children()</button>
+}
+
+view Peek() {
+  <button
+    class="quiet peek"
+    aria-label="Peek"
+    aria-describedby="peek-price"
+    aria-pressed={salon.is_peeking}
+    disabled={not salon.can_edit}
+    on.click={salon.toggle_peek()}
+  >
+    <Icon name={icons.eye}/>
+    <span>
+      "Peek"
+      <small id="peek-price">
+        if salon.visit.stars() == max_stars { "costs a star" } else { "free now" }
+      </small>
+    </span>
+  </button>
 }
 
 view Dryer() {

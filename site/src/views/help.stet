@@ -37,7 +37,7 @@ pub view Help(on.close) {
         <li>
           <b>"Earn stars. "</b>
           "You get three if the first drying is right, two for the second or third, and one "
-          "after that."
+          "after that. Peek shows the curls swinging as you work, and limits you to two."
         </li>
       </ol>
       <shortcuts.Sheet commands={commands.commands}/>

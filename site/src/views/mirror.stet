@@ -28,7 +28,7 @@ fn lock_scene(lock: Size) -> LockScene {
   LockScene {
     root: salon.visit.style.roots[lock],
     shape: salon.setting.shape(lock),
-    is_out: salon.visit.is_dry(lock) and not salon.is_drying,
+    is_out: (salon.visit.is_dry(lock) or salon.is_peeking) and not salon.is_drying,
     stray: if salon.verdicts[lock] is :strays(correction) { correction.place } else { none },
   }
 }

@@ -1,4 +1,4 @@
-import test_tabs { BrowserTab, css, wait }
+import test_tabs { BrowserTab, css, role, wait }
 import ../paint/camera { Bounds, Camera }
 import ../playing {
   open_salon, click_along, dry, rollers, set_dots_hair, set_dots_left, set_dots_right, set_dots_top,
@@ -68,4 +68,25 @@ test "nothing can be changed under the dryer" {
   wait(2s)
   click_along(tab, 0, 14, 2.0)
   expect rollers(tab, 0).size == 1
+}
+
+test "a peek shows the curls before they're dry, and costs a star for good" {
+  tab = open_salon()
+  set_dots_hair(tab)
+  expect tab.is_visible("costs a star")
+  tab.click("Peek")
+  wait(3s)
+  expect seen_at(tab, top_curl) == "hair" and playing.notes(tab).is_empty()
+
+  // Sliding the top roller 2 cm toward the root brings its whole curl down with it.
+  click_along(tab, 1, 10, 5.0)
+  for _ in 0..2 { tab.click("Slide toward the root") }
+  wait(3s)
+  expect seen_at(tab, top_curl + Point { y: 2.0 }) == "hair" and seen_at(tab, top_curl) == "picture"
+
+  tab.click("Peek")
+  wait(2s)
+  expect seen_at(tab, left_flip) == "picture"
+  tab.reload()
+  expect tab.is_visible(role(:img, "2 of 3 stars")) and tab.is_visible("free now")
 }
