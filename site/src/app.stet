@@ -1,3 +1,4 @@
+import widgets/toasts
 import ./commands
 import ./views/bench { Bench }
 import ./views/cart { Cart }
@@ -19,5 +20,6 @@ view Page() {
         <Tools/>
       </div>
     </main>
+    <toasts.ToastList/>
   </div>
 }

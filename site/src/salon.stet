@@ -1,9 +1,11 @@
 // Who is in the chair, and what has been done to their hair.
 import extra/undo { History }
 import ./hands
+import ./links
 import ./progress
 import ./rules/customers { Customer, customers }
 import ./rules/setting { Setting }
+import ./rules/studio { model }
 import ./rules/visit { Visit }
 
 const drying_time = 1700ms
@@ -26,25 +28,37 @@ pub var notice = ""
 
 pub live setting = @visit.setting
 pub live verdicts = List.filled_by(@visit.lock_count(), lock => @visit.verdict(lock))
+pub live is_in_studio = @customer.origin == :studio
 pub live is_drying = dry.running
 pub live is_finished = @visit.is_finished()
 pub live can_edit = not @is_drying and not @is_finished
 pub live can_undo = @can_edit and @history.can_undo()
 pub live can_redo = @can_edit and @history.can_redo()
-pub live can_dry = @can_edit and not @visit.is_all_dry()
+pub live can_dry = @can_edit and not @is_in_studio and not @visit.is_all_dry()
+
+// The next customer in the book who has no stars yet, or the model once they've all been served.
+pub live next_customer = {
+  after = customers.find_where(it => it.id() == @customer.id()).map(it => it + 1) else 0
+  in_turn = customers[after..] + customers[..after]
+  in_turn.first_where(it => progress.best_stars(it.id()) == 0) else model
+}
 
 fn first_customer() -> Customer {
-  customers.first_where(it => it.name == progress.last_seated()) else customers[0]
+  if links.linked_customer() is some(guest) { return guest }
+  (customers + [model]).first_where(it => it.id() == progress.last_seated()) else customers[0]
 }
 
 fn resumed(customer: Customer) -> Visit {
-  Visit(customer.style, card: progress.card(customer.name))
+  Visit(customer.style, card: progress.card(customer.id()))
 }
 
-fn save() { progress.save(@customer.name, @visit) }
+fn save() { progress.save(@customer.id(), @visit) }
 
 // Brings a customer to the chair, with the rollers that they were left in.
-pub fn seat(customer: Customer) { begin(customer, resumed(customer)) }
+pub fn seat(customer: Customer) {
+  links.forget_link()
+  begin(customer, resumed(customer))
+}
 
 pub fn start_over() { begin(copy @customer, Visit(@customer.style)) }
 
@@ -58,12 +72,6 @@ fn begin(customer: Customer, visit: Visit) {
   @is_peeking = false
   select(none)
   save()
-}
-
-// The next customer in the book who has no stars yet, going round to the top if need be.
-pub live next_customer: Customer? = {
-  after = customers.find_where(it => it.name == @customer.name).map(it => it + 1) else 0
-  (customers[after..] + customers[..after]).first_where(it => progress.best_stars(it.name) == 0)
 }
 
 pub fn select(index: Size?) {
@@ -116,7 +124,7 @@ pub fn refuse(reason: Str) { @notice = reason }
 pub action dry() {
   skip if running
 
-  if @visit.is_all_dry() or hands.is_dragging { return }
+  if @is_in_studio or @visit.is_all_dry() or hands.is_dragging { return }
   select(none)
   await sleep(drying_time)
   @visit.dry()

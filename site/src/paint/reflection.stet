@@ -28,7 +28,7 @@ pub fn paint_reflection(
   faded(pen, opacity, () => paint_picture(pen, scene))
   paint_locks(pen, scene, motion)
   faded(pen, opacity, () => {
-    for lock, poses in scene.picture { paint_letter(pen, lock, poses[0]) }
+    for index, lock in scene.locks { paint_letter(pen, index, lock.root.pose()) }
     if scene.mood != :dozing { paint_strays(pen, scene, camera) }
   })
 

@@ -17,6 +17,10 @@ pub data Pose { at: Point, heading: F64 }
 
 pub fn toward(heading: F64) -> Point { Point { x: heading.sin(), y: -heading.cos() } }
 
+pub fn Root.pose(self) -> Pose {
+  Pose { at: toward(F64(@around).to_radians()) * scalp_radius, heading: F64(@heading).to_radians() }
+}
+
 // The point that's this far to the right of the hair, as you follow it from the root.
 pub fn Pose.beside(self, distance: F64) -> Point { @at + toward(@heading + pi / 2.0) * distance }
 
@@ -39,8 +43,7 @@ fn Pose.advanced(self, distance: F64, turn: F64) -> Pose {
 // bend swings all the hair beyond it.
 pub fn trace(root: Root, curvatures: [F64]) -> List<Pose> {
   step = 1.0 / F64(steps_per_cm)
-  at = toward(F64(root.around).to_radians()) * scalp_radius
-  var pose = Pose { at, heading: F64(root.heading).to_radians() }
+  var pose = root.pose()
   var poses: List<Pose> = [pose]
   for curvature in curvatures {
     for _ in 0..steps_per_cm {

@@ -7,6 +7,9 @@ import ./style { Style }
 // What a customer looks like. Hair is a hue, a saturation and a lightness.
 pub data Looks { hair: (Int, Int, Int), skin: Text, cape: Text }
 
+// Where a customer came from. One from a link has the link's code.
+pub type Origin = book | studio | link(Text)
+
 pub data Customer {
   name: Text,
   title: Text,
@@ -14,6 +17,12 @@ pub data Customer {
   thanks: Text,
   looks: Looks,
   style: Style,
+  origin: Origin = :book,
+}
+
+// What a customer's rollers and stars are saved under.
+pub fn Customer.id(self) -> Text {
+  if @origin is :link(code) { "link {code}" } else { @name }
 }
 
 type Piece = straight(Int) | curl(RollerSize, Winding, Quarters)

@@ -5,12 +5,13 @@ import widgets/dialog
 import ../paint/cameo { paint_cameo }
 import ../progress
 import ../rules/customers { Customer, customers }
+import ../rules/studio { model }
 import ../rules/visit { max_stars }
 import ../salon
 import ./speech { Stars }
 
 pub view Book(on.close) {
-  earned = customers.sum(it => progress.best_stars(it.name))
+  earned = customers.sum(it => progress.best_stars(it.id()))
 
   <dialog.Dialog class="book" aria-label="Appointment book" on.close={on.close()}>
     <header>
@@ -21,7 +22,7 @@ pub view Book(on.close) {
       </button>
     </header>
     <ul>
-      for customer in customers key customer.name {
+      for customer in customers + [model] key customer.name {
         <li>
           <Appointment
             customer={customer}
@@ -37,7 +38,7 @@ pub view Book(on.close) {
 }
 
 view Appointment(customer: Customer, on.choose) {
-  is_seated = customer.name == salon.customer.name
+  is_seated = customer.id() == salon.customer.id()
 
   <button
     class="plain appointment"
@@ -48,6 +49,10 @@ view Appointment(customer: Customer, on.choose) {
     <canvas aria-hidden="true" on.mount={paint_cameo(element, customer.style)}></canvas>
     <b>{customer.title}</b>
     <small>{customer.name}</small>
-    <Stars count={progress.best_stars(customer.name)}/>
+    if customer.origin == :studio {
+      <small>"Invent one to share"</small>
+    } else {
+      <Stars count={progress.best_stars(customer.id())}/>
+    }
   </button>
 }

@@ -1,6 +1,7 @@
 // The buttons under the mirror.
 import icons { Icon }
 import ../adjust
+import ../links
 import ../rules/visit { max_stars }
 import ../salon
 
@@ -8,6 +9,9 @@ pub view Counter() {
   <div class="counter" tabindex="-1">
     if salon.is_finished {
       <Farewell/>
+    } else if salon.is_in_studio {
+      <Edits/>
+      <Share/>
     } else {
       <Edits/>
       <Peek/>
@@ -62,12 +66,21 @@ view Dryer() {
   </button>
 }
 
+view Share() {
+  <button
+    class="primary big"
+    disabled={salon.setting.rollers.is_empty()}
+    on.click={links.copy_link(salon.setting.rollers)}
+  >
+    <Icon name={icons.link}/>
+    "Copy a link"
+  </button>
+}
+
 view Farewell() {
   <button class="quiet" on.click={salon.start_over()}>"Set it again"</button>
-  if salon.next_customer is some(next) {
-    <button class="primary big" on.click={salon.seat(next)}>
-      "Next: {next.name}"
-      <Icon name={icons.arrow_right}/>
-    </button>
-  }
+  <button class="primary big" on.click={salon.seat(copy salon.next_customer)}>
+    "Next: {salon.next_customer.name}"
+    <Icon name={icons.arrow_right}/>
+  </button>
 }

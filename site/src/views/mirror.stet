@@ -11,7 +11,7 @@ const blink_ms = 140.0
 live scene = Scene {
   looks: salon.customer.looks,
   mood: mood(),
-  picture: salon.visit.style.traces(),
+  picture: if salon.is_in_studio { [] } else { salon.visit.style.traces() },
   shows_picture: not salon.is_finished,
   locks: List.filled_by(salon.visit.lock_count(), lock => lock_scene(lock)),
   rollers: salon.setting.rollers,
@@ -28,7 +28,8 @@ fn lock_scene(lock: Size) -> LockScene {
   LockScene {
     root: salon.visit.style.roots[lock],
     shape: salon.setting.shape(lock),
-    is_out: (salon.visit.is_dry(lock) or salon.is_peeking) and not salon.is_drying,
+    is_out: (salon.visit.is_dry(lock) or salon.is_peeking or salon.is_in_studio)
+      and not salon.is_drying,
     stray: if salon.verdicts[lock] is :strays(correction) { correction.place } else { none },
   }
 }
@@ -63,12 +64,18 @@ fn animate(canvas: HTMLCanvasElement) {
   }
 }
 
+fn description() -> Text {
+  customer = salon.customer
+  has_picture = not salon.is_in_studio and not salon.is_finished
+  "{customer.name} in the mirror, {if has_picture { "with a silhouette of" } else { "wearing" }} {customer.title}"
+}
+
 pub view Mirror() {
   <div class="mirror">
     <canvas
       id="mirror"
       role="img"
-      aria-label="{salon.customer.name} in the mirror, with a silhouette of {salon.customer.title}"
+      aria-label={description()}
       on.mount={await animate(element)}
     ></canvas>
   </div>

@@ -19,10 +19,12 @@ live remark = if salon.is_finished {
 pub view Speech() {
   <section class="speech" aria-label="Customer">
     <h2>{salon.customer.title}</h2>
-    <p class="score">
-      <span>{progress()}</span>
-      <Stars count={salon.visit.stars()}/>
-    </p>
+    if not salon.is_in_studio {
+      <p class="score">
+        <span>{progress()}</span>
+        <Stars count={salon.visit.stars()}/>
+      </p>
+    }
     <p class="remark" role="status">
       <b>"{salon.customer.name}: "</b>
       "“{@remark}”"

@@ -15,13 +15,21 @@ pub view Tools() {
         <Position roller={roller}/>
       </div>
     } else {
-      <p class="hint">
-        "Pick a size from the cart, then press a lock where its curl should begin. "
-        "The notches on the picture are centimeters."
-      </p>
+      <p class="hint">{hint()}</p>
     }
     <p class="refusal" role="alert">{salon.notice}</p>
   </section>
+}
+
+fn hint() -> Text {
+  if salon.is_drying { return "Mind your fingers. The dryer is on." }
+  if salon.is_finished { return "Every lock matches the picture, from root to tip." }
+  if salon.visit.is_all_dry() {
+    return "The red marks show where each lock first strays. Change its rollers, and dry it again."
+  }
+
+  how = "Pick a size from the cart, then press a lock where a curl should begin."
+  if salon.is_in_studio { how } else { "{how} The notches on the picture are centimeters." }
 }
 
 view Sizes(roller: Roller) {
