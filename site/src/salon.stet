@@ -7,6 +7,7 @@ import ./rules/customers { Customer, customers }
 import ./rules/setting { Setting }
 import ./rules/studio { model }
 import ./rules/visit { Visit }
+import ./sound
 
 const drying_time = 1700ms
 
@@ -90,6 +91,7 @@ pub fn keep() {
   if @visit.setting == @kept { return }
   @history.record(replace(edit @kept, @visit.setting))
   save()
+  sound.click()
 }
 
 pub fn set(setting: Setting, selected: Size?) {
@@ -126,7 +128,10 @@ pub action dry() {
 
   if @is_in_studio or @visit.is_all_dry() or hands.is_dragging { return }
   select(none)
+  sound.hum(drying_time)
   await sleep(drying_time)
   @visit.dry()
   save()
+  sound.boing()
+  if @is_finished { sound.fanfare() }
 }

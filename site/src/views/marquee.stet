@@ -1,5 +1,6 @@
 // The shop's sign, and the buttons that aren't about one customer.
 import icons { Icon }
+import ../sound
 import ./book { Book }
 import ./help { Help }
 
@@ -16,6 +17,9 @@ pub view Marquee() {
     <button aria-label="How to play" on.click={@shows_help = true}>
       <Icon name={icons.circle_question_mark}/>
       <span>"How to play"</span>
+    </button>
+    <button aria-label="Sound" title="Sound" aria-pressed={not sound.is_muted} on.click={sound.toggle()}>
+      <Icon name={if sound.is_muted { icons.volume_x } else { icons.volume_2 }}/>
     </button>
   </header>
   if @shows_help { <Help on.close={@shows_help = false}/> }
