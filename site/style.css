@@ -3,11 +3,13 @@
 @palette { color: #c92a62 }
 
 :root {
+  scroll-padding-bottom: 140px;
   --ink: #3a1f47;
   --cream: #fff7ea;
   --rose: #ee7f9f;
   --alarm: #c8202f;
   --leaf: #13704f;
+  --stage-height: clamp(17rem, 100dvh - 84px, 60rem);
   --radius: 10px;
   --font-heading: Georgia, "Liberation Serif", serif;
 }
@@ -44,13 +46,14 @@ body {
   display: grid;
   grid-template-rows: minmax(0, 1fr) auto;
   gap: 14px;
-  height: clamp(20rem, 100dvh - 92px, 60rem);
+  height: var(--stage-height);
 }
 
 .station {
   display: grid;
-  grid-template-columns: minmax(0, 1fr);
+  grid-template: auto auto 1fr auto / minmax(0, 1fr);
   gap: 10px;
+  min-height: var(--stage-height);
 }
 
 dialog {
@@ -64,7 +67,14 @@ dialog header { display: flex; align-items: center; gap: 12px; margin-bottom: 12
 dialog header > * { margin: 0; }
 dialog header h2 { margin-right: auto; font-size: 1.45rem; font-style: italic; }
 
-@media (max-width: 860px) {
+@media (max-width: 860px) and (orientation: portrait) {
+  :root {
+    --stage-height: 45dvh;
+    scroll-padding-top: var(--stage-height);
+  }
+
+  .station { gap: 6px; }
+
   .salon > main {
     display: block;
     padding: 0 10px 16px;
@@ -73,7 +83,6 @@ dialog header h2 { margin-right: auto; font-size: 1.45rem; font-style: italic; }
   .chair {
     top: 0;
     gap: 8px;
-    height: 48dvh;
     margin: 0 -10px;
     padding: 8px 10px;
     background: #fde4e6;

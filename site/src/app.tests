@@ -1,4 +1,4 @@
-import test_tabs { css, role }
+import test_tabs { css, role, wait }
 import ./playing {
   open_salon, cart, click_along, dry, notes, rollers, set_dots_hair, set_dots_left,
 }
@@ -87,4 +87,18 @@ test "a fix that needs a roller from an empty cart changes nothing, and says why
   tab.click("Fix it on lock C")
   expect tab.is_visible("The cart has no large rollers left. Take one out of the hair.")
   expect rollers(tab, 0).size == 3 and rollers(tab, 2).is_empty()
+}
+
+test "the busiest style fits a phone, upright or on its side" {
+  tab = open_salon()
+  playing.seat(tab, "The Stone-Cold Classic")
+  for (width, height) in [(360, 700), (740, 360)] {
+    tab.resize(width, height)
+    tab.click("Add a roller to lock E")
+    wait(1s)
+    expect not tab.overflows_horizontally(css("html"))
+    lock = tab.bounding_box(css("#lock-4"))
+    expect not lock.overlaps(tab.bounding_box(css(".tools")))
+    expect not lock.overlaps(tab.bounding_box(css(".chair")))
+  }
 }

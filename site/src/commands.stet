@@ -11,7 +11,7 @@ pub table Action | label: Str               | keys: Str {
   wind_less      | "A quarter turn less"    | "down"
   flip           | "Wind the other way"     | "f"
   next_size      | "Swap for the next size" | "s"
-  take_out       | "Take the roller out"    | "backspace"
+  take_out       | "Take it out"            | "backspace"
   let_go         | "Let go of the roller"   | "escape"
   dry            | "Dry it"                 | "d"
   undo           | "Undo"                   | "mod+z"

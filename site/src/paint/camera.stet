@@ -23,12 +23,19 @@ pub fn bounds_around(locks: [List<Pose>]) -> Bounds {
 }
 
 // The scale is in pixels to the centimeter, and the origin is the pixel at the middle of the head.
-pub data Camera { scale: F64, origin: Point }
+pub data Camera { scale: F64, origin: Point, size: Point }
 
 pub fn Camera.fitting(bounds: Bounds, width: F64, height: F64) -> Camera {
   scale = min(width / (bounds.right - bounds.left), height / (bounds.bottom - bounds.top))
   middle = Point { x: bounds.left + bounds.right, y: bounds.top + bounds.bottom } / 2.0
-  Camera { scale, origin: Point { x: width, y: height } / 2.0 - middle * scale }
+  size = Point { x: width, y: height }
+  Camera { scale, origin: size / 2.0 - middle * scale, size }
 }
 
 pub fn Camera.pixel(self, point: Point) -> Point { @origin + point * @scale }
+
+// Whether a point is on the canvas, with this many pixels to spare.
+pub fn Camera.shows(self, point: Point, spare: F64) -> Bool {
+  at = @pixel(point)
+  spare <= at.x <= @size.x - spare and spare <= at.y <= @size.y - spare
+}

@@ -1,5 +1,5 @@
 // How the mirror gets from one scene to the next. Everything that moves hangs on a spring.
-import ../rules/curve { curvatures, trace }
+import ../rules/curve { curvatures }
 import ./camera { Bounds, bounds_around }
 import ./scene { Scene }
 
@@ -61,8 +61,7 @@ pub fn Motion.at_rest(scene: Scene) -> Motion {
 
 // The camera pulls back for a lock that has gone wide of the picture.
 fn edges_of(scene: Scene) -> List<F64> {
-  hair = scene.locks.filter(it => it.is_out).map(it => trace(it.root, curvatures(it.shape)))
-  bounds = bounds_around(scene.picture + hair)
+  bounds = bounds_around(scene.traces())
   [bounds.left, bounds.top, bounds.right, bounds.bottom]
 }
 

@@ -1,16 +1,14 @@
 // Everything in the mirror, from back to front.
 import browser
-import ../rules/curve { Pose, steps_per_cm, toward, trace }
+import ../rules/curve { Pose, toward, trace }
 import ../rules/wording { letter }
-import ./camera { Camera }
 import ./hair { paint_lock, paint_measure, paint_silhouette, paint_stretch }
+import ./marks { paint_strays }
 import ./motion { Motion }
-import ./pen { Pen, begin, circle, cream, fill, ink, line_through, stroke, write }
+import ./pen { Pen, begin, circle, cream, fill, ink, stroke, write }
 import ./portrait { paint_portrait }
 import ./props { paint_confetti, paint_curlers, paint_hood }
 import ./scene { Scene }
-
-const alarm = "#c8202f"
 
 pub fn paint_reflection(
   canvas: HTMLCanvasElement,
@@ -74,36 +72,4 @@ fn paint_letter(pen: Pen, lock: Size, root: Pose) {
   fill(pen, cream)
   stroke(pen, ink, 0.09)
   write(pen, letter(lock), center, 0.68, ink)
-}
-
-// Each mark is a ring where the lock leaves the picture, with a tag on the side that's away from
-// the picture's curl. Tags keep their size on the screen, however far the camera pulls back.
-fn paint_strays(pen: Pen, scene: Scene, camera: Camera) {
-  pixel = 1.0 / camera.scale
-  for index, lock in scene.locks {
-    place = lock.stray else continue
-    here = scene.picture[index][place * steps_per_cm]
-    turns_right = scene.picture[index][place * steps_per_cm + 1].heading > here.heading
-    side = if turns_right { -1.0 } else { 1.0 }
-    tag = here.beside(side * (0.9 + 22.0 * pixel))
-
-    for (color, width) in [("white", 6.5), (alarm, 3.5)] {
-      circle(pen, here.at, 0.9)
-      stroke(pen, color, width * pixel)
-    }
-
-    line_through(pen, [here.beside(side * 0.9), tag])
-    stroke(pen, alarm, 3.0 * pixel)
-    pen.begin_path()
-    pen.round_rect(
-      tag.x - 22.0 * pixel,
-      tag.y - 10.0 * pixel,
-      44.0 * pixel,
-      20.0 * pixel,
-      10.0 * pixel,
-    )
-    fill(pen, alarm)
-    stroke(pen, "white", 1.5 * pixel)
-    write(pen, "{place} cm", tag, 11.0 * pixel, "white")
-  }
 }

@@ -1,5 +1,5 @@
 // What the mirror should show.
-import ../rules/curve { Pose, Root }
+import ../rules/curve { Pose, Root, curvatures, trace }
 import ../rules/customers { Looks }
 import ../rules/roller { Bend, Roller }
 
@@ -15,4 +15,9 @@ pub data Scene {
   locks: List<LockScene>,
   rollers: List<Roller>,
   selected: Size?,
+}
+
+// The picture's locks, and the real ones that are out, where they'll come to rest.
+pub fn Scene.traces(self) -> List<List<Pose>> {
+  @picture + @locks.filter(it => it.is_out).map(it => trace(it.root, curvatures(it.shape)))
 }

@@ -12,6 +12,8 @@ pub data Root { around: Int, heading: Int }
 pub data Point { x: F64 = 0.0, y: F64 = 0.0 }
 pub Point is vector
 
+pub fn Point.distance_to(self, other: Point) -> F64 { (@x - other.x).hypot(@y - other.y) }
+
 // The heading is in radians, clockwise from straight up.
 pub data Pose { at: Point, heading: F64 }
 

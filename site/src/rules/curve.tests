@@ -1,7 +1,5 @@
 const crown = Root { around: 0, heading: 0 }
 
-fn distance(a: Point, b: Point) -> F64 { (a.x - b.x).hypot(a.y - b.y) }
-
 fn tip(shape: [Bend]) -> Point {
   trace(crown, curvatures(shape))[shape.size * steps_per_cm].at
 }
@@ -10,25 +8,25 @@ test "a quarter turn goes round a quarter of a circle, the way that it's wound" 
   // 2 cm is a quarter of a circle whose radius is 1.2732 cm.
   right = List.filled(2, Bend.curl(:medium, :clockwise))
   left = List.filled(2, Bend.curl(:medium, :counterclockwise))
-  expect distance(tip(right), Point { x: 1.2732, y: -4.3732 }) < 0.001
-  expect distance(tip(left), Point { x: -1.2732, y: -4.3732 }) < 0.001
+  expect tip(right).distance_to(Point { x: 1.2732, y: -4.3732 }) < 0.001
+  expect tip(left).distance_to(Point { x: -1.2732, y: -4.3732 }) < 0.001
 }
 
 test "four quarter turns come back to where they began" {
-  expect distance(tip(List.filled(16, Bend.curl(:jumbo, :clockwise))), tip([])) < 0.001
+  expect tip(List.filled(16, Bend.curl(:jumbo, :clockwise))).distance_to(tip([])) < 0.001
 }
 
 test "a bend at the root swings the rest of the lock" {
   rest = List.filled(10, Bend.straight)
-  expect distance(tip([Bend.straight] + rest), Point { y: -14.1 }) < 0.001
-  expect distance(tip([Bend.curl(:small, :clockwise)] + rest), Point { x: 10.6366, y: -3.7366 })
+  expect tip([Bend.straight] + rest).distance_to(Point { y: -14.1 }) < 0.001
+  expect tip([Bend.curl(:small, :clockwise)] + rest).distance_to(Point { x: 10.6366, y: -3.7366 })
     < 0.001
 }
 
 test "a lock is drawn at its own length" (shape: List<Bend>) {
   poses = trace(crown, curvatures(shape))
   var length = 0.0
-  for i in 1..poses.size { length += distance(poses[i - 1].at, poses[i].at) }
+  for i in 1..poses.size { length += poses[i - 1].at.distance_to(poses[i].at) }
 
   // The steps cut corners, by 0.3% on the smallest roller.
   expect F64(shape.size) * 0.997 <= length <= F64(shape.size) + 0.000001

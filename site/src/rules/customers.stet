@@ -161,7 +161,7 @@ pub const customers: List<Customer> = [
     title: "The Loop-the-Loop",
     request: "Make it so that people have to be this tall to look at it.",
     thanks: "Again! Again!",
-    looks: Looks { hair: (4, 84, 60), skin: "#fbd9c4", cape: "#35a7c2" },
+    looks: Looks { hair: (178, 64, 48), skin: "#fbd9c4", cape: "#ef6f5a" },
     style: design(
       Cart { small: 2, medium: 4, large: 3, jumbo: 1 },
       tress(-70, -90, [

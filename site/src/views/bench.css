@@ -1,5 +1,6 @@
 .bench {
   display: grid;
+  align-content: space-evenly;
   gap: 2px;
   padding: 8px 10px 8px 12px;
   border: 2px solid var(--ink);
@@ -81,15 +82,25 @@
   color: var(--ink);
   background-image:
     linear-gradient(#fff8, transparent 40% 65%, #3a1f4730),
-    linear-gradient(90deg, #3a1f4744 1px, transparent 1px);
-  background-size: 100% 100%, calc(100% / var(--quarters)) 100%;
+    linear-gradient(90deg, #3a1f4799 1.5px, transparent 1.5px),
+    radial-gradient(circle, #3a1f4738 1.5px, transparent 2px);
+  background-size: 100% 100%, calc(100% / var(--quarters)) 100%, 8px 8px;
+  background-position: 0 0, 0 0, center;
+  opacity: 1;
   background-origin: border-box;
   translate: 0 -50%;
   cursor: grab;
   transition: left 90ms, width 120ms, height 120ms;
 }
 
-.roller :global(svg) { width: min(16px, 100%); }
+.roller :global(svg) {
+  width: min(22px, 100%);
+  height: auto;
+  padding: min(3px, 8%);
+  border-radius: 50%;
+  background: white;
+  stroke-width: 2.6;
+}
 
 .roller[aria-pressed="true"] {
   z-index: 1;
@@ -114,8 +125,9 @@
   min-height: 22px;
   height: auto;
   padding-block: 0;
-  border-color: var(--alarm);
   color: var(--alarm);
+  background: white;
+  box-shadow: inset 0 0 0 1px;
 }
 
 .right .letter { color: white; background: var(--leaf); }

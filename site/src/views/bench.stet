@@ -10,6 +10,16 @@ import ./tools { WindingIcon }
 
 live longest = salon.setting.lengths.max() else 1
 
+// On a small screen, the tools may open over the very lock that they're for.
+task reveal_selected_lock {
+  run while not hands.is_dragging
+  restart on salon.selected, adjust.roller?.lock
+
+  roller = adjust.roller else return
+  await next_draw()
+  Window.scroll_into_view("lock-{roller.lock}")
+}
+
 pub view Bench() {
   (hue, saturation, lightness) = salon.customer.looks.hair
 

@@ -32,7 +32,7 @@ view Edits() {
     disabled={not salon.can_edit or salon.setting.rollers.is_empty()}
     on.click={adjust.remove_all()}
   >
-    <Icon name={icons.shower_head}/>
+    <Icon name={icons.eraser}/>
   </Round>
 }
 
@@ -79,7 +79,7 @@ view Share() {
 
 view Farewell() {
   <button class="quiet" on.click={salon.start_over()}>"Set it again"</button>
-  <button class="primary big" on.click={salon.seat(copy salon.next_customer)}>
+  <button class="primary big" autofocus on.click={salon.seat(copy salon.next_customer)}>
     "Next: {salon.next_customer.name}"
     <Icon name={icons.arrow_right}/>
   </button>

@@ -18,7 +18,12 @@ pub view Marquee() {
       <Icon name={icons.circle_question_mark}/>
       <span>"How to play"</span>
     </button>
-    <button aria-label="Sound" title="Sound" aria-pressed={not sound.is_muted} on.click={sound.toggle()}>
+    <button
+      aria-label="Sound"
+      title="Sound"
+      aria-pressed={not sound.is_muted}
+      on.click={sound.toggle()}
+    >
       <Icon name={if sound.is_muted { icons.volume_x } else { icons.volume_2 }}/>
     </button>
   </header>

@@ -66,3 +66,10 @@ button[aria-pressed="true"] { border-color: var(--ink); color: white; background
 .hint { margin: 0; text-align: center; text-wrap: balance; }
 .refusal { margin: 0; color: var(--alarm); font-size: 13px; font-weight: 600; text-align: center; }
 .refusal:not(:empty) { margin-top: 6px; }
+
+@media (max-width: 860px) {
+  .tools { min-height: 0; padding: 4px 10px 6px; font-size: 13px; }
+  .controls { display: grid; grid-template-columns: auto auto; }
+  legend { margin: 0; font-size: 11px; line-height: 1.3; }
+  button { width: 42px; height: 34px; }
+}

@@ -29,7 +29,7 @@ fn hint() -> Text {
   }
 
   how = "Pick a size from the cart, then press a lock where a curl should begin."
-  if salon.is_in_studio { how } else { "{how} The notches on the picture are centimeters." }
+  if salon.is_in_studio { how } else { "The dark picture is the hairdo to make, and its notches are centimeters. {how}" }
 }
 
 view Sizes(roller: Roller) {
