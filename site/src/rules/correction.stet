@@ -42,6 +42,21 @@ pub fn correct(setting: Setting, lock: Size, picture: [Bend]) -> Correction? {
       and every earlier in 0..it.place { setting.bend_at(lock, earlier) == picture[earlier] }
   }
 
+  // The fix changes the roller that's on that bend, or puts one there.
+  claim if result is some(it) {
+    (it.fix.index() is some(index) and setting.rollers[index].holds(lock, it.place))
+      or (it.fix.roller() is some(roller) and roller.holds(lock, it.place))
+  }
+
+  // It never tells the player to put a wrong curl there, or to touch another lock.
+  claim if result is some(it) and it.fix.roller() is some(roller) {
+    roller.lock == lock and (not roller.holds(lock, it.place) or roller.bend() == it.wanted)
+  }
+
+  claim if result is some(it) and it.fix.index() is some(index) {
+    setting.rollers[index].lock == lock
+  }
+
   shape = setting.shape(lock)
   place = try first_stray(shape, picture)
   fix = match setting.roller_at(lock, place) {

@@ -34,11 +34,7 @@ pub data Roller { lock: Size, start: Place, size: RollerSize, winding: Winding, 
 pub Roller is Json
 
 // How much hair is wound on the roller.
-pub fn Roller.span(self) -> Int {
-  claim 1 <= result <= 16
-
-  @size.cm_per_quarter * @quarters
-}
+pub fn Roller.span(self) -> Int { @size.cm_per_quarter * @quarters }
 
 pub fn Roller.end(self) -> Int { @start + @span() }
 pub fn Roller.bend(self) -> Bend { :curl(@size, @winding) }

@@ -29,7 +29,11 @@ fn hint() -> Text {
   }
 
   how = "Pick a size from the cart, then press a lock where a curl should begin."
-  if salon.is_in_studio { how } else { "The dark picture is the hairdo to make, and its notches are centimeters. {how}" }
+  if salon.is_in_studio {
+    how
+  } else {
+    "The dark picture is the hairdo to make, and its notches are centimeters. {how}"
+  }
 }
 
 view Sizes(roller: Roller) {
