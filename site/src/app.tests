@@ -102,3 +102,8 @@ test "the busiest style fits a phone, upright or on its side" {
     expect not lock.overlaps(tab.bounding_box(css(".chair")))
   }
 }
+
+test "clicking and typing at random never breaks the page" {
+  set_time_limit(3m)
+  open_salon().run_random_steps(120)
+}

@@ -2,6 +2,7 @@ import test_tabs { css, role, wait }
 import ./playing {
   cart, click_along, dry, notes, open_salon, rollers, seat, set_dots_hair, set_dots_left,
 }
+import ./rules/customers { customers }
 
 with test_tabs
 
@@ -89,4 +90,17 @@ test "saved rollers that break the rules are left out" {
   tab.reload()
   expect rollers(tab, 0) == ["Large roller on lock A, 2 to 5 cm, 1 quarter turn clockwise"]
   expect cart(tab)[2] == "Large ×2"
+}
+
+test "the next customer is the next one without stars, and then the model" {
+  tab = open_salon()
+  set_dots_hair(tab)
+  dry(tab)
+  tab.store(:local, "set-the-curls", `{"stars":{"Dot":3,"Valentina":1}}`)
+  expect tab.is_visible("Next: Beatrix")
+
+  everyone = customers.map(it => "\"{it.name}\":2").join(",")
+  tab.store(:local, "set-the-curls", `{"stars":{` + everyone + "}}")
+  tab.click("Next: Kiki")
+  expect tab.texts(css("h2")) == ["Your Own Creation"]
 }

@@ -34,9 +34,11 @@ pub fn paint_stretch(pen: Pen, poses: [Pose], roller: Roller, is_selected: Bool)
   (first, last) = (roller.start * steps_per_cm, roller.end() * steps_per_cm)
   line_through(pen, strand(poses, -1.0)[first..=last] + strand(poses, 1.0)[first..=last].reversed())
   pen.close_path()
+
+  // The two digits that are added to the color are its opacity.
+  fill(pen, roller.size.color + if is_selected { "55" } else { "22" })
   stroke(pen, ink, if is_selected { 0.4 } else { 0.26 })
   stroke(pen, roller.size.color, if is_selected { 0.26 } else { 0.14 })
-  fill(pen, roller.size.color + if is_selected { "55" } else { "22" })
 }
 
 // A notch at each centimeter and a number at every fifth, to match the ruler on the bench.

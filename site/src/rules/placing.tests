@@ -35,3 +35,22 @@ test "a nudge hops over a neighbor, and stops at the ends" {
   setting.change(0, large(2))
   expect next_start(setting, 0, true) == 8
 }
+
+// The page adds each roller with one clockwise quarter turn, and the player then winds it.
+test "any setting can be reached by placing each roller and then winding it" (
+  rollers: List<Roller>,
+) {
+  empty = Setting([30, 17], Cart { small: 3, medium: 3, large: 2, jumbo: 1 })
+  var wanted = copy empty, made = copy empty
+  for roller in rollers {
+    wanted.add(Roller { ..roller, lock: roller.lock % 2 }) catch _ { continue }
+  }
+
+  for index, roller in wanted.rollers {
+    put_near(edit made, none, Roller { ..roller, winding: :clockwise, quarters: 1 }, roller.start)
+    expect made.rollers[index].start == roller.start
+    made.change(index, roller)
+  }
+
+  expect made == wanted
+}

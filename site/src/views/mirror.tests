@@ -90,3 +90,23 @@ test "a peek shows the curls before they're dry, and costs a star for good" {
   tab.reload()
   expect tab.is_visible(role(:img, "2 of 3 stars")) and tab.is_visible("free now")
 }
+
+test "the picture outlines a roller's stretch in that roller's color" {
+  tab = open_salon()
+  playing.choose(tab, "Medium")
+  click_along(tab, 1, 10, 1.5)
+  wait(1s)
+
+  // The top lock runs straight up from 3.1 cm, and its edge is about 0.62 cm from its middle.
+  expect [0.5, 2.0, 3.5].map(cm => seen_at(tab, Point { x: 0.62, y: -3.1 - cm }) == "127 211 247")
+    == [false, true, false]
+}
+
+test "with reduced motion, the curls are simply there when the dryer lifts" {
+  tab = open_salon()
+  tab.set_reduced_motion(true)
+  set_dots_hair(tab)
+  tab.click("Dry it")
+  wait(2100ms)
+  expect seen_at(tab, left_flip) == "hair"
+}
