@@ -39,3 +39,13 @@ test "a roller can't be wound onto its neighbor or past the tip, and the page sa
   tab.click("Small")
   expect not tab.has_text(css(".tools"), "Another roller is in the way")
 }
+
+test "the arrow on a roller points the way that it's wound" {
+  // A clockwise arrow has its head at the top right of the icon, which is 24 units wide.
+  clockwise_head = css(".roller path[d*='M21 3']")
+  tab = open_salon()
+  tab.click("Add a roller to lock A")
+  expect tab.count(clockwise_head) == 1
+  tab.click("Counterclockwise")
+  expect tab.count(clockwise_head) == 0
+}

@@ -16,11 +16,11 @@ const left_flip = Point { x: -8.81, y: 0.19 }
 const right_flip = Point { x: 8.81, y: 0.19 }
 const top_curl = Point { x: 2.45, y: -7.59 }
 
-// What's in the mirror at a point that's given in centimeters from the middle of the head.
-fn seen_at(tab: BrowserTab, point: Point, bounds: Bounds = dots_view) -> Text {
-  box = tab.bounding_box(css("#mirror"))
-  pixel = Camera.fitting(bounds, box.width, box.height).pixel(point)
-  color = tab.color_at(css("#mirror"), pixel.x, pixel.y)
+// What's on a canvas at a point that's given in centimeters from the middle of the head.
+fn seen_at(tab: BrowserTab, point: Point, canvas: Str = "#mirror") -> Text {
+  box = tab.bounding_box(css(canvas))
+  pixel = Camera.fitting(dots_view, box.width, box.height).pixel(point)
+  color = tab.color_at(css(canvas), pixel.x, pixel.y)
   if color.a == 0 { return "glass" }
   if (color.r, color.g, color.b) == (200, 32, 47) { return "mark" }
   if color.r > 180 and color.b < 130 and color.r > color.g + 60 { return "hair" }
@@ -109,4 +109,24 @@ test "with reduced motion, the curls are simply there when the dryer lifts" {
   tab.click("Dry it")
   wait(2100ms)
   expect seen_at(tab, left_flip) == "hair"
+}
+
+test "a peek doesn't carry over to the next customer" {
+  tab = open_salon()
+  playing.seat(tab, "The Sweetheart")
+  tab.click("Peek")
+  playing.seat(tab, "The Big Flip")
+  wait(2s)
+  expect seen_at(tab, Point { y: -4.6 }) == "picture" and tab.is_visible("costs a star")
+}
+
+test "the book has the same picture as the mirror" {
+  tab = open_salon()
+  tab.click("Customers")
+  wait(1s)
+  other_side = Point { ..top_curl, x: -top_curl.x }
+  seen = [left_flip, top_curl, right_flip, other_side].map(
+    it => seen_at(tab, it, canvas: ".book li:first-child canvas")
+  )
+  expect seen == ["picture", "picture", "picture", "glass"]
 }
