@@ -1,4 +1,4 @@
-import test_tabs { css, role }
+import test_tabs { css, role, wait }
 import ./playing { open_salon, cart, click_along, rollers }
 
 with test_tabs
@@ -48,4 +48,12 @@ test "the arrow on a roller points the way that it's wound" {
   expect tab.count(clockwise_head) == 1
   tab.click("Counterclockwise")
   expect tab.count(clockwise_head) == 0
+}
+
+test "a button that has only an icon says what it does" {
+  tab = open_salon()
+  tab.click("Add a roller to lock A")
+  tab.hover("Take it out")
+  wait(1s)
+  expect tab.texts(role(:tooltip)) == ["Take it out"]
 }

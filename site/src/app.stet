@@ -1,4 +1,5 @@
 import widgets/toasts
+import widgets/tooltips
 import ./commands
 import ./views/bench { Bench }
 import ./views/cart { Cart }
@@ -21,5 +22,6 @@ view Page() {
       </div>
     </main>
     <toasts.ToastList/>
+    <tooltips.Tooltips/>
   </div>
 }

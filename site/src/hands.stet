@@ -55,7 +55,8 @@ fn place(take before: Setting, index: Size?, roller: Roller, aim: Int) {
   salon.preview(setting, index else before.rollers.size)
 }
 
-fn can_start(event: PointerEvent) -> Bool { event.button == 0 and not @is_busy }
+// On a Mac, a press with Ctrl opens a menu, and the button's release is never reported.
+fn can_start(event: PointerEvent) -> Bool { event.button == 0 and not event.ctrl and not @is_busy }
 
 fn start(event: PointerEvent, index: Size?, roller: Roller, grip: F64) {
   @drag = Drag { pointer: event.id, before: salon.setting, index, roller, grip }
@@ -74,6 +75,7 @@ pub fn press_lock(event: PointerEvent, lock: Size) {
 pub fn press_cart(event: PointerEvent, size: RollerSize) {
   if not can_start(event) { return }
   choose(size)
+  salon.select(none)
   start(event, none, fresh_roller(0), F64(size.cm_per_quarter) / 2.0)
 }
 

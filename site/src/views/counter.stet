@@ -37,7 +37,7 @@ view Edits() {
 }
 
 view Round(label: Str, children: view(), ...button) {
-  <button class="quiet round" aria-label={label} title={label} ...>children()</button>
+  <button class="quiet round" aria-label={label} data-tip={label} ...>children()</button>
 }
 
 view Peek() {

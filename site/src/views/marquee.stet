@@ -20,7 +20,7 @@ pub view Marquee() {
     </button>
     <button
       aria-label="Sound"
-      title="Sound"
+      data-tip="Sound"
       aria-pressed={not sound.is_muted}
       on.click={sound.toggle()}
     >

@@ -67,7 +67,8 @@ fn animate(canvas: HTMLCanvasElement) {
 fn description() -> Text {
   customer = salon.customer
   has_picture = not salon.is_in_studio and not salon.is_finished
-  "{customer.name} in the mirror, {if has_picture { "with a silhouette of" } else { "wearing" }} {customer.title}"
+  relation = if has_picture { "with a silhouette of" } else { "wearing" }
+  "{customer.name} in the mirror, {relation} {customer.title}"
 }
 
 pub view Mirror() {

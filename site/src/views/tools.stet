@@ -43,7 +43,7 @@ view Sizes(roller: Roller) {
       if salon.setting.cart.stock(size) > 0 {
         <button
           aria-label={size.label}
-          title={size.label}
+          data-tip={size.label}
           aria-pressed={roller.size == size}
           on.click={adjust.resize(size)}
         >
@@ -64,7 +64,7 @@ view Windings(roller: Roller) {
     for winding in Winding.all {
       <button
         aria-label={winding.label}
-        title={winding.label}
+        data-tip={winding.label}
         aria-pressed={roller.winding == winding}
         on.click={adjust.turn(winding)}
       >
@@ -105,19 +105,19 @@ view Position(roller: Roller) {
     <legend>"Lock {letter(roller.lock)}, {roller.start} to {roller.end()} cm"</legend>
     <button
       aria-label="Slide toward the root"
-      title="Slide toward the root"
+      data-tip="Slide toward the root"
       on.click={adjust.nudge(false)}
     >
       <Icon name={icons.chevron_left}/>
     </button>
     <button
       aria-label="Slide toward the tip"
-      title="Slide toward the tip"
+      data-tip="Slide toward the tip"
       on.click={adjust.nudge(true)}
     >
       <Icon name={icons.chevron_right}/>
     </button>
-    <button aria-label="Take it out" title="Take it out" on.click={adjust.remove()}>
+    <button aria-label="Take it out" data-tip="Take it out" on.click={adjust.remove()}>
       <Icon name={icons.trash_2}/>
     </button>
   </fieldset>
