@@ -36,7 +36,7 @@ These are proved, for any locks, cart and rollers. The claims are in site/src/ru
 
 | Rule | What's proved | Where |
 |-|-|-|
-| Each lock keeps its whole-number length | A lock's shape has one bend for each centimeter, every roller is wholly on its lock, and the player's locks always have the picture's lengths. | setting.stet, visit.stet |
+| Each lock keeps its whole-number length | A lock's shape has one bend for each centimeter, and every roller is wholly on its lock. That the page hands a visit only locks of the picture's lengths, and the same cart, is checked on every call. | setting.stet, visit.stet |
 | No stretch of hair is on two rollers | No setting can have two rollers on one centimeter, or more of a size than its cart holds. A new roller is refused only if it would break one of those rules or hang off its lock. | setting.stet |
 | The correction concerns the first stray bend | Every dry lock that's wrong has a correction. It names a bend that's wrong in the lock as it is now, and every bend nearer the root is right. Its fix changes the roller on that bend or puts one there, and never puts the wrong curl there. | correction.stet, visit.stet |
 | Every pictured style can be made from the cart | For any style, including one from a link, there are rollers that can be put into the straight locks one at a time, with none refused, and that give the picture's shape. | style.stet |

@@ -99,7 +99,8 @@ pub fn Visit.verdict(self, lock: Size) -> Verdict {
 
   // The correction is for the first stray bend of the lock as it is now.
   claim if result is :strays(it) {
-    it.lock == lock
+    correct(@setting, lock, picture) == some(it)
+      and it.lock == lock
       and shape[it.place] != picture[it.place]
       and every earlier in 0..it.place { shape[earlier] == picture[earlier] }
   }
