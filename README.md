@@ -44,6 +44,7 @@ These are proved, for any locks, cart and rollers. The claims are in site/src/ru
 
 These are only tested:
 
+- That working out a correction never panics. The claims above are about calls that return.
 - That following the corrections spoils no earlier bend and ends at the picture, and their wording.
 - The geometry: that a lock is drawn at its own length, and that a bend swings the rest of it.
 - What the mirror and the bench show. Tests read back positions and sample pixels, for the first
