@@ -45,5 +45,8 @@ pub fn Roller.holds(self, lock: Int, place: Int) -> Bool {
 }
 
 pub fn Roller.is_clear_of(self, other: Roller) -> Bool {
+  // Two rollers are clear just when no centimeter is on both.
+  claim result == not any place in @start..@end() { other.holds(@lock, place) }
+
   @lock != other.lock or @end() <= other.start or other.end() <= @start
 }

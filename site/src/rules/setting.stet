@@ -31,6 +31,17 @@ pub type Setting {
   // Every roller came from the cart.
   claim every size: RollerSize { @rollers.count(it => it.size == size) <= @cart.stock(size) }
 
+// The same three rules, for rollers that aren't in the hair yet.
+pub spec fn keeps_the_rules(lengths: [Length], cart: Cart, rollers: [Roller]) -> Bool {
+  (every roller in rollers {
+    roller.lock < lengths.size and roller.end() <= lengths[roller.lock]
+  })
+    and (every i in 0..rollers.size {
+      every j in 0..rollers.size { i == j or rollers[i].is_clear_of(rollers[j]) }
+    })
+    and every size: RollerSize { rollers.count(it => it.size == size) <= cart.stock(size) }
+}
+
 pub fn Setting.new(lengths: [Length], cart: Cart) -> Setting {
   claim result.lengths == lengths and result.cart == cart and result.rollers.is_empty()
 
@@ -59,6 +70,11 @@ pub fn Setting.add(edit self, roller: Roller) {
   claim if fails { identical(self, old self) } else { @rollers == old @rollers + [roller] }
   claim @has_same_kit(old self)
 
+  // The reason that it gives is true.
+  claim if fails Refusal.none_left(size) { size == roller.size and @left_on_cart(size) == 0 }
+  claim if fails Refusal.past_the_tip { not @is_long_enough(roller) }
+  claim if fails Refusal.in_the_way { @rollers.any(it => not it.is_clear_of(roller)) }
+
   if @left_on_cart(roller.size) == 0 { fail Refusal.none_left(roller.size) }
   if not @is_long_enough(roller) { fail Refusal.past_the_tip }
   if not @rollers.all(it => it.is_clear_of(roller)) { fail Refusal.in_the_way }
@@ -68,10 +84,22 @@ pub fn Setting.add(edit self, roller: Roller) {
 // Puts `roller` in place of the one at `index`, which is how one is slid, wound or swapped.
 pub fn Setting.change(edit self, index: Size, roller: Roller) {
   require index < @rollers.size
-  claim if fails { identical(self, old self) } else { @rollers[index] == roller }
-  claim @rollers.size == old @rollers.size
-  claim every i in 0..@rollers.size { i == index or @rollers[i] == (old @rollers)[i] }
+  spec wanted = (old @rollers).with_item_at(index, roller)
+
+  // It accepts every change that keeps the rules, and no other.
+  claim succeeds == keeps_the_rules(@lengths, @cart, wanted)
+  claim if fails { identical(self, old self) } else { @rollers == wanted }
   claim @has_same_kit(old self)
+
+  // The reason that it gives is true.
+  claim if fails Refusal.none_left(size) {
+    size == roller.size and wanted.count(it => it.size == size) > @cart.stock(size)
+  }
+
+  claim if fails Refusal.past_the_tip { not @is_long_enough(roller) }
+  claim if fails Refusal.in_the_way {
+    any i in 0..@rollers.size { i != index and not @rollers[i].is_clear_of(roller) }
+  }
 
   if roller.size != @rollers[index].size and @left_on_cart(roller.size) == 0 {
     fail Refusal.none_left(roller.size)
