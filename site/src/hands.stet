@@ -33,9 +33,7 @@ pub live is_busy = @is_dragging or not salon.can_edit
 
 pub fn choose(size: RollerSize) { @choice = size }
 
-fn fresh_roller(lock: Size) -> Roller {
-  Roller { lock, start: 0, size: @chosen_size, winding: :clockwise, quarters: 1 }
-}
+fn fresh_roller(lock: Size) -> Roller { Roller.fresh(lock, @chosen_size) }
 
 // Adds a roller just past the lock's last one, for those who use a keyboard.
 pub fn add_to(lock: Size) {

@@ -33,6 +33,11 @@ pub data Roller { lock: Size, start: Place, size: RollerSize, winding: Winding, 
 
 pub Roller is Json
 
+// A roller as it comes off the cart.
+pub fn Roller.fresh(lock: Size, size: RollerSize) -> Roller {
+  Roller { lock, start: 0, size, winding: :clockwise, quarters: 1 }
+}
+
 // How much hair is wound on the roller.
 pub fn Roller.span(self) -> Int { @size.cm_per_quarter * @quarters }
 
