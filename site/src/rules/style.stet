@@ -12,6 +12,10 @@ pub type Style { pub readonly roots: List<Root>, recipe: Setting }
 pub fn Style.new(roots: [Root], recipe: Setting) -> Style {
   require roots.size == recipe.lengths.size
 
+  // The picture is the shape of that very setting.
+  claim result.roots == roots and result.suits(recipe)
+  claim every lock in 0..roots.size { result.shape(lock) == recipe.shape(lock) }
+
   Style { roots, recipe }
 }
 

@@ -24,6 +24,12 @@ pub type Visit {
   // Whatever the player does, the locks have the picture's lengths and the cart is the same cart.
   claim @style.suits(@setting)
   claim if @dried is some(dried) { @style.suits(dried) }
+  // The picture never changes, and no drying or peek is taken back.
+  claim every method {
+    @style == old @style and @dryings >= old @dryings and (@has_peeked or not old @has_peeked)
+  }
+  // Only the dryer dries.
+  claim every method except [dry] { @dried == old @dried }
 
 // A visit as it's saved. It may have been edited by hand, so its rollers aren't trusted to fit.
 pub data Card {
@@ -36,6 +42,12 @@ pub data Card {
 pub Card is Json
 
 pub fn Visit.new(style: Style, card: Card = Card {}) -> Visit {
+  claim result.style == style and result.dryings == card.dryings
+  claim result.has_peeked == card.has_peeked
+
+  // Nothing is dry unless the card says that it was dried.
+  claim (result.dried is none) == (card.dried is none)
+
   Visit {
     style,
     setting: style.set_with(card.rollers),
@@ -57,20 +69,35 @@ pub fn Visit.card(self) -> Card {
 pub fn Visit.set(edit self, setting: Setting) {
   require @style.suits(setting)
 
+  // The hair is just as the player set it, and setting it dries nothing.
+  claim identical(self, Visit { ..old self, setting })
+
   @setting = setting
 }
 
-pub fn Visit.peek(edit self) { @has_peeked = true }
+pub fn Visit.peek(edit self) {
+  claim identical(self, Visit { ..old self, has_peeked: true })
+
+  @has_peeked = true
+}
 
 pub fn Visit.lock_count(self) -> Size { @setting.lengths.size }
 
 pub fn Visit.is_dry(self, lock: Size) -> Bool {
   require lock < @lock_count()
 
+  // A lock is dry just when every centimeter of it is curled as it was under the dryer.
+  claim result
+    == (@dried is some(dried) and every place in 0..@setting.lengths[lock] {
+      @setting.bend_at(lock, place) == dried.bend_at(lock, place)
+    })
+
   @dried is some(dried) and dried.shape(lock) == @setting.shape(lock)
 }
 
 pub fn Visit.is_all_dry(self) -> Bool {
+  claim result == (@dried is not none and every lock in 0..@lock_count() { @is_dry(lock) })
+
   for lock in 0..@lock_count() {
     if not @is_dry(lock) { return false }
   }
@@ -80,6 +107,11 @@ pub fn Visit.is_all_dry(self) -> Bool {
 
 // Drying hair that's already dry shows nothing new, so it isn't counted.
 pub fn Visit.dry(edit self) {
+  // It dries the hair that's in the chair, and changes neither a roller nor the picture.
+  claim identical(self, Visit { ..old self, dried: @setting, dryings: @dryings })
+  claim @is_all_dry()
+  claim @dryings == min(old @dryings + Int(not (old self).is_all_dry()), u32.max_value())
+
   if not @is_all_dry() { @dryings = @dryings.saturating_add(1) }
   @dried = @setting
 }
@@ -96,6 +128,12 @@ pub fn Visit.verdict(self, lock: Size) -> Verdict {
 
   // A dry lock always gets an answer.
   claim if @is_dry(lock) { result != :wet }
+
+  // A correction stays for as long as the lock first strays where it did under the dryer.
+  claim (result is :strays(_))
+    == (@dried is some(dried)
+      and shape != picture
+      and first_stray(shape, picture) == first_stray(dried.shape(lock), picture))
 
   // The correction is for the first stray bend of the lock as it is now.
   claim if result is :strays(it) {
@@ -121,6 +159,13 @@ pub fn Visit.is_finished(self) -> Bool {
     @is_dry(lock) and @setting.shape(lock) == @style.shape(lock)
   }
 
+  // Nobody wins unless the dryer has seen the pictured hairdo.
+  claim if result {
+    every lock in 0..@lock_count() {
+      @dried is some(dried) and dried.shape(lock) == @style.shape(lock)
+    }
+  }
+
   for lock in 0..@lock_count() {
     if @verdict(lock) != :right { return false }
   }
@@ -128,8 +173,24 @@ pub fn Visit.is_finished(self) -> Bool {
   true
 }
 
+// A whole turn, as the player sees it. The page never calls this. It's here for its claim, which is
+// that whatever came before, a hairdo that's set and dried wins just when it's the pictured one.
+pub fn Visit.wins_with(self, setting: Setting) -> Bool {
+  require @style.suits(setting)
+  claim result == every lock in 0..@lock_count() { setting.shape(lock) == @style.shape(lock) }
+
+  var visit = copy self
+  visit.set(setting)
+  visit.dry()
+  visit.is_finished()
+}
+
 // The stars that the visit has earned, or else those that it earns if the next drying is right.
 pub fn Visit.stars(self) -> Stars {
+  claim if @is_finished() {
+    (result == 3) == (@dryings <= 1 and not @has_peeked) and (result == 1) == (@dryings > 3)
+  }
+
   dryings = if @is_finished() { Int(@dryings) } else { Int(@dryings) + 1 }
   if dryings > dryings_for_two_stars { return 1 }
   if dryings > 1 or @has_peeked { 2 } else { max_stars }
