@@ -59,6 +59,19 @@ test "a fix clears its way, and is refused when the cart has run out" {
   expect Fix.add(wanted).applied_to(Setting([20], Cart {})) fails Refusal.none_left(:medium)
 }
 
+test "a fix leaves in the rollers that touch its own, are far beyond it, or are on another lock" {
+  wanted = roller(4, :medium, 1)
+  bystanders = [
+    roller(3, :small, 1),
+    roller(6, :small, 1),
+    roller(19, :small, 1),
+    Roller { ..wanted, lock: 1 },
+  ]
+  var setting = Setting([20, 20], plenty)
+  for it in bystanders { setting.add(it) }
+  expect Fix.add(wanted).applied_to(setting).rollers == bystanders[..] + [wanted]
+}
+
 // Follows the corrections, and expects each to mend its bend without spoiling any before it.
 fn follow_all(edit setting: Setting, lock: Size, picture: [Bend]) {
   while correct(setting, lock, picture) is some(correction) {
