@@ -1,4 +1,5 @@
 // Finding where a lock first strays from the picture, and what to do about it.
+import ./quarters { has_whole_quarters }
 import ./roller { Bend, Quarters, Roller, max_quarters }
 import ./setting { Setting }
 
@@ -29,6 +30,9 @@ pub fn first_stray(shape: [Bend], picture: [Bend]) -> Size? {
 
 pub fn correct(setting: Setting, lock: Size, picture: [Bend]) -> Correction? {
   require lock < setting.lengths.size and picture.size == setting.lengths[lock]
+  proved require has_whole_quarters(picture)
+  claim never panics
+  claim terminates
 
   // There's a correction just when the lock is wrong.
   claim (result is none) == (setting.shape(lock) == picture)
@@ -59,6 +63,13 @@ pub fn correct(setting: Setting, lock: Size, picture: [Bend]) -> Correction? {
 
   shape = setting.shape(lock)
   place = try first_stray(shape, picture)
+
+  // The lock strays between quarter turns, so there's a whole one on either side for a roller.
+  proof quarters.rollers_turn_whole_quarters(setting, lock)
+  proof quarters.parts_between_quarters(shape, picture, place)
+  proof quarters.quarters_follow_rollers(setting, lock, place)
+  proof quarters.curls_for_a_quarter(picture, place)
+
   fix = match setting.roller_at(lock, place) {
     some(index) => fix_curl(setting.rollers[index], index, place, picture)
     none => fix_straight(setting, pictured_roller(lock, place, picture))

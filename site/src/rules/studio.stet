@@ -24,6 +24,9 @@ pub const model = Customer {
 // The model again, bringing a picture of the style in a link. A code is refused unless its rollers
 // all go in, so a link can't ask for the impossible.
 pub fn guest(code: Str) -> Customer? {
+  claim never panics
+  claim terminates
+
   Customer {
     ..model,
     title: "A Friend's Dare",

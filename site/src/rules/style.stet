@@ -1,6 +1,7 @@
 // The hairdos that customers bring pictures of.
 import ./curve { Pose, Root, curvatures, trace }
 import ./placing { put_near }
+import ./quarters
 import ./roller { Bend, Roller }
 import ./setting { Setting }
 
@@ -43,7 +44,9 @@ pub fn Style.suits(self, setting: Setting) -> Bool { setting.has_same_kit(@recip
 // One lock of the picture.
 pub fn Style.shape(self, lock: Size) -> List<Bend> {
   require lock < @roots.size
+  claim quarters.has_whole_quarters(result)
 
+  proof quarters.rollers_turn_whole_quarters(@recipe, lock)
   @recipe.shape(lock)
 }
 

@@ -120,6 +120,8 @@ pub fn Visit.dry(edit self) {
 // strays. After that it would be out of date, and only the dryer can give another.
 pub fn Visit.verdict(self, lock: Size) -> Verdict {
   require lock < @lock_count()
+  claim never panics
+  claim terminates
   spec shape = @setting.shape(lock)
   spec picture = @style.shape(lock)
 
@@ -154,6 +156,9 @@ pub fn Visit.verdict(self, lock: Size) -> Verdict {
 }
 
 pub fn Visit.is_finished(self) -> Bool {
+  claim never panics
+  claim terminates
+
   // Nobody leaves with the wrong hair, and nobody with the right hair is kept waiting.
   claim result == every lock in 0..@lock_count() {
     @is_dry(lock) and @setting.shape(lock) == @style.shape(lock)
