@@ -1,7 +1,7 @@
 // Finding where a lock first strays from the picture, and what to do about it.
 import ./quarters { has_whole_quarters }
 import ./roller { Bend, Quarters, Roller, max_quarters }
-import ./setting { Setting }
+import ./setting { Refusal, Setting }
 
 // Each names a roller by its index in the setting.
 pub type Fix =
@@ -59,6 +59,25 @@ pub fn correct(setting: Setting, lock: Size, picture: [Bend]) -> Correction? {
 
   claim if result is some(it) and it.fix.index() is some(index) {
     setting.rollers[index].lock == lock
+  }
+
+  // Its roller fits on the lock, and straight hair always gets one.
+  claim if result is some(it) and it.fix.roller() is some(roller) { setting.is_long_enough(roller) }
+  claim if result is some(it) and it.found == :straight {
+    it.fix.roller() is some(roller) and roller.holds(lock, it.place)
+  }
+
+  // Hair nearer the root is on the fix's roller just when it's on the one that the fix names, and
+  // it's curled the same way.
+  claim if result is some(it) {
+    if it.fix.index() is some(index) and setting.rollers[index].start < it.place {
+      it.fix.roller() is some(roller)
+        and roller == Roller { ..setting.rollers[index], quarters: roller.quarters }
+        and setting.rollers[index].end() >= it.place
+        and roller.end() >= it.place
+    } else {
+      if it.fix.roller() is some(roller) { roller.start >= it.place }
+    }
   }
 
   shape = setting.shape(lock)
@@ -168,6 +187,10 @@ pub fn Fix.applied_to(self, setting: Setting) -> Setting {
         and @spared(setting).count(it => it.size == roller.size) < setting.cart.stock(roller.size)
     }
 
+  claim if fails and @roller() is some(roller) and setting.is_long_enough(roller) {
+    (fails Refusal.none_left(_)) and setting.left_on_cart(roller.size) == 0
+  }
+
   // It takes out no roller but the one that it names, and those that are in its way.
   claim if succeeds {
     every i, other in setting.rollers {
@@ -177,11 +200,20 @@ pub fn Fix.applied_to(self, setting: Setting) -> Setting {
     }
   }
 
-  var fixed = setting
+  // It puts in no roller but its own.
+  claim if succeeds {
+    every other in result.rollers {
+      @roller() == some(other)
+        or any i in 0..setting.rollers.size { @index() != some(i) and setting.rollers[i] == other }
+    }
+  }
+
+  var fixed = copy setting
   if @index() is some(index) { fixed.remove(index) }
   roller = @roller() else return fixed
   while fixed.rollers.find_where(it => not it.is_clear_of(roller)) is some(index) {
     invariant fixed.rollers.filter(it => it.is_clear_of(roller)) == @spared(setting)
+    invariant fixed.left_on_cart(roller.size) >= setting.left_on_cart(roller.size)
 
     fixed.remove(index)
   }

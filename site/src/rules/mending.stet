@@ -1,0 +1,86 @@
+// Where the corrections lead. The page never calls this file, which is here for its claims.
+import ./correction { correct }
+import ./quarters { has_whole_quarters }
+import ./roller { Bend }
+import ./setting { Refusal, Setting }
+
+// Works out a lock's correction and carries it out, as Dry it and then Fix it do.
+pub fn mend(setting: Setting, lock: Size, picture: [Bend]) -> Setting {
+  require lock < setting.lengths.size and picture.size == setting.lengths[lock]
+  proved require has_whole_quarters(picture)
+  claim never panics
+  claim terminates
+  claim if succeeds { result.has_same_kit(setting) }
+
+  // It's refused only for want of a roller.
+  claim if fails { fails Refusal.none_left(_) }
+  claim if fails {
+    correct(setting, lock, picture) is some(it)
+      and it.fix.roller() is some(roller)
+      and setting.left_on_cart(roller.size) == 0
+  }
+
+  // It spoils no bend nearer the root.
+  claim if succeeds and correct(setting, lock, picture) is some(it) {
+    every earlier in 0..it.place { result.bend_at(lock, earlier) == picture[earlier] }
+  }
+
+  // It mends the stray bend, or else takes a wrong curl off it, so that the next fix mends it.
+  claim if succeeds and correct(setting, lock, picture) is some(it) {
+    bend = result.bend_at(lock, it.place)
+    bend == it.wanted or (bend == :straight and it.found != :straight)
+  }
+
+  // The other locks keep their rollers.
+  claim if succeeds {
+    (every other in setting.rollers { other.lock == lock or result.rollers.has(other) })
+      and every other in result.rollers { other.lock == lock or setting.rollers.has(other) }
+  }
+
+  correction = correct(setting, lock, picture) else return setting
+  fixed = correction.fix.applied_to(setting)
+  prove if correction.fix.roller() is some(roller) { fixed.rollers.has(roller) }
+  prove every earlier in 0..correction.place {
+    fixed.bend_at(lock, earlier) == setting.bend_at(lock, earlier)
+  } by {
+    if setting.roller_at(lock, earlier) is some(i) {
+      if correction.fix.index() == some(i) {
+        prove correction.fix.roller() is some(roller) and roller.holds(lock, earlier)
+      } else {
+        prove if correction.fix.roller() is some(roller) { setting.rollers[i].is_clear_of(roller) }
+        prove fixed.rollers.has(setting.rollers[i])
+      }
+    } else {
+      prove every other in fixed.rollers { not other.holds(lock, earlier) }
+    }
+  }
+
+  fixed
+}
+
+// Follows a lock's corrections until there are none.
+pub fn follow(setting: Setting, lock: Size, picture: [Bend]) -> Setting {
+  require lock < setting.lengths.size and picture.size == setting.lengths[lock]
+  proved require has_whole_quarters(picture)
+
+  // They never go round in circles. They end at the picture, unless the cart runs out first.
+  claim never panics
+  claim terminates
+  claim if succeeds { result.shape(lock) == picture } else { fails Refusal.none_left(_) }
+
+  var followed = setting
+  while correct(followed, lock, picture) is not none {
+    invariant followed.has_same_kit(setting)
+    decreases fixes_left(followed, lock, picture)
+
+    followed = mend(followed, lock, picture)
+  }
+
+  followed
+}
+
+// Each centimeter from the first stray bend on takes at most two fixes, or one if it's straight.
+spec fn fixes_left(setting: Setting, lock: Size, picture: [Bend]) -> Int {
+  correction = correct(setting, lock, picture) else return 0
+  2 * (picture.size - correction.place) - Int(correction.found == :straight)
+}

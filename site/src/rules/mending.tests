@@ -1,0 +1,20 @@
+import ./roller { Roller }
+import ./studio { encode, guest, model }
+
+// The proofs allow for the cart running out, which it mustn't if the player only presses Fix it.
+test "corrections lead from straight hair to a link's style, with just its cart" (
+  rollers: List<Roller>,
+  are_alike: Bool,
+) {
+  // Rollers that are alike run together into long curls, and use up their size.
+  invented = model.style.set_with(rollers.map(it => {
+    roller = Roller { ..it, lock: it.lock % 5, start: it.start % 20 }
+    if are_alike { Roller { ..roller, size: :small, winding: :clockwise } } else { roller }
+  }))
+
+  if invented.rollers.is_empty() { return }
+  style = guest(encode(invented.rollers))?.style else panic("the studio's link was refused")
+  var setting = style.blank()
+  for lock in 0..5 { setting = follow(setting, lock, style.shape(lock)) }
+  for lock in 0..5 { expect setting.shape(lock) == invented.shape(lock) }
+}
