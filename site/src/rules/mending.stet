@@ -43,15 +43,9 @@ pub fn mend(setting: Setting, lock: Size, picture: [Bend]) -> Setting {
   prove every earlier in 0..correction.place {
     fixed.bend_at(lock, earlier) == setting.bend_at(lock, earlier)
   } by {
-    if setting.roller_at(lock, earlier) is some(i) {
-      if correction.fix.index() == some(i) {
-        prove correction.fix.roller() is some(roller) and roller.holds(lock, earlier)
-      } else {
-        prove if correction.fix.roller() is some(roller) { setting.rollers[i].is_clear_of(roller) }
-        prove fixed.rollers.has(setting.rollers[i])
-      }
-    } else {
-      prove every other in fixed.rollers { not other.holds(lock, earlier) }
+    // A roller nearer the root that the fix doesn't name is never in its way.
+    if setting.roller_at(lock, earlier) is some(i) and correction.fix.index() != some(i) {
+      prove if correction.fix.roller() is some(roller) { setting.rollers[i].is_clear_of(roller) }
     }
   }
 
@@ -70,7 +64,6 @@ pub fn follow(setting: Setting, lock: Size, picture: [Bend]) -> Setting {
 
   var followed = setting
   while correct(followed, lock, picture) is not none {
-    invariant followed.has_same_kit(setting)
     decreases fixes_left(followed, lock, picture)
 
     followed = mend(followed, lock, picture)

@@ -49,6 +49,7 @@ pub proof fn parts_between_quarters(shape: [Bend], picture: [Bend], place: Size)
   require shape[..place] == picture[..place] and shape[place] != picture[place]
   claim left_of_quarter(shape, place) == 0 and left_of_quarter(picture, place) == 0
 
+  // They've turned alike so far, so an unfinished quarter would go on in both.
   prove every earlier in 0..=place {
     left_of_quarter(shape, earlier) == left_of_quarter(picture, earlier)
   }
