@@ -1,5 +1,6 @@
 // Steps that the page tests share.
 import test_tabs { BrowserTab, css, open_tab, wait }
+import ./rules/roller { Roller }
 
 // Few frames make for quick tests, and the springs end up in the same place.
 pub fn open_salon(address: Str = "/") -> BrowserTab {
@@ -26,6 +27,14 @@ pub fn click_along(tab: BrowserTab, lock: Int, length: Int, cm: F64) {
 }
 
 pub fn choose(tab: BrowserTab, size: Str) { tab.click(css(".tray", showing: size)) }
+
+// Takes a roller from the cart, puts it on its lock of this length, and winds it.
+pub fn put_in(tab: BrowserTab, roller: Roller, length: Int) {
+  choose(tab, roller.size.label)
+  click_along(tab, roller.lock, length, F64(roller.start) + 0.5)
+  tab.click(roller.quarters.with_noun("quarter turn", "quarter turns"))
+  tab.click(roller.winding.label)
+}
 
 pub fn cart(tab: BrowserTab) -> List<Text> { tab.texts(css(".tray b")) }
 

@@ -1,0 +1,113 @@
+// Every style, as it's seen in the mirror and made at the bench.
+import test_tabs { BrowserTab, TestColor, role, wait }
+import ../playing { dry, notes, open_salon, put_in, seat }
+import ../rules/curve { Point }
+import ../rules/customers { Customer, customers }
+import ../rules/studio { guest }
+import ./sketch { Glass, Sketch, sketch }
+
+with test_tabs
+
+// This has a curl at a root, one at a tip, one that takes two rollers, and a lock with none.
+const dare = "000c0151048804c805850c3d108d"
+
+const everyone = customers + [guest(dare) else panic("the dare's code is damaged")]
+const titles = everyone.map(it => it.title)
+
+fn bringing(title: Str) -> Customer {
+  everyone.first_where(it => it.title == title) else panic("nobody brings that style")
+}
+
+fn open_for(customer: Customer) -> BrowserTab {
+  if customer.origin is :link(code) { return open_salon(address: "/?style={code}") }
+  tab = open_salon()
+  seat(tab, customer.title)
+  tab
+}
+
+fn picture_of(customer: Customer) -> List<Sketch> {
+  sketch(customer.style.roots, customer.style.make())
+}
+
+fn is_picture(color: TestColor) -> Bool { color == TestColor { r: 58, g: 31, b: 71, a: 255 } }
+
+// Hair has lighter and darker streaks, which all have its hue.
+fn is_hair(color: TestColor, customer: Customer) -> Bool {
+  (r, g, b) = (F64(color.r), F64(color.g), F64(color.b))
+  hue = (1.732 * (g - b)).atan2(2.0 * r - g - b).to_degrees()
+  color.a == 255
+    and ((hue - F64(customer.looks.hair.0) + 180.0).floor_mod(360.0) - 180.0).abs() < 5.0
+}
+
+// Whether another lock, or a distant part of this one, comes within `reach` of a point on it.
+fn is_crossed(locks: [Sketch], lock: Int, cm: F64, reach: F64) -> Bool {
+  point = locks[lock].at(cm)
+  for index, other in locks {
+    for tenths, it in other.points() {
+      is_elsewhere = index != lock or (F64(tenths) / 10.0 - cm).abs() > 1.5
+      if is_elsewhere and it.distance_to(point) < reach { return true }
+    }
+  }
+
+  false
+}
+
+// Expects bare glass on both sides of each lock and just past its tip, away from the customer.
+fn expect_nothing_else(glass: Glass, locks: [Sketch]) {
+  hair = locks.flat_map(it => it.points())
+  for lock in locks {
+    beside = [-0.9, 0.9].flat_map(
+      aside => List.filled_by(lock.length, cm => lock.at(F64(cm), aside: aside))
+    )
+    for point in beside + [lock.at(F64(lock.length) + 0.85)] {
+      is_on_customer = point.distance_to(Point {}) < 4.0 or point.y > 3.0
+      if is_on_customer or hair.any(it => it.distance_to(point) < 0.8) { continue }
+      expect glass.color(point).a == 0
+    }
+  }
+}
+
+// At three pixels to one, the middle of a thin line is clear of its blurred edges.
+fn look_closely(tab: BrowserTab, locks: [Sketch]) -> Glass {
+  tab.set_reduced_motion(true)
+  tab.resize(1280, 800, pixel_ratio: 3.0)
+  wait(1s)
+  Glass.showing(tab, locks)
+}
+
+test "each picture follows its style from root to tip" {
+  set_time_limit(2m)
+  customer = bringing(each(titles))
+  locks = picture_of(customer)
+  glass = look_closely(open_for(customer), locks)
+  expect_nothing_else(glass, locks)
+  for index, lock in locks {
+    // Halfway between the notches, except where a crossing lock may have one.
+    for cm in List.filled_by(lock.length, it => F64(it) + 0.5) {
+      if not is_crossed(locks, index, cm, 0.6) { expect is_picture(glass.color(lock.at(cm))) }
+    }
+  }
+}
+
+test "each style can be made by hand, and dries into its picture" {
+  set_time_limit(2m)
+  customer = bringing(each(titles))
+  locks = picture_of(customer)
+  tab = open_for(customer)
+  for lock in locks {
+    for roller in lock.rollers { put_in(tab, roller, lock.length) }
+  }
+
+  dry(tab)
+  expect notes(tab) == List.filled(locks.size, "Just like the picture.")
+  expect tab.is_visible("Made in 1 drying") and tab.is_visible(role(:img, "3 of 3 stars"))
+
+  wait(2s)  // The confetti has to land.
+  glass = Glass.showing(tab, locks)
+  expect_nothing_else(glass, locks)
+  for lock in locks {
+    for cm in 0..lock.length {
+      expect is_hair(glass.color(lock.at(F64(cm) + 0.5)), customer)
+    }
+  }
+}
