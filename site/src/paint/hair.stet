@@ -8,6 +8,7 @@ import ./pen { Pen, circle, cream, fill, ink, line_through, stroke, write }
 import ./portrait { hair_color }
 
 const root_half_width = 0.66
+const number_spacing = 1.0
 
 // A lock narrows gently, and comes to a point in its last centimeter.
 fn half_width(step: Int, last_step: Int) -> F64 {
@@ -41,18 +42,26 @@ pub fn paint_stretch(pen: Pen, poses: [Pose], roller: Roller, is_selected: Bool)
   stroke(pen, roller.size.color, if is_selected { 0.26 } else { 0.14 })
 }
 
-// A notch at each centimeter and a number at every fifth, to match the ruler on the bench.
-pub fn paint_measure(pen: Pen, poses: [Pose]) {
-  for cm in 1..poses.size / steps_per_cm {
-    pose = poses[cm * steps_per_cm]
-    if cm % 5 == 0 {
-      circle(pen, pose.at, 0.44)
-      fill(pen, ink)
-      write(pen, "{cm}", pose.at, 0.62, cream)
-    } else {
-      line_through(pen, [pose.beside(-0.2), pose.beside(0.2)])
-      stroke(pen, "#b99bc7", 0.08)
+// A notch at each centimeter and a number at every fifth, to match the ruler on the bench. Where
+// hair crosses, numbers go over notches, and one that would run into another is left as a notch.
+pub fn paint_measure(pen: Pen, picture: [List<Pose>]) {
+  var numbers = List<(Int, Point)>()
+  for poses in picture {
+    for cm in 1..poses.size / steps_per_cm {
+      pose = poses[cm * steps_per_cm]
+      if cm % 5 == 0 and numbers.all(((_, at)) => at.distance_to(pose.at) > number_spacing) {
+        numbers.push((cm, pose.at))
+      } else {
+        line_through(pen, [pose.beside(-0.2), pose.beside(0.2)])
+        stroke(pen, "#b99bc7", 0.08)
+      }
     }
+  }
+
+  for (cm, at) in numbers {
+    circle(pen, at, 0.44)
+    fill(pen, ink)
+    write(pen, "{cm}", at, 0.62, cream)
   }
 }
 

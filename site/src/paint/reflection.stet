@@ -47,7 +47,7 @@ fn paint_picture(pen: Pen, scene: Scene) {
     paint_stretch(pen, scene.picture[roller.lock], roller, scene.selected == some(index))
   }
 
-  for poses in scene.picture { paint_measure(pen, poses) }
+  paint_measure(pen, scene.picture)
 }
 
 // A lock springs out by growing from its root.

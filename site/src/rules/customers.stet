@@ -93,7 +93,7 @@ pub const customers: List<Customer> = [
     looks: Looks { hair: (340, 88, 66), skin: "#c98a5e", cape: "#f4b63f" },
     style: design(
       Cart { small: 2, medium: 2, large: 1, jumbo: 2 },
-      pair(6, 45, [:straight(6), left(:jumbo, 2), :straight(2)])
+      pair(13, 45, [:straight(6), left(:jumbo, 2), :straight(2)])
         + pair(85, 120, [:straight(4), left(:medium, 3)]),
     ),
   },

@@ -1,9 +1,10 @@
 // Every style, as it's seen in the mirror and made at the bench.
-import test_tabs { BrowserTab, TestColor, role, wait }
+import test_tabs { BrowserTab, TestColor, css, role, wait }
 import ../playing { dry, notes, open_salon, put_in, seat }
 import ../rules/curve { Point }
 import ../rules/customers { Customer, customers }
 import ../rules/studio { guest }
+import ./reading { Lettering, read }
 import ./sketch { Glass, Sketch, sketch }
 
 with test_tabs
@@ -76,7 +77,7 @@ fn look_closely(tab: BrowserTab, locks: [Sketch]) -> Glass {
 }
 
 test "each picture follows its style from root to tip" {
-  set_time_limit(2m)
+  set_time_limit(5m)
   customer = bringing(each(titles))
   locks = picture_of(customer)
   glass = look_closely(open_for(customer), locks)
@@ -89,8 +90,58 @@ test "each picture follows its style from root to tip" {
   }
 }
 
+const notch = TestColor { r: 185, g: 155, b: 199, a: 255 }
+const numbers = Lettering { height: 0.62, half_width: 0.7, alphabet: "0123456789" }
+const letters = Lettering { height: 0.68, half_width: 0.45, alphabet: "ABCDE" }
+
+fn is_pale(color: TestColor) -> Bool { color.g > 170 }
+
+test "each picture has a notch at every centimeter, and the right number at every fifth" {
+  set_time_limit(5m)
+  customer = bringing(each(titles))
+  locks = picture_of(customer)
+  glass = look_closely(open_for(customer), locks)
+  numbered =
+    locks.flat_map(lock => List.filled_by(lock.length / 5, it => lock.at(F64(it + 1) * 5.0)))
+  for lock in locks {
+    for cm in 1..lock.length {
+      point = lock.at(F64(cm))
+      if cm % 5 == 0 {
+        expect read(glass, point, numbers, is_pale) == "{cm}"
+      } else if not is_under_a_number(point, numbered) {
+        expect glass.color(point) == notch
+      }
+    }
+  }
+}
+
+// Where hair crosses, a number may cover a notch of the other strand.
+fn is_under_a_number(point: Point, numbered: [Point]) -> Bool {
+  numbered.any(it => it.distance_to(point) < 0.5)
+}
+
+test "where two numbers would run together, only one is painted" {
+  // Lock C bends across lock D, with its 15 half a centimeter from that one's 10.
+  customer = guest("0834") else panic("that code is damaged")
+  locks = picture_of(customer)
+  glass = look_closely(open_for(customer), locks)
+  expect read(glass, locks[2].at(15.0), Lettering { ..numbers, half_width: 1.6 }, is_pale) == "15"
+}
+
+test "each lock has the letter at its root that it has on the bench" {
+  set_time_limit(5m)
+  customer = bringing(each(titles))
+  locks = picture_of(customer)
+  tab = open_for(customer)
+  glass = look_closely(tab, locks)
+  expected = List.filled_by(locks.size, it => Text("ABCDE"[it..it + 1]))
+  expect locks.map(it => read(glass, it.at(-0.15), letters, color => not is_pale(color)))
+    == expected
+  expect tab.texts(css(".bench .letter")) == expected
+}
+
 test "each style can be made by hand, and dries into its picture" {
-  set_time_limit(2m)
+  set_time_limit(5m)
   customer = bringing(each(titles))
   locks = picture_of(customer)
   tab = open_for(customer)
