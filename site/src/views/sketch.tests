@@ -64,7 +64,7 @@ test "the sketch agrees with a lock that was worked out by hand" {
 }
 
 // The mirror of an open page. `origin` is the pixel at the middle of the head.
-pub data Glass { tab: BrowserTab, origin: Point, pixels_per_cm: F64 }
+pub data Glass { tab: BrowserTab, size: Point, origin: Point, pixels_per_cm: F64 }
 
 // The mirror is filled by the head and shoulders and these locks, with 1.7 cm round the locks.
 pub fn Glass.showing(tab: BrowserTab, locks: [Sketch]) -> Glass {
@@ -79,11 +79,13 @@ pub fn Glass.showing(tab: BrowserTab, locks: [Sketch]) -> Glass {
   box = tab.bounding_box(css("#mirror"))
   pixels_per_cm = min(box.width / (right - left), box.height / (bottom - top))
   middle = Point { x: left + right, y: top + bottom } / 2.0
-  origin = Point { x: box.width, y: box.height } / 2.0 - middle * pixels_per_cm
-  Glass { tab, origin, pixels_per_cm }
+  size = Point { x: box.width, y: box.height }
+  Glass { tab, size, origin: size / 2.0 - middle * pixels_per_cm, pixels_per_cm }
 }
 
+// Past the frame there's no color at all.
 pub fn Glass.color(self, point: Point) -> TestColor {
   pixel = @origin + point * @pixels_per_cm
+  if not (0.0 <= pixel.x < @size.x and 0.0 <= pixel.y < @size.y) { return TestColor {} }
   @tab.color_at(css("#mirror"), pixel.x, pixel.y)
 }

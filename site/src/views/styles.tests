@@ -1,11 +1,15 @@
 // Every style, as it's seen in the mirror and made at the bench.
+import json
+import math { tau }
 import test_tabs { BrowserTab, TestColor, css, role, wait }
 import ../playing { dry, notes, open_salon, put_in, seat }
 import ../rules/curve { Point }
 import ../rules/customers { Customer, customers }
+import ../rules/roller { Roller }
 import ../rules/studio { guest }
+import ../rules/visit { Card }
 import ./reading { Lettering, read }
-import ./sketch { Glass, Sketch, sketch }
+import ./sketch { Glass, Sketch, sketch, step }
 
 with test_tabs
 
@@ -161,4 +165,74 @@ test "each style can be made by hand, and dries into its picture" {
       expect is_hair(glass.color(lock.at(F64(cm) + 0.5)), customer)
     }
   }
+}
+
+const red = TestColor { r: 200, g: 32, b: 47, a: 255 }
+
+// Each lock's last roller is a quarter turn short, so it strays after all its other bends.
+fn short_of_a_turn(lock: Sketch) -> Sketch {
+  var rollers = copy lock.rollers
+  last = rollers.pop() else return lock
+  if last.quarters > 1 { rollers.push(Roller { ..last, quarters: last.quarters - 1 }) }
+  Sketch { ..lock, rollers }
+}
+
+fn open_dried(customer: Customer, locks: [Sketch]) -> BrowserTab {
+  tab = open_for(customer)
+  rollers = locks.flat_map(it => it.rollers)
+  card = json.encode(Card { rollers, dried: rollers, dryings: 1 })
+  tab.store(
+    :local,
+    "set-the-curls",
+    "\{\"seated\":\"{customer.name}\",\"cards\":\{\"{customer.id()}\":{card}}}",
+  )
+  tab.reload()
+  tab
+}
+
+// How much of a circle 0.9 cm round the point is red, in twelfths.
+fn red_round(glass: Glass, center: Point) -> Int {
+  List
+    .filled_by(12, hour => glass.color(center + step(tau * F64(hour) / 12.0, 0.9)))
+    .count(it => it == red)
+}
+
+// What's written on the tags that hang 28 pixels outside a ring, at any hour of the clock.
+fn tags_of(glass: Glass, ring: Point) -> List<Text> {
+  pixel = 1.0 / glass.pixels_per_cm
+  spots = List.filled_by(12, hour => ring + step(tau * F64(hour) / 12.0, 0.9 + 28.0 * pixel))
+  rim = [(-12.0, -8.0), (12.0, -8.0), (-12.0, 8.0), (12.0, 8.0), (-20.0, 0.0), (20.0, 0.0)]
+  tags = spots.filter(it => rim.all(((x, y)) => glass.color(it + Point { x, y } * pixel) == red))
+  lettering = Lettering { height: 11.0 * pixel, half_width: 1.7, alphabet: "0123456789cm" }
+  tags.map(it => read(glass, it, lettering, is_pale))
+}
+
+test "the ring, its tag, the pin and the note all say where each lock first strays" {
+  set_time_limit(5m)
+  customer = bringing(each(titles))
+  pictured = picture_of(customer)
+  dried = pictured.map(short_of_a_turn)
+  tab = open_dried(customer, dried)
+  glass = look_closely(tab, pictured + dried)
+  for index, lock in pictured {
+    last = lock.rollers.last() else {
+      expect notes(tab)[index] == "Just like the picture."
+        and tab.count(css("#lock-{index} .pin")) == 0
+      continue
+    }
+
+    cm = last.end() - last.size.cm_per_quarter
+    ring = lock.at(F64(cm))
+    expect red_round(glass, ring) == 12
+    expect tags_of(glass, ring) == ["{cm}cm"]
+    expect notes(tab)[index].starts_with("At {cm} cm ")
+    expect along_bench(tab, index, lock.length, ".pin")[0].is_near(F64(cm), 0.05)
+  }
+}
+
+// How far along a lock on the bench the middle of each match is, in centimeters.
+fn along_bench(tab: BrowserTab, lock: Int, length: Int, selector: Str) -> List<F64> {
+  hair = tab.bounding_box(css("#lock-{lock}"))
+  tab.bounding_boxes(css("#lock-{lock} {selector}"))
+    .map(it => (it.x + it.width / 2.0 - hair.x) / hair.width * F64(length))
 }
