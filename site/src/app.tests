@@ -80,6 +80,23 @@ test "corrections for turns and for places say what to do, and Fix it does that"
   expect tab.is_visible("Made in 2 dryings") and tab.is_visible(role(:img, "2 of 3 stars"))
 }
 
+test "Fix it takes out the roller in its way, and leaves the others alone" {
+  tab = open_salon()
+  playing.seat(tab, "The Loop-the-Loop")
+  playing.choose(tab, "Medium")
+  for cm in [9.5, 16.5, 21.5] { click_along(tab, 0, 24, cm) }
+  click_along(tab, 1, 26, 9.5)
+  dry(tab)
+  tab.click("Fix it on lock A")
+  expect rollers(tab, 0) == [
+    "Medium roller on lock A, 16 to 18 cm, 1 quarter turn clockwise",
+    "Medium roller on lock A, 21 to 23 cm, 1 quarter turn clockwise",
+    "Large roller on lock A, 4 to 16 cm, 4 quarter turns clockwise",
+  ]
+  expect rollers(tab, 1) == ["Medium roller on lock B, 9 to 11 cm, 1 quarter turn clockwise"]
+  expect tab.is_visible("Lock A, 4 to 16 cm") and cart(tab)[1] == "Medium ×1"
+}
+
 test "a fix that needs a roller from an empty cart changes nothing, and says why" {
   tab = open_salon()
   for _ in 0..3 { tab.click("Add a roller to lock A") }
