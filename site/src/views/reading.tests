@@ -1,4 +1,5 @@
-// Reading what's painted on the mirror from its pixels, so that no slip in the painting goes unseen.
+// Reading what's painted on the mirror from its pixels, so that no slip in the painting goes
+// unseen.
 import test_tabs { TestColor }
 import ../rules/curve { Point }
 import ./sketch { Glass }
@@ -8,6 +9,7 @@ const rows = 7
 
 // Rough shapes of the signs in a bold font. Each sign that's seen is read as the nearest of these.
 const signs = "0123456789cmABCDE"
+
 const shapes: List<Text> = [
   ".###. ###.. ####. ####. ..##. ##### .#### ##### .###. .###. .#### ####. ..#.. ####. .#### ####. #####",
   "##.## ..#.. ...## ...## .###. ##... ##... ...## ##.## ##.## ##... ##### .###. ##.## ##... ##.## ##...",
@@ -29,12 +31,20 @@ type Dots = List<List<Bool>>
 pub data Lettering { height: F64, half_width: F64, alphabet: Text }
 
 // The signs round a point, without any spaces.
-pub fn read(glass: Glass, center: Point, lettering: Lettering, is_lit: fn(TestColor) -> Bool) -> Text {
+pub fn read(
+  glass: Glass,
+  center: Point,
+  lettering: Lettering,
+  is_lit: fn(TestColor) -> Bool,
+) -> Text {
   dot = lettering.height / dots_high
   reach = (lettering.half_width * dots_high).to_int_clamped()
   var text = "", sign = Dots()
   for x in -reach..=reach {
-    column = List.filled_by(25, y => is_lit(glass.color(center + Point { x: F64(x), y: F64(y - 12) } * dot)))
+    column = List.filled_by(
+      25,
+      y => is_lit(glass.color(center + Point { x: F64(x), y: F64(y - 12) } * dot)),
+    )
     if column.has(true) { sign.push(copy column) }
     if (x == reach or not column.has(true)) and not sign.is_empty() {
       text.push(nearest(sign, lettering.alphabet))
@@ -65,7 +75,9 @@ fn difference(sign: Dots, shape: Dots) -> F64 {
   var misses = 0
   for x, column in sign {
     for y, is_lit in column {
-      misses += Int(is_lit != shape[(2 * x + 1) * columns / (2 * width)][(2 * y + 1) * rows / (2 * height)])
+      misses += Int(
+        is_lit != shape[(2 * x + 1) * columns / (2 * width)][(2 * y + 1) * rows / (2 * height)]
+      )
     }
   }
 
@@ -82,7 +94,9 @@ fn holes(take sign: Dots) -> List<F64> {
   for y in 0..sign[0].size {
     for x in 0..sign.size {
       if sign[x][y] { continue }
-      if flood(edit sign, x, y) is some(last) { found.push(F64(y + last + 1) / 2.0 / F64(sign[0].size)) }
+      if flood(edit sign, x, y) is some(last) {
+        found.push(F64(y + last + 1) / 2.0 / F64(sign[0].size))
+      }
     }
   }
 

@@ -236,3 +236,46 @@ fn along_bench(tab: BrowserTab, lock: Int, length: Int, selector: Str) -> List<F
   tab.bounding_boxes(css("#lock-{lock} {selector}"))
     .map(it => (it.x + it.width / 2.0 - hair.x) / hair.width * F64(length))
 }
+
+test "the ring shows just while its bend is the lock's first stray" {
+  set_time_limit(2m)
+  dot = bringing("The Big Flip")
+  pictured = picture_of(dot)
+  overwound = Sketch { ..pictured[2], rollers: [Roller { ..pictured[2].rollers[0], quarters: 3 }] }
+  dried = pictured[..2] + [overwound]
+  tab = open_dried(dot, dried)
+
+  // In the picture, her right lock's curl ends at 11 cm.
+  ring = pictured[2].at(11.0)
+  glass = look_closely(tab, pictured + dried)
+  expect red_round(glass, ring) == 12 and tags_of(glass, ring) == ["11cm"]
+
+  // A changed lock is rolled up, so the ring is then on the bare picture.
+  tab.click("Fix it on lock C")
+  wait(1s)
+  bare = Glass.showing(tab, pictured)
+  expect red_round(bare, ring) == 0
+  put_in(tab, Roller { ..Roller.fresh(2, :small), start: 11 }, 14)
+  wait(1s)
+  expect red_round(bare, ring) == 12 and tags_of(bare, ring) == ["11cm"]
+}
+
+test "the bench's rulers and rollers are where their numbers say, on locks of any length" {
+  customer = bringing("The Loop-the-Loop")
+  locks = picture_of(customer)
+  tab = open_dried(customer, locks)
+  wait(1s)
+  for index, lock in locks {
+    numbered = tab.texts(css("#lock-{index} .ruler span")).filter_map(it => it.to_float())
+    expect numbered == [0.0, 5.0, 10.0, 15.0, 20.0, F64(lock.length)]
+    for i, cm in along_bench(tab, index, lock.length, ".ruler span") {
+      expect cm.is_near(numbered[i], 0.05)
+    }
+
+    middles = along_bench(tab, index, lock.length, ".roller")
+    expect middles.size == lock.rollers.size
+    for i, roller in lock.rollers {
+      expect middles[i].is_near(F64(roller.start + roller.end()) / 2.0, 0.05)
+    }
+  }
+}
