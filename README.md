@@ -20,6 +20,8 @@ and the bench says what to change. **How to play** lists the keys.
 
 - A quarter turn bends the hair by a right angle. It takes 1 cm on a small roller, 2 on a medium,
   3 on a large and 4 on a jumbo. A roller holds up to four, and all the locks share one cart.
+- Where hair crosses in the picture, a number may cover a notch. One that would run into another
+  number is left as a notch.
 - Only the shape is judged, so two rollers side by side may do the work of one.
 - A right first drying earns three stars, a second or third earns two, and a later one earns one.
   **Peek** shows the curls as you set them, and limits you to two. **Set it again** starts the count
@@ -36,20 +38,37 @@ These are proved, for any locks, cart and rollers. The claims are in site/src/ru
 
 | Rule | What's proved | Where |
 |-|-|-|
-| Each lock keeps its whole-number length | A lock's shape has one bend for each centimeter, and every roller is wholly on its lock. That the page hands a visit only locks of the picture's lengths, and the same cart, is checked on every call. | setting.stet, visit.stet |
-| No stretch of hair is on two rollers | No setting can have two rollers on one centimeter, or more of a size than its cart holds. A new roller is refused only if it would break one of those rules or hang off its lock. | setting.stet |
-| The correction concerns the first stray bend | Every dry lock that's wrong has a correction. It names a bend that's wrong in the lock as it is now, and every bend nearer the root is right. Its fix changes the roller on that bend or puts one there, and never puts the wrong curl there. | correction.stet, visit.stet |
-| Every pictured style can be made from the cart | For any style, including one from a link, there are rollers that can be put into the straight locks one at a time, with none refused, and that give the picture's shape. | style.stet |
-| Only the right hairdo wins | A visit is finished just when every lock is dry and matches the picture. | visit.stet |
+| Each lock keeps its whole-number length | A lock's shape has one bend for each centimeter, and every roller is wholly on its lock. | setting.stet |
+| No stretch of hair is on two rollers | No setting can have two rollers on one centimeter, or more of a size than its cart holds. A new roller or a change to one is refused only if it would break one of those rules or hang off its lock, and the reason that's given is true. | roller.stet, setting.stet |
+| A roller goes where it's aimed | If the rules allow it there, that's where it starts. No other roller moves. | placing.stet |
+| The correction concerns the first stray bend | Every dry lock that's wrong has a correction, and working it out never panics or hangs, for any style. It names a bend that's wrong in the lock as it is now, and every bend nearer the root is right. It stays for just as long as the lock first strays where it did under the dryer. | correction.stet, quarters.stet, visit.stet |
+| Fix it does what it says, and no more | It puts in its own roller, and takes out only the one that it names and those in its way. It mends the stray bend, or else takes a wrong curl off it so that the next fix mends it. The bends nearer the root and the other locks stay as they were. It's refused only if the cart has none of its size left. | correction.stet, mending.stet |
+| Corrections lead to the picture | Following a lock's corrections always ends, either at the picture or with the cart out of a size. | mending.stet |
+| Every pictured style can be made from the cart | For any style, including one from a link, there are rollers that give the picture's shape. Each can be taken from the cart, aimed at its place, and given its turns and its winding, with no step refused. No link makes its reader panic or hang. | style.stet, studio.stet |
+| Only the right hairdo wins | A visit is finished just when every lock matches the picture, both now and as it was at the latest drying. Setting rollers dries nothing, and drying moves no roller. The pictured hairdo always wins once it's set and dried. Its stars follow from the count of dryings and from Peek, and neither can be taken back within a visit. | visit.stet |
+
+The proofs stop at the edge of rules/. They don't cover which calls the page makes, or what it
+draws. That it hands a visit only locks of the picture's lengths, and the same cart, is checked on
+every call. A claim about a function that doesn't say `never panics`, such as one that places or
+changes a roller, is about the calls that return. A saved visit is taken at its word on what was
+dried and how often.
 
 These are only tested:
 
-- That working out a correction never panics. The claims above are about calls that return.
-- That following the corrections spoils no earlier bend and ends at the picture, and their wording.
 - The geometry: that a lock is drawn at its own length, and that a bend swings the rest of it.
-- What the mirror and the bench show. Tests read back positions and sample pixels, for the first
-  customer. The numbers that are painted on the canvas were checked only by eye.
-- Dragging, keys, Undo, stars, saving and links.
+- What the mirror shows, for all nine customers and for one style from a link. Tests compare its
+  pixels with a plain model: the picture, the dried hair, the notches and the red rings. They read
+  the numbers, the letters and the rings' tags from the pixels too.
+- That each of those styles can be made on the page, and that the bench's notes, pins, rulers and
+  rollers are in the right places.
+- That the cart doesn't run out if you start from straight hair and only follow the corrections.
+- That a roller which can't go where it's aimed goes to the nearest place where it can.
+- That a link or a saved visit brings back the rollers that it was made from.
+- The wording, dragging, keys, Undo and the book's best stars.
+
+The tests' reader, in views/reading.tests, is known to work where the system's bold font is DejaVu
+Sans. With Liberation Sans it took a small 5 for a 9, so on another machine, look at the mirror
+before you believe a misread sign.
 
 The sounds are run by the tests, but nobody has listened to them.
 
