@@ -97,6 +97,17 @@ test "Fix it takes out the roller in its way, and leaves the others alone" {
   expect tab.is_visible("Lock A, 4 to 16 cm") and cart(tab)[1] == "Medium ×1"
 }
 
+test "a hairdo with one roller too many is right after one Fix it" {
+  tab = open_salon()
+  set_dots_hair(tab)
+  click_along(tab, 0, 14, 0.5)
+  dry(tab)
+  expect notes(tab)[0] == "At 0 cm it should be straight. Take that roller out."
+  tab.click("Fix it on lock A")
+  dry(tab)
+  expect tab.is_visible("Made in 2 dryings")
+}
+
 test "a fix that needs a roller from an empty cart changes nothing, and says why" {
   tab = open_salon()
   for _ in 0..3 { tab.click("Add a roller to lock A") }

@@ -48,6 +48,16 @@ test "a curl that overruns the next one is unwound, and then the next one is add
   expect advice([first], [first, second]) == some((6, :add(second)))
 }
 
+test "a spare roller is taken out, and isn't slid onto one that's right" {
+  (spare, right) = (roller(0, :large, 1), roller(5, :large, 2))
+  expect advice([spare, right], [right]) == some((0, :remove(0)))
+}
+
+test "a missing curl gets a roller of its own, and not the one that makes a later curl" {
+  (missing, right) = (roller(2, :medium, 1), roller(12, :medium, 3))
+  expect advice([right], [missing, right]) == some((2, :add(missing)))
+}
+
 test "two rollers that do the work of one are right" {
   expect advice([roller(4, :medium, 1), roller(6, :medium, 2)], [roller(4, :medium, 3)]) is none
 }
