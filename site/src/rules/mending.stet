@@ -1,7 +1,7 @@
 // Where the corrections lead. The page never calls this file, which is here for its claims.
 import ./correction { correct }
 import ./quarters { has_whole_quarters }
-import ./roller { Bend }
+import ./roller { Bend, Roller }
 import ./setting { Refusal, Setting }
 
 // Works out a lock's correction and carries it out, as Dry it and then Fix it do.
@@ -31,6 +31,15 @@ pub fn mend(setting: Setting, lock: Size, picture: [Bend]) -> Setting {
     bend == it.wanted or (bend == :straight and it.found != :straight)
   }
 
+  // It spoils no later curl that the player has got right.
+  claim if succeeds and correct(setting, lock, picture) is some(it) {
+    every other in setting.rollers {
+      if other.lock == lock and makes_a_later_curl(other, it.place, picture) {
+        result.rollers.has(other)
+      }
+    }
+  }
+
   // The other locks keep their rollers.
   claim if succeeds {
     (every other in setting.rollers { other.lock == lock or result.rollers.has(other) })
@@ -50,6 +59,13 @@ pub fn mend(setting: Setting, lock: Size, picture: [Bend]) -> Setting {
   }
 
   fixed
+}
+
+// All the roller's hair is curled as it's pictured, in a curl that begins after `place`.
+spec fn makes_a_later_curl(roller: Roller, place: Size, picture: [Bend]) -> Bool {
+  roller.end() <= picture.size
+    and (every wound in roller.start..roller.end() { picture[wound] == roller.bend() })
+    and any between in place..roller.start { picture[between] != roller.bend() }
 }
 
 // Follows a lock's corrections until there are none.
