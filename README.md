@@ -42,7 +42,7 @@ These are proved, for any locks, cart and rollers. The claims are in site/src/ru
 | No stretch of hair is on two rollers | No setting can have two rollers on one centimeter, or more of a size than its cart holds. A new roller or a change to one is refused only if it would break one of those rules or hang off its lock, and the reason that's given is true. | roller.stet, setting.stet |
 | A roller goes where it's aimed | If the rules allow it there, that's where it starts. No other roller moves. | placing.stet |
 | The correction concerns the first stray bend | Every dry lock that's wrong has a correction, and working it out never panics or hangs, for any style. It names a bend that's wrong in the lock as it is now, and every bend nearer the root is right. It stays for just as long as the lock first strays where it did under the dryer. | correction.stet, quarters.stet, visit.stet |
-| Fix it does what it says, and no more | It puts in its own roller, and takes out only the one that it names and those in its way. It mends the stray bend, or else takes a wrong curl off it so that the next fix mends it. The bends nearer the root and the other locks stay as they were. It's refused only if the cart has none of its size left. | correction.stet, mending.stet |
+| Fix it does what it says, and no more | It puts in its own roller, and takes out only the one that it names and those in its way. It mends the stray bend, or else takes a wrong curl off it so that the next fix mends it. The bends nearer the root and the other locks stay as they were, and so does a roller that's right in a later curl. It's refused only if the cart has none of its size left. | correction.stet, mending.stet |
 | Corrections lead to the picture | Following a lock's corrections always ends, either at the picture or with the cart out of a size. | mending.stet |
 | Every pictured style can be made from the cart | For any style, including one from a link, there are rollers that give the picture's shape. Each can be taken from the cart, aimed at its place, and given its turns and its winding, with no step refused. No link makes its reader panic or hang. | style.stet, studio.stet |
 | Only the right hairdo wins | A visit is finished just when every lock matches the picture, both now and as it was at the latest drying. Setting rollers dries nothing, and drying moves no roller. The pictured hairdo always wins once it's set and dried. Its stars follow from the count of dryings and from Peek, and neither can be taken back within a visit. | visit.stet |

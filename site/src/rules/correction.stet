@@ -80,6 +80,16 @@ pub fn correct(setting: Setting, lock: Size, picture: [Bend]) -> Correction? {
     }
   }
 
+  // It neither names a roller that makes a later curl, nor has one in its way.
+  claim if result is some(it) {
+    every i, other in setting.rollers {
+      if other.lock == lock and makes_a_later_curl(other, it.place, picture) {
+        it.fix.index() != some(i)
+          and if it.fix.roller() is some(roller) { other.is_clear_of(roller) }
+      }
+    }
+  }
+
   shape = setting.shape(lock)
   place = try first_stray(shape, picture)
 
@@ -90,11 +100,19 @@ pub fn correct(setting: Setting, lock: Size, picture: [Bend]) -> Correction? {
   proof quarters.curls_for_a_quarter(picture, place)
 
   fix = match setting.roller_at(lock, place) {
-    some(index) => fix_curl(setting.rollers[index], index, place, picture)
-    none => fix_straight(setting, pictured_roller(lock, place, picture))
+    some(index) =>
+      unless_spare(setting, fix_curl(setting.rollers[index], index, place, picture), picture)
+    none => fix_straight(setting, pictured_roller(lock, place, picture), picture)
   }
 
   Correction { lock, place, found: shape[place], wanted: picture[place], fix }
+}
+
+// All the roller's hair is curled as it's pictured, in a curl that begins after `place`.
+pub spec fn makes_a_later_curl(roller: Roller, place: Size, picture: [Bend]) -> Bool {
+  roller.end() <= picture.size
+    and (every wound in roller.start..roller.end() { picture[wound] == roller.bend() })
+    and any between in place..roller.start { picture[between] != roller.bend() }
 }
 
 // The hair at `place` is on `roller`, and the picture does something else there.
@@ -113,9 +131,16 @@ fn fix_curl(roller: Roller, index: Size, place: Size, picture: [Bend]) -> Fix {
   if is_wanted_there { :slide(index, moved) } else { :remove(index) }
 }
 
+// A roller that would slide onto a right one is a spare, and comes out instead.
+fn unless_spare(setting: Setting, fix: Fix, picture: [Bend]) -> Fix {
+  :slide(index, moved) = fix else return fix
+  is_spare = setting.rollers.any(it => not it.is_clear_of(moved) and is_as_pictured(it, picture))
+  if is_spare { :remove(index) } else { fix }
+}
+
 // The hair is straight where `missing` should begin. A neighbor that curls the same way is put to
-// use before another roller is taken from the cart.
-fn fix_straight(setting: Setting, missing: Roller) -> Fix {
+// use before another roller is taken from the cart, unless it's making a curl of its own.
+fn fix_straight(setting: Setting, missing: Roller, picture: [Bend]) -> Fix {
   if setting.roller_at(missing.lock, missing.start - 1) is some(index) {
     before = setting.rollers[index]
     if before.bend() == missing.bend() and before.quarters < max_quarters {
@@ -127,11 +152,20 @@ fn fix_straight(setting: Setting, missing: Roller) -> Fix {
   for place in missing.start..setting.lengths[missing.lock] {
     index = setting.roller_at(missing.lock, place) else continue
     after = setting.rollers[index]
-    if after.bend() != missing.bend() { break }
+    is_later_curl = picture[missing.start..place].any(it => it != missing.bend())
+    if after.bend() != missing.bend() or (is_later_curl and is_as_pictured(after, picture)) {
+      break
+    }
+
     return :slide(index, Roller { ..after, start: missing.start })
   }
 
   :add(missing)
+}
+
+fn is_as_pictured(roller: Roller, picture: [Bend]) -> Bool {
+  roller.end() <= picture.size
+    and picture[roller.start..roller.end()].all(it => it == roller.bend())
 }
 
 // The roller that makes the picture's curl from `start` on, or as much of it as one roller can.

@@ -1,7 +1,7 @@
 // Where the corrections lead. The page never calls this file, which is here for its claims.
-import ./correction { correct }
+import ./correction { correct, makes_a_later_curl }
 import ./quarters { has_whole_quarters }
-import ./roller { Bend, Roller }
+import ./roller { Bend }
 import ./setting { Refusal, Setting }
 
 // Works out a lock's correction and carries it out, as Dry it and then Fix it do.
@@ -59,13 +59,6 @@ pub fn mend(setting: Setting, lock: Size, picture: [Bend]) -> Setting {
   }
 
   fixed
-}
-
-// All the roller's hair is curled as it's pictured, in a curl that begins after `place`.
-spec fn makes_a_later_curl(roller: Roller, place: Size, picture: [Bend]) -> Bool {
-  roller.end() <= picture.size
-    and (every wound in roller.start..roller.end() { picture[wound] == roller.bend() })
-    and any between in place..roller.start { picture[between] != roller.bend() }
 }
 
 // Follows a lock's corrections until there are none.
