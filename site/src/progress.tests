@@ -76,6 +76,26 @@ test "two tabs don't lose each other's customers" {
   expect rollers(one, 1).size == 1 and rollers(other, 0).size == 1
 }
 
+test "a peek in one tab loses no roller that was put in from another, and costs both a star" {
+  (one, other) = (open_salon(), open_salon())
+  one.click("Add a roller to lock A")
+  other.click("Peek")
+  expect one.is_visible(role(:img, "2 of 3 stars"))
+  one.reload()
+  expect rollers(one, 0).size == 1
+}
+
+test "a tab that was left open doesn't wipe out a style that was invented in another" {
+  idle = open_salon()
+  seat(idle, "Your Own Creation")
+  fresh = open_salon()
+  for lock in ["A", "B"] { fresh.click("Add a roller to lock {lock}") }
+  fresh.close()
+  idle.click("Add a roller to lock C")
+  idle.reload()
+  expect idle.count(css(".roller")) == 3
+}
+
 test "saved rollers that break the rules are left out" {
   tab = open_salon()
   saved = [(0, 2), (0, 3), (0, 13), (7, 0)].map(((lock, start)) => {
