@@ -1,4 +1,5 @@
-import test_tabs { css, role, wait }
+import random
+import test_tabs { BrowserTab, css, open_tab, role, wait }
 import ./playing {
   cart, click_along, dry, notes, open_salon, rollers, seat, set_dots_hair, set_dots_left,
 }
@@ -94,6 +95,33 @@ test "a tab that was left open doesn't wipe out a style that was invented in ano
   idle.click("Add a roller to lock C")
   idle.reload()
   expect idle.count(css(".roller")) == 3
+}
+
+const buttons: List<Text> = [
+  "Add a roller to lock A", "Add a roller to lock B", "Take all the rollers out", "Peek", "Dry it",
+  "Fix it on lock A", "Fix it on lock B", "Fix it on lock C", "Set it again",
+]
+
+fn standing(tab: BrowserTab) -> List<Text> {
+  [0, 1, 2].flat_map(lock => rollers(tab, lock))
+    + notes(tab)
+    + tab.texts(css(".score"))
+    + [tab.name_of(css(".score .stars"))]
+}
+
+test "a game that's played from two tabs goes just as it would in one" {
+  set_time_limit(5m)
+  var rng = random.new(each(1, 2))
+  tabs = [open_salon(), open_salon()]
+  alone = open_tab("/", browser: "alone")
+  for tab in tabs[..] + [alone] { tab.set_frame_rate(1) }
+  for _ in 0..16 {
+    offered = buttons.filter(it => alone.is_visible(it) and alone.is_enabled(it))
+    button = offered[rng.below(offered.size)]
+    for tab in [alone, tabs[rng.below(2)]] { tab.click(button) }
+    if button == "Dry it" { wait(2s) }
+    expect tabs.all(it => standing(it) == standing(alone))
+  }
 }
 
 test "saved rollers that break the rules are left out" {
