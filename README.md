@@ -29,8 +29,8 @@ and the bench says what to change. **How to play** lists the keys.
 - A correction stays while its bend is still the lock's first stray one, and otherwise goes until
   the next drying. **Fix it** makes the change, and takes out any rollers in its way. If the cart
   has run out of that size, you have to free one first.
-- Rollers and stars are saved in the browser. If two tabs have the same customer, the rollers that
-  were changed last are the ones that are kept.
+- Rollers and stars are saved in the browser. If two tabs have the same customer, each shows what's
+  done in the other. That stops its own drag or dryer, and clears its Undo.
 
 ## The rules that it keeps
 

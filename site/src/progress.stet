@@ -10,7 +10,7 @@ Saved is Json
 live store = storage.slot("set-the-curls", Saved {})
 
 pub fn last_seated() -> Text { @store.value.seated }
-pub fn card(id: Str) -> Card { @store.value.cards.get(id) else Card {} }
+pub fn card(id: Str) -> Card? { @store.value.cards.get(id) }
 pub fn best_stars(id: Str) -> Int { @store.value.stars.get(id) else 0 }
 
 pub fn save(id: Str, visit: Visit) {

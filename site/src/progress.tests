@@ -1,7 +1,8 @@
 import random
 import test_tabs { BrowserTab, css, open_tab, role, wait }
 import ./playing {
-  cart, click_along, dry, notes, open_salon, rollers, seat, set_dots_hair, set_dots_left,
+  cart, click_along, dry, notes, open_salon, point_along, rollers, seat, set_dots_hair,
+  set_dots_left,
 }
 import ./rules/customers { customers }
 
@@ -122,6 +123,38 @@ test "a game that's played from two tabs goes just as it would in one" {
     if button == "Dry it" { wait(2s) }
     expect tabs.all(it => standing(it) == standing(alone))
   }
+}
+
+test "another tab's change ends a drag, the dryer and Undo, but only for the same customer" {
+  set_time_limit(2m)
+  (one, other) = (open_salon(), open_salon())
+  click_along(one, 0, 14, 0.5)
+  one.pointer_down()
+  point_along(one, 0, 14, 6.5)
+  seat(other, "The Sweetheart")
+  other.click("Add a roller to lock A")
+  point_along(one, 0, 14, 7.5)
+  expect rollers(one, 0)[0].contains("7 to 10") and one.is_enabled("Undo")
+
+  seat(other, "The Big Flip")
+  other.click("Add a roller to lock B")
+  one.pointer_up()
+  expect rollers(one, 0)[0].contains("0 to 3") and one.is_disabled("Undo")
+
+  one.click("Dry it")
+  other.click("Add a roller to lock C")
+  wait(2s)
+  expect one.count(css(".roller")) == 3 and one.is_visible("Drying 1 can earn")
+}
+
+test "the rollers stay in if the storage is cleared, or is full" {
+  tab = open_salon()
+  tab.click("Add a roller to lock A")
+  tab.store(:local, "set-the-curls", none)
+  tab.click("Add a roller to lock B")
+  tab.set_storage_full(true)
+  tab.click("Add a roller to lock C")
+  expect tab.count(css(".roller")) == 3
 }
 
 test "saved rollers that break the rules are left out" {

@@ -6,7 +6,7 @@ import ./progress
 import ./rules/customers { Customer, customers }
 import ./rules/setting { Setting }
 import ./rules/studio { model }
-import ./rules/visit { Visit }
+import ./rules/visit { Card, Visit }
 import ./sound
 
 const drying_time = 1700ms
@@ -50,7 +50,7 @@ fn first_customer() -> Customer {
 }
 
 fn resumed(customer: Customer) -> Visit {
-  Visit(customer.style, card: progress.card(customer.id()))
+  Visit(customer.style, card: progress.card(customer.id()) else Card {})
 }
 
 fn save() { progress.save(@customer.id(), @visit) }
@@ -59,9 +59,25 @@ fn save() { progress.save(@customer.id(), @visit) }
 pub fn seat(customer: Customer) {
   links.forget_link()
   begin(customer, resumed(customer))
+  save()
 }
 
-pub fn start_over() { begin(copy @customer, Visit(@customer.style)) }
+pub fn start_over() {
+  begin(copy @customer, Visit(@customer.style))
+  save()
+}
+
+// Another tab may have the same customer. This one takes up what that one saves, so as never to
+// save over it. If the storage has been cleared, what's in the chair is all that's left.
+task follow_other_tabs {
+  restart on progress.card(@customer.id())
+
+  if progress.card(@customer.id()) is none { return }
+  var without_preview = copy @visit
+  without_preview.set(@kept)
+  saved = resumed(@customer)
+  if saved != without_preview { begin(copy @customer, saved) }
+}
 
 fn begin(customer: Customer, visit: Visit) {
   hands.cancel_drag()
@@ -72,7 +88,6 @@ fn begin(customer: Customer, visit: Visit) {
   @history.clear()
   @is_peeking = false
   select(none)
-  save()
 }
 
 pub fn select(index: Size?) {
