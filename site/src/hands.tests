@@ -76,3 +76,10 @@ test "a touch that's interrupted leaves nothing behind, and a second finger is i
   tab.cancel_touch()
   expect cart(tab) == full_cart
 }
+
+test "a double click in the book puts no roller in the hair that's behind it" {
+  tab = open_salon()
+  tab.click("Customers")
+  tab.double_click(css(".appointment", showing: "Your Own Creation"))
+  expect tab.texts(css("h2")) == ["Your Own Creation"] and tab.count(css(".roller")) == 0
+}
