@@ -1,6 +1,7 @@
 import widgets/toasts
 import widgets/tooltips
 import ./commands
+import ./hands
 import ./views/bench { Bench }
 import ./views/cart { Cart }
 import ./views/counter { Counter }
@@ -10,7 +11,7 @@ import ./views/speech { Speech }
 import ./views/tools { Tools }
 
 view Page() {
-  <div class="salon light" on.keydown={commands.press(event)}>
+  <div class="salon light" on.keydown={commands.press(event)} on.pointerdown={hands.note_press(event)}>
     <Marquee/>
     <main>
       <div class="chair"><Mirror/><Counter/></div>

@@ -12,6 +12,14 @@ data Drag { pointer: Int, before: Setting, index: Size?, roller: Roller, grip: F
 
 var drag: Drag? = none
 
+const double_press_ms = 500.0
+const double_press_pixels = 16.0
+
+data Press { x: F64, y: F64, time_ms: F64 }
+
+// The latest press, unless it took hold of a roller.
+var press_elsewhere: Press? = none
+
 var choice = RollerSize.large
 
 // The size that the next roller will be. Not every customer's cart has every size.
@@ -53,8 +61,27 @@ fn place(take before: Setting, index: Size?, roller: Roller, aim: Int) {
   salon.preview(setting, index else before.rollers.size)
 }
 
+// The page calls this for every press, after the lock or the cart has had it. A press doesn't leave
+// a dialog, so each of those calls it too.
+pub fn note_press(event: PointerEvent) {
+  @press_elsewhere = if @is_dragging {
+    none
+  } else {
+    Press { x: event.client_x, y: event.client_y, time_ms: event.time_stamp }
+  }
+}
+
+// The first half of a double click may uncover a lock, as it does when it closes the book.
+fn ends_double_press(event: PointerEvent) -> Bool {
+  first = @press_elsewhere else return false
+  event.time_stamp - first.time_ms < double_press_ms
+    and (event.client_x - first.x).hypot(event.client_y - first.y) < double_press_pixels
+}
+
 // On a Mac, a press with Ctrl opens a menu, and the button's release is never reported.
-fn can_start(event: PointerEvent) -> Bool { event.button == 0 and not event.ctrl and not @is_busy }
+fn can_start(event: PointerEvent) -> Bool {
+  event.button == 0 and not event.ctrl and not @is_busy and not ends_double_press(event)
+}
 
 fn start(event: PointerEvent, index: Size?, roller: Roller, grip: F64) {
   @drag = Drag { pointer: event.id, before: salon.setting, index, roller, grip }

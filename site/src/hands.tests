@@ -122,3 +122,13 @@ test "a double press that uncovers a lock leaves it alone, and a later press doe
 
   expect uncovered > 0
 }
+
+test "a double press beside the help closes it, and leaves the lock there alone" {
+  tab = open_salon()
+  hair = tab.bounding_box(css("#lock-0"))
+  (x, y) = (hair.x + hair.width - 40.0, hair.y + 22.0)
+  tab.click("How to play")
+  press_at(tab, ".help", x, y, false)
+  press_at(tab, "main", x, y, false)
+  expect tab.count(css(".help")) == 0 and tab.count(css(".roller")) == 0
+}

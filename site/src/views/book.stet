@@ -2,6 +2,7 @@
 import browser
 import icons { Icon }
 import widgets/dialog
+import ../hands
 import ../paint/cameo { paint_cameo }
 import ../progress
 import ../rules/customers { Customer, customers }
@@ -13,7 +14,7 @@ import ./speech { Stars }
 pub view Book(on.close) {
   earned = customers.sum(it => progress.best_stars(it.id()))
 
-  <dialog.Dialog class="book" aria-label="Appointment book" on.close={on.close()}>
+  <dialog.Dialog class="book" aria-label="Appointment book" on.close={on.close()} on.pointerdown={hands.note_press(event)}>
     <header>
       <h2>"Appointment book"</h2>
       <p>"{earned} of {customers.size * max_stars} stars"</p>
