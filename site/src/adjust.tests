@@ -40,6 +40,22 @@ test "a roller can't be wound onto its neighbor or past the tip, and the page sa
   expect not tab.has_text(css(".tools"), "Another roller is in the way")
 }
 
+test "the key for the next size doesn't blame a size that the cart never had" {
+  tab = open_salon()
+  playing.choose(tab, "Small")
+  click_along(tab, 1, 10, 9.5)
+  tab.press("s")
+  expect tab.has_text(role(:alert), "There isn't enough hair for that.")
+}
+
+test "a roller that's at the root isn't told to slide toward it" {
+  tab = open_salon()
+  tab.click("Add a roller to lock B")
+  tab.click("4 quarter turns")
+  expect tab.texts(css(".refusal"))
+    == ["There isn't enough hair for that. The whole lock is too short."]
+}
+
 test "the arrow on a roller points the way that it's wound" {
   // A clockwise arrow has its head at the top right of the icon, which is 24 units wide.
   clockwise_head = css(".roller path[d*='M21 3']")
