@@ -1,5 +1,6 @@
-import test_tabs { css, role, wait }
+import test_tabs { BrowserTab, css, role, wait }
 import ./playing { open_salon, cart, click_along, rollers }
+import ./rules/roller { RollerSize }
 
 with test_tabs
 
@@ -54,6 +55,33 @@ test "a roller that's at the root isn't told to slide toward it" {
   tab.click("4 quarter turns")
   expect tab.texts(css(".refusal"))
     == ["There isn't enough hair for that. The whole lock is too short."]
+}
+
+// A size that the page says to take out of the hair has to be there.
+fn expect_something_to_take_out(tab: BrowserTab) {
+  for size in RollerSize.all {
+    if tab.has_text(css(".tools"), "no {size.name} rollers left") {
+      expect tab.count(css(".roller[aria-label^='{size.label}']")) > 0
+    }
+  }
+}
+
+test "a refusal's advice can be followed, for every size and place on a lock" {
+  set_time_limit(3m)
+  size = each(RollerSize.small, :medium, :large)
+  tab = open_salon()
+  playing.choose(tab, "Small")
+  if size != :small { tab.click("Add a roller to lock A") }
+  playing.choose(tab, size.label)
+  for start in 0..=10 - size.cm_per_quarter {
+    click_along(tab, 1, 10, F64(start) + 0.5)
+    tab.click("4 quarter turns")
+    span = 4 * size.cm_per_quarter
+    expect tab.has_text(css(".tools"), "Slide the roller toward") == (span <= 10 < start + span)
+    tab.press("s")
+    expect_something_to_take_out(tab)
+    tab.press("backspace")
+  }
 }
 
 test "the arrow on a roller points the way that it's wound" {
