@@ -2,7 +2,7 @@
 import ./hands
 import ./rules/placing { next_start }
 import ./rules/roller { Quarters, Roller, RollerSize, Winding, max_quarters }
-import ./rules/wording { explain }
+import ./rules/wording { explain, explain_change }
 import ./salon
 
 pub live roller: Roller? = salon.selected.map(index => salon.setting.rollers[index])
@@ -12,7 +12,10 @@ fn change(make_change: fn(edit Roller)) {
   if hands.is_busy { return }
   var setting = copy salon.setting, changed = copy salon.setting.rollers[index]
   make_change(edit changed)
-  setting.change(index, changed) catch refusal { return salon.refuse(explain(refusal)) }
+  setting.change(index, changed) catch refusal {
+    return salon.refuse(explain_change(refusal, setting, changed))
+  }
+
   salon.set(setting, index)
 }
 
@@ -30,7 +33,8 @@ pub fn wind_by(more: Int) {
 pub fn cycle_size() {
   first = @roller?.size else return
   for step in 1..RollerSize.all.size {
-    resize(RollerSize.all[(Int(first) + step) % RollerSize.all.size])
+    size = RollerSize.all[(Int(first) + step) % RollerSize.all.size]
+    if salon.setting.cart.stock(size) > 0 { resize(size) }
     if @roller?.size != some(first) { return }
   }
 }

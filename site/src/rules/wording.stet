@@ -1,7 +1,7 @@
 // The sentences that the page builds from the rules' answers.
 import ./correction { Correction }
 import ./roller { Roller }
-import ./setting { Refusal }
+import ./setting { Refusal, Setting }
 
 // Locks are lettered from left to right.
 pub fn letter(lock: Size) -> Text { "{Char(u8('A') + u8(lock))}" }
@@ -21,6 +21,15 @@ pub fn explain(refusal: Refusal) -> Text {
     :in_the_way => "Another roller is in the way, and hair can't be on two at once."
     :none_left(size) => "The cart has no {size.name} rollers left. Take one out of the hair."
   }
+}
+
+// Sliding is no help to a roller that would take more hair than its lock has.
+pub fn explain_change(refusal: Refusal, setting: Setting, roller: Roller) -> Text {
+  if refusal == :past_the_tip and not setting.is_long_enough(Roller { ..roller, start: 0 }) {
+    return "There isn't enough hair for that. The whole lock is too short."
+  }
+
+  explain(refusal)
 }
 
 // Says what's wrong at the first stray bend.
