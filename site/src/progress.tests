@@ -1,3 +1,4 @@
+import json
 import random
 import test_tabs { BrowserTab, css, open_tab, role, wait }
 import ./playing {
@@ -5,6 +6,7 @@ import ./playing {
   set_dots_left,
 }
 import ./rules/customers { customers }
+import ./rules/roller { Roller }
 
 with test_tabs
 
@@ -171,6 +173,20 @@ test "saved rollers that break the rules are left out" {
   tab.reload()
   expect rollers(tab, 0) == ["Large roller on lock A, 2 to 5 cm, 1 quarter turn clockwise"]
   expect cart(tab)[2] == "Large ×2"
+}
+
+fn reload_with(tab: BrowserTab, name: Str, card: Card) {
+  saved = Saved { seated: name, cards: Map.of([card], it => (Text(name), it)) }
+  tab.store(:local, "set-the-curls", json.encode(saved))
+  tab.reload()
+  wait(500ms)
+}
+
+test "a save that says the model was dried doesn't break the studio" {
+  tab = open_salon()
+  invented = [Roller.fresh(0, :large)]
+  reload_with(tab, "Kiki", Card { rollers: invented, dried: invented })
+  expect rollers(tab, 0).size == 1 and notes(tab).is_empty()
 }
 
 test "the next customer is the next one without stars, and then the model" {
