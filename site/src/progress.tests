@@ -189,6 +189,21 @@ test "a save that says the model was dried doesn't break the studio" {
   expect rollers(tab, 0).size == 1 and notes(tab).is_empty()
 }
 
+test "whatever a save says was dried, the hair can still be worked on" {
+  set_time_limit(3m)
+  name = each("Dot", "Kiki")
+  tab = open_salon()
+  on_no_lock = Roller.fresh(9, :large)
+  settings: List<List<Roller>> = [[], [Roller.fresh(0, :large)], [on_no_lock]]
+  for set in settings {
+    for dried in settings {
+      reload_with(tab, name, Card { rollers: set, dried, dryings: u32.max_value() })
+      tab.click("Add a roller to lock B")
+      expect rollers(tab, 1).size == 1
+    }
+  }
+}
+
 test "the next customer is the next one without stars, and then the model" {
   tab = open_salon()
   set_dots_hair(tab)
