@@ -49,8 +49,10 @@ fn first_customer() -> Customer {
   (customers + [model]).first_where(it => it.id() == progress.last_seated()) else customers[0]
 }
 
+// The studio has no picture to judge by, so only its rollers are taken from what's saved.
 fn resumed(customer: Customer) -> Visit {
-  Visit(customer.style, card: progress.card(customer.id()) else Card {})
+  card = progress.card(customer.id()) else Card {}
+  Visit(customer.style, card: if customer.origin == :studio { Card { rollers: card.rollers } } else { card })
 }
 
 fn save() { progress.save(@customer.id(), @visit) }
