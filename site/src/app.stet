@@ -11,7 +11,11 @@ import ./views/speech { Speech }
 import ./views/tools { Tools }
 
 view Page() {
-  <div class="salon light" on.keydown={commands.press(event)} on.pointerdown={hands.note_press(event)}>
+  <div
+    class="salon light"
+    on.keydown={commands.press(event)}
+    on.pointerdown={hands.note_press(event)}
+  >
     <Marquee/>
     <main>
       <div class="chair"><Mirror/><Counter/></div>

@@ -52,7 +52,10 @@ fn first_customer() -> Customer {
 // The studio has no picture to judge by, so only its rollers are taken from what's saved.
 fn resumed(customer: Customer) -> Visit {
   card = progress.card(customer.id()) else Card {}
-  Visit(customer.style, card: if customer.origin == :studio { Card { rollers: card.rollers } } else { card })
+  Visit(
+    customer.style,
+    card: if customer.origin == :studio { Card { rollers: card.rollers } } else { card },
+  )
 }
 
 fn save() { progress.save(@customer.id(), @visit) }

@@ -14,7 +14,12 @@ import ./speech { Stars }
 pub view Book(on.close) {
   earned = customers.sum(it => progress.best_stars(it.id()))
 
-  <dialog.Dialog class="book" aria-label="Appointment book" on.close={on.close()} on.pointerdown={hands.note_press(event)}>
+  <dialog.Dialog
+    class="book"
+    aria-label="Appointment book"
+    on.close={on.close()}
+    on.pointerdown={hands.note_press(event)}
+  >
     <header>
       <h2>"Appointment book"</h2>
       <p>"{earned} of {customers.size * max_stars} stars"</p>

@@ -6,7 +6,12 @@ import ../commands
 import ../hands
 
 pub view Help(on.close) {
-  <dialog.Dialog class="help" aria-label="How to play" on.close={on.close()} on.pointerdown={hands.note_press(event)}>
+  <dialog.Dialog
+    class="help"
+    aria-label="How to play"
+    on.close={on.close()}
+    on.pointerdown={hands.note_press(event)}
+  >
     <header>
       <h2>"How to play"</h2>
       <button class="icon ghost" aria-label="Close" on.click={on.close()}>
