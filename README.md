@@ -40,12 +40,13 @@ These are proved, for any locks, cart and rollers. The claims are in site/src/ru
 |-|-|-|
 | Each lock keeps its whole-number length | A lock's shape has one bend for each centimeter, and every roller is wholly on its lock. | setting.stet |
 | No stretch of hair is on two rollers | No setting can have two rollers on one centimeter, or more of a size than its cart holds. A new roller or a change to one is refused only if it would break one of those rules or hang off its lock, and the reason that's given is true. | roller.stet, setting.stet |
-| A roller goes where it's aimed | If the rules allow it there, that's where it starts. No other roller moves. | placing.stet |
+| A roller goes where it's aimed | If the rules allow it there, that's where it starts, and otherwise it starts at the nearest place where they do. It's refused only if there's none, and the reason is true. No other roller moves. | placing.stet |
 | The correction concerns the first stray bend | Every dry lock that's wrong has a correction, and working it out never panics or hangs, for any style. It names a bend that's wrong in the lock as it is now, and every bend nearer the root is right. It stays for just as long as the lock first strays where it did under the dryer. | correction.stet, quarters.stet, visit.stet |
 | Fix it does what it says, and no more | It puts in its own roller, and takes out only the one that it names and those in its way. It mends the stray bend, or else takes a wrong curl off it so that the next fix mends it. The bends nearer the root and the other locks stay as they were, and so does a roller that's right in a later curl. It's refused only if the cart has none of its size left. | correction.stet, mending.stet |
 | Corrections lead to the picture | Following a lock's corrections always ends, either at the picture or with the cart out of a size. | mending.stet |
 | Every pictured style can be made from the cart | For any style, including one from a link, there are rollers that give the picture's shape. Each can be taken from the cart, aimed at its place, and given its turns and its winding, with no step refused. No link makes its reader panic or hang. | style.stet, studio.stet |
-| Only the right hairdo wins | A visit is finished just when every lock matches the picture, both now and as it was at the latest drying. Setting rollers dries nothing, and drying moves no roller. The pictured hairdo always wins once it's set and dried. Its stars follow from the count of dryings and from Peek, and neither can be taken back within a visit. | visit.stet |
+| Only the right hairdo wins | A visit is finished just when every lock matches the picture, both now and as it was at the latest drying. Setting rollers dries nothing, and drying moves no roller. The pictured hairdo always wins once it's set and dried. Its stars follow from the count of dryings and from Peek, and neither can be taken back within a visit. The stars on show are those that the next drying would earn. | visit.stet |
+| A saved visit comes back as it was | A visit that's made from another's card has the same rollers, dryings and peek. Writing the card to the browser and reading it back are only tested. | visit.stet, style.stet |
 
 The proofs stop at the edge of rules/. They don't cover which calls the page makes, or what it
 draws. That it hands a visit only locks of the picture's lengths, and the same cart, is checked on
@@ -62,8 +63,8 @@ These are only tested:
 - That each of those styles can be made on the page, and that the bench's notes, pins, rulers and
   rollers are in the right places.
 - That the cart doesn't run out if you start from straight hair and only follow the corrections.
-- That a roller which can't go where it's aimed goes to the nearest place where it can.
-- That a link or a saved visit brings back the rollers that it was made from.
+- That a link brings back the rollers that it was made from.
+- That the browser keeps each visit, and that two tabs follow each other.
 - The wording, dragging, keys, Undo and the book's best stars.
 
 The tests' reader, in views/reading.tests, is known to work where the system's bold font is DejaVu

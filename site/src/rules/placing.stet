@@ -24,6 +24,27 @@ pub fn put_near(edit setting: Setting, index: Size?, roller: Roller, aim: Int) {
     }
   }
 
+  // Wherever the rules would let it go, it isn't refused, and it ends up no further from its aim.
+  claim every start: Place {
+    wanted = with_roller(old setting, index, Roller { ..roller, start })
+    if keeps_the_rules(setting.lengths, setting.cart, wanted) {
+      succeeds
+        and (setting.rollers[index else (old setting).rollers.size].start - aim).abs()
+          <= (start - aim).abs()
+    }
+  }
+
+  // The reason that it gives is true.
+  claim if fails Refusal.none_left(size) { size == roller.size and setting.left_on_cart(size) == 0 }
+  claim never (fails Refusal.past_the_tip)
+  claim if fails Refusal.in_the_way {
+    every start: Place {
+      moved = Roller { ..roller, start }
+      not setting.is_long_enough(moved)
+        or any i, other in setting.rollers { index != some(i) and not other.is_clear_of(moved) }
+    }
+  }
+
   starts = free_starts(setting, index, roller)
   start = starts.min_by(it => (it - aim).abs()) else fail Refusal.in_the_way
   prove if Place.of(aim) is some(aimed) and starts.has(aimed) { start == aimed }

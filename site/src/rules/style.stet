@@ -3,7 +3,7 @@ import ./curve { Pose, Root, curvatures, trace }
 import ./placing { put_near }
 import ./quarters
 import ./roller { Bend, Roller }
-import ./setting { Setting }
+import ./setting { Setting, keeps_the_rules }
 
 // A picture is only ever the shape of a real setting, so there's no way to draw one that the cart
 // can't make.
@@ -31,8 +31,14 @@ pub fn Style.blank(self) -> Setting {
 pub fn Style.set_with(self, rollers: [Roller]) -> Setting {
   claim @suits(result)
 
+  // If they keep the rules, they all go in.
+  spec do_fit = keeps_the_rules(@recipe.lengths, @recipe.cart, rollers)
+  claim if do_fit { result.rollers == rollers }
+
   var setting = @blank()
-  for roller in rollers {
+  for index, roller in rollers {
+    invariant @suits(setting) and if do_fit { setting.rollers == rollers[..index] }
+
     setting.add(roller) catch _ { continue }
   }
 

@@ -66,6 +66,11 @@ pub fn Visit.card(self) -> Card {
   }
 }
 
+// Putting a visit on its card and taking it off again loses nothing.
+pub proof fn card_brings_it_back(visit: Visit) {
+  claim Visit(visit.style, card: visit.card()) == visit
+}
+
 pub fn Visit.set(edit self, setting: Setting) {
   require @style.suits(setting)
 
@@ -81,7 +86,12 @@ pub fn Visit.peek(edit self) {
   @has_peeked = true
 }
 
-pub fn Visit.lock_count(self) -> Size { @setting.lengths.size }
+pub fn Visit.lock_count(self) -> Size {
+  // The claims about "every lock" go by this, so it mustn't leave out one that's in the picture.
+  claim result == @style.roots.size
+
+  @setting.lengths.size
+}
 
 pub fn Visit.is_dry(self, lock: Size) -> Bool {
   require lock < @lock_count()
@@ -194,6 +204,11 @@ pub fn Visit.wins_with(self, setting: Setting) -> Bool {
 pub fn Visit.stars(self) -> Stars {
   claim if @is_finished() {
     (result == 3) == (@dryings <= 1 and not @has_peeked) and (result == 1) == (@dryings > 3)
+  }
+
+  // Until then, it shows the stars for the drying that comes next.
+  claim if not @is_finished() {
+    (result == 3) == (@dryings == 0 and not @has_peeked) and (result == 1) == (@dryings >= 3)
   }
 
   dryings = if @is_finished() { Int(@dryings) } else { Int(@dryings) + 1 }
