@@ -149,6 +149,18 @@ test "another tab's change ends a drag, the dryer and Undo, but only for the sam
   expect one.count(css(".roller")) == 3 and one.is_visible("Drying 1 can earn")
 }
 
+test "a tab that slept through another's change catches up when it's shown" {
+  tab = open_salon()
+  tab.hide()
+  card = Card { rollers: [Roller.fresh(0, :large)] }
+  saved = Saved { cards: Map.of([card], it => (Text("Dot"), it)) }
+  tab.store(:local, "set-the-curls", json.encode(saved), is_heard: false)
+  tab.show()
+  tab.click("Peek")
+  tab.reload()
+  expect rollers(tab, 0).size == 1
+}
+
 test "the rollers stay in if the storage is cleared, or is full" {
   tab = open_salon()
   tab.click("Add a roller to lock A")
