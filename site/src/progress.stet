@@ -22,3 +22,11 @@ pub fn save(id: Str, visit: Visit) {
     }
   })
 }
+
+// A page that the browser has put to sleep may not hear what other tabs save.
+task read_on_waking {
+  loop {
+    await Window.wait_for(["visibilitychange"])
+    @store.read_again()
+  }
+}
