@@ -11,6 +11,19 @@ It's a web page written in Stet, whose pages are experimental. It has been tried
     stet prove
     stet release        # writes the site to site/dist
 
+## Open questions
+
+The spec doesn't settle these.
+
+- **Should a friend's dare stay in the book?** Its rollers are saved, but once another customer is
+  seated, only the link leads back to it. After a dare, the page's plain address opens with Dot.
+- **Should a link have a check digit?** One that's cut short between two rollers is taken for a
+  simpler style. Links that have been sent would still have to work.
+- **Should Fix it free a roller when the cart is out?** It's refused, and the player has to choose
+  one to take out, or to merge two that do the work of one.
+- **Should a save be checked?** One that's been edited can award itself stars. If it can't be read
+  at all, the book starts empty, and the old text is kept under "set-the-curls.unread".
+
 ## How to play
 
 Count the notches along a lock in the picture to where it curls. Pick a size from the cart, and
@@ -26,9 +39,9 @@ and the bench says what to change. **How to play** lists the keys.
 - A right first drying earns three stars, a second or third earns two, and a later one earns one.
   **Peek** shows the curls as you set them, and limits you to two. **Set it again** starts the count
   afresh, and the book keeps your best.
-- A correction stays while its bend is still the lock's first stray one, and otherwise goes until
-  the next drying. **Fix it** makes the change, and takes out any rollers in its way. If the cart
-  has run out of that size, you have to free one first.
+- A correction shows whenever the bend that the dryer marked is the lock's first stray one. It takes
+  another drying to mark another bend. **Fix it** makes the change, and takes out any rollers in its
+  way. If the cart has run out of that size, you have to free one first.
 - Rollers and stars are saved in the browser. If two tabs have the same customer, each shows what's
   done in the other. That stops its own drag or dryer, and clears its Undo.
 
@@ -45,14 +58,15 @@ These are proved, for any locks, cart and rollers. The claims are in site/src/ru
 | Fix it does what it says, and no more | It puts in its own roller, and takes out only the one that it names and those in its way. It mends the stray bend, or else takes a wrong curl off it so that the next fix mends it. The bends nearer the root and the other locks stay as they were, and so does a roller that's right in a later curl. It's refused only if the cart has none of its size left. | correction.stet, mending.stet |
 | Corrections lead to the picture | Following a lock's corrections always ends, either at the picture or with the cart out of a size. | mending.stet |
 | Every pictured style can be made from the cart | For any style, including one from a link, there are rollers that give the picture's shape. Each can be taken from the cart, aimed at its place, and given its turns and its winding, with no step refused. No link makes its reader panic or hang. | style.stet, studio.stet |
-| Only the right hairdo wins | A visit is finished just when every lock matches the picture, both now and as it was at the latest drying. Setting rollers dries nothing, and drying moves no roller. The pictured hairdo always wins once it's set and dried. Its stars follow from the count of dryings and from Peek, and neither can be taken back within a visit. The stars on show are those that the next drying would earn. | visit.stet |
+| Only the right hairdo wins | A visit is finished just when every lock matches the picture, both now and as it was at the latest drying. Setting rollers dries nothing, and drying moves no roller. The pictured hairdo always wins once it's set and dried. Its stars follow from the count of dryings and from Peek, and neither can be taken back within a visit. Until it's finished, its stars are those that a right drying would earn next. | visit.stet |
 | A saved visit comes back as it was | A visit that's made from another's card has the same rollers, dryings and peek. Writing the card to the browser and reading it back are only tested. | visit.stet, style.stet |
 
 The proofs stop at the edge of rules/. They don't cover which calls the page makes, or what it
 draws. That it hands a visit only locks of the picture's lengths, and the same cart, is checked on
 every call. A claim about a function that doesn't say `never panics`, such as one that places or
 changes a roller, is about the calls that return. A saved visit is taken at its word on what was
-dried and how often.
+dried and how often. The claims share a few short definitions with the code, so those are only
+tested: the hair that a roller takes, the cart's stock of a size, and what makes two kits the same.
 
 These are only tested:
 
@@ -65,7 +79,7 @@ These are only tested:
 - That the cart doesn't run out if you start from straight hair and only follow the corrections.
 - That a link brings back the rollers that it was made from.
 - That the browser keeps each visit, and that two tabs follow each other.
-- The wording, dragging, keys, Undo and the book's best stars.
+- The wording, dragging, double presses, keys, Undo and the book's best stars.
 
 The tests' reader, in views/reading.tests, is known to work where the system's bold font is DejaVu
 Sans. With Liberation Sans it took a small 5 for a 9, so on another machine, look at the mirror
