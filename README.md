@@ -11,19 +11,6 @@ It's a web page written in Stet, whose pages are experimental. It has been tried
     stet prove
     stet release        # writes the site to site/dist
 
-## Open questions
-
-The spec doesn't settle these.
-
-- **Should a friend's dare stay in the book?** Its rollers are saved, but once another customer is
-  seated, only the link leads back to it. After a dare, the page's plain address opens with Dot.
-- **Should a link have a check digit?** One that's cut short between two rollers is taken for a
-  simpler style. Links that have been sent would still have to work.
-- **Should Fix it free a roller when the cart is out?** It's refused, and the player has to choose
-  one to take out, or to merge two that do the work of one.
-- **Should a save be checked?** One that's been edited can award itself stars. If it can't be read
-  at all, the book starts empty, and the old text is kept under "set-the-curls.unread".
-
 ## How to play
 
 Count the notches along a lock in the picture to where it curls. Pick a size from the cart, and
@@ -40,10 +27,49 @@ and the bench says what to change. **How to play** lists the keys.
   **Peek** shows the curls as you set them, and limits you to two. **Set it again** starts the count
   afresh, and the book keeps your best.
 - A correction shows whenever the bend that the dryer marked is the lock's first stray one. It takes
-  another drying to mark another bend. **Fix it** makes the change, and takes out any rollers in its
-  way. If the cart has run out of that size, you have to free one first.
+  another drying to mark another bend.
 - Rollers and stars are saved in the browser. If two tabs have the same customer, each shows what's
   done in the other. That stops its own drag or dryer, and clears its Undo.
+
+### Corrections
+
+A correction gives its change, and before that whatever has to be done first:
+
+1. Every roller that's in the way comes out.
+2. If the cart would still have none of the size that's needed, a wrong roller of that size comes
+   out, from any lock. A roller is wrong if any of its hair isn't curled as pictured. It's the one
+   with the fewest centimeters right, then the first by letter, then the one nearest the root.
+3. If none is wrong, the first other curl of that size that's on more rollers than the whole curl
+   needs is set again on the fewest, with four quarter turns each from its root end. Any other
+   roller on that curl comes out, and one that's already just where it should be stays.
+4. If there's no such curl, the one that's being mended is set in that way, in place of the change.
+
+**Fix it** does all of that and no more, as one step for Undo. The words follow the rollers and the
+cart as they are now, and a lock that loses a roller is treated as if you'd taken it out.
+
+These must always hold:
+
+- From any rollers, on any style, Dry it and Fix it alone reach the picture. Fix it is never
+  refused, and neither is a correction's step that's followed by hand.
+- A fix never changes the shape of a lock that matches the picture, nor a bend between its own
+  lock's root and the mark.
+
+### Dares
+
+The dare from the latest good link that was opened has a card in the book, after the studio's. An
+older link still brings back its own rollers and stars, and a damaged one changes nothing. A dare's
+stars aren't among the 27, and Next never leads to it. The page's plain address opens with whoever
+was last seated, even a dare.
+
+## Limits
+
+- A link has no check digit, so one that's cut short between two rollers is taken for a simpler
+  style.
+- A save is taken at its word, so one that's been edited can award itself stars. If it can't be read
+  at all, the book starts empty, and the old text is kept under "set-the-curls.unread".
+- The page ships no font. The tests' reader, in views/reading.tests, is known to work where the
+  system's bold font is DejaVu Sans. With Liberation Sans it took a small 5 for a 9, so on another
+  machine, look at the mirror before you believe a misread sign.
 
 ## The rules that it keeps
 
@@ -80,10 +106,6 @@ These are only tested:
 - That a link brings back the rollers that it was made from.
 - That the browser keeps each visit, and that two tabs follow each other.
 - The wording, dragging, double presses, keys, Undo and the book's best stars.
-
-The tests' reader, in views/reading.tests, is known to work where the system's bold font is DejaVu
-Sans. With Liberation Sans it took a small 5 for a 9, so on another machine, look at the mirror
-before you believe a misread sign.
 
 The sounds are run by the tests, but nobody has listened to them.
 
