@@ -55,13 +55,11 @@ pub fn remove() {
 
 // Makes the correction that's on offer for a lock.
 pub fn correct(lock: Size) {
-  :strays(correction) = salon.verdicts[lock] else return
+  :strays(plan) = salon.verdicts[lock] else return
   if hands.is_busy { return }
-  fixed = correction.fix.applied_to(salon.setting) catch refusal {
-    return salon.refuse(explain(refusal))
-  }
+  fixed = plan.applied_to(salon.setting) catch refusal { return salon.refuse(explain(refusal)) }
 
-  salon.set(fixed, if correction.fix is :remove(_) { none } else { fixed.rollers.size - 1 })
+  salon.set(fixed, if plan.correction.fix is :remove(_) { none } else { fixed.rollers.size - 1 })
 }
 
 pub fn remove_all() {

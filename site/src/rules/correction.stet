@@ -1,7 +1,7 @@
 // Finding where a lock first strays from the picture, and what to do about it.
 import ./quarters { has_whole_quarters }
 import ./roller { Bend, Quarters, Roller, max_quarters }
-import ./setting { Refusal, Setting }
+import ./setting { Setting }
 
 // Each names a roller by its index in the setting.
 pub type Fix =
@@ -195,63 +195,4 @@ pub fn Fix.roller(self) -> Roller? {
     :add(roller) | :slide(_, roller) | :wind(_, roller) | :swap(_, roller) => roller
     :remove(_) => none
   }
-}
-
-// The rollers that stay in: all but the one that the fix names, and those in the way of its own.
-pub spec fn Fix.spared(self, setting: Setting) -> [Roller] {
-  others = if @index() is some(index) { setting.rollers.without(index) } else { setting.rollers }
-  if @roller() is some(roller) { others.filter(it => it.is_clear_of(roller)) } else { others }
-}
-
-// Carries out the fix. Rollers that are in its way go back on the cart, and its own roller comes
-// last in the list. It's refused if the cart has run out.
-pub fn Fix.applied_to(self, setting: Setting) -> Setting {
-  require if @index() is some(index) { index < setting.rollers.size }
-  claim never panics
-  claim terminates
-  claim if succeeds { result.has_same_kit(setting) }
-  claim if succeeds {
-    result.rollers == @spared(setting) + if @roller() is some(roller) { [roller] } else { [] }
-  }
-
-  // It's refused just when its roller would hang off the lock, or there's none of that size to use.
-  claim succeeds
-    == if @roller() is some(roller) {
-      setting.is_long_enough(roller)
-        and @spared(setting).count(it => it.size == roller.size) < setting.cart.stock(roller.size)
-    }
-
-  claim if fails and @roller() is some(roller) and setting.is_long_enough(roller) {
-    (fails Refusal.none_left(_)) and setting.left_on_cart(roller.size) == 0
-  }
-
-  // It takes out no roller but the one that it names, and those that are in its way.
-  claim if succeeds {
-    every i, other in setting.rollers {
-      if @index() != some(i) and (@roller() is not some(roller) or other.is_clear_of(roller)) {
-        result.rollers.has(other)
-      }
-    }
-  }
-
-  // It puts in no roller but its own.
-  claim if succeeds {
-    every other in result.rollers {
-      @roller() == some(other)
-        or any i in 0..setting.rollers.size { @index() != some(i) and setting.rollers[i] == other }
-    }
-  }
-
-  var fixed = copy setting
-  if @index() is some(index) { fixed.remove(index) }
-  roller = @roller() else return fixed
-  while fixed.rollers.find_where(it => not it.is_clear_of(roller)) is some(index) {
-    invariant fixed.rollers.filter(it => it.is_clear_of(roller)) == @spared(setting)
-    invariant fixed.left_on_cart(roller.size) >= setting.left_on_cart(roller.size)
-
-    fixed.remove(index)
-  }
-
-  fixed.add(roller)
-  fixed
 }

@@ -1,4 +1,5 @@
 import ./customers { customers }
+import ./plan { plan_for }
 import ./roller { Place, RollerSize, Winding }
 import ./setting { Cart, Refusal }
 
@@ -62,11 +63,17 @@ test "two rollers that do the work of one are right" {
   expect advice([roller(4, :medium, 1), roller(6, :medium, 2)], [roller(4, :medium, 3)]) is none
 }
 
+// The rollers after Fix it, on the way to a picture of these.
+fn fixed_toward(pictured: [Roller], setting: Setting) -> List<Roller> {
+  correction = correct(setting, 0, lock_with(pictured).shape(0)) else panic("the lock is right")
+  plan_for(setting, correction).applied_to(setting).rollers
+}
+
 test "a fix clears its way, and is refused when the cart has run out" {
   wanted = roller(4, :medium, 3)
   crowded = lock_with([roller(6, :small, 1), roller(12, :small, 1), roller(9, :large, 1)])
-  expect Fix.add(wanted).applied_to(crowded).rollers == [roller(12, :small, 1), wanted]
-  expect Fix.add(wanted).applied_to(Setting([20], Cart {})) fails Refusal.none_left(:medium)
+  expect fixed_toward([wanted], crowded) == [roller(12, :small, 1), wanted]
+  expect fixed_toward([wanted], Setting([20], Cart {})) fails Refusal.none_left(:medium)
 }
 
 test "a fix leaves in the rollers that touch its own, are far beyond it, or are on another lock" {
@@ -79,13 +86,13 @@ test "a fix leaves in the rollers that touch its own, are far beyond it, or are 
   ]
   var setting = Setting([20, 20], plenty)
   for it in bystanders { setting.add(it) }
-  expect Fix.add(wanted).applied_to(setting).rollers == bystanders[..] + [wanted]
+  expect fixed_toward([bystanders[0], wanted], setting) == bystanders[..] + [wanted]
 }
 
 // Follows the corrections, and expects each to mend its bend without spoiling any before it.
 fn follow_all(edit setting: Setting, lock: Size, picture: [Bend]) {
   while correct(setting, lock, picture) is some(correction) {
-    setting = correction.fix.applied_to(setting)
+    setting = plan_for(setting, correction).applied_to(setting)
     expect setting.shape(lock)[..correction.place] == picture[..correction.place]
 
     // Where one curl overruns another, the first fix frees the hair and a second one curls it.

@@ -1,5 +1,6 @@
 // Where the corrections lead. The page never calls this file, which is here for its claims.
 import ./correction { correct, makes_a_later_curl }
+import ./plan { plan_for }
 import ./quarters { has_whole_quarters }
 import ./roller { Bend }
 import ./setting { Refusal, Setting }
@@ -47,7 +48,7 @@ pub fn mend(setting: Setting, lock: Size, picture: [Bend]) -> Setting {
   }
 
   correction = correct(setting, lock, picture) else return setting
-  fixed = correction.fix.applied_to(setting)
+  fixed = plan_for(setting, correction).applied_to(setting)
   prove if correction.fix.roller() is some(roller) { fixed.rollers.has(roller) }
   prove every earlier in 0..correction.place {
     fixed.bend_at(lock, earlier) == setting.bend_at(lock, earlier)

@@ -121,6 +121,14 @@ pub fn Setting.remove(edit self, index: Size) {
   _ = @rollers.remove(index)
 }
 
+// Puts those of `rollers` that are in the hair back on the cart.
+pub fn Setting.take_out(edit self, rollers: [Roller]) {
+  claim @rollers == (old @rollers).filter(it => not rollers.has(it))
+  claim @has_same_kit(old self)
+
+  @rollers.retain(it => not rollers.has(it))
+}
+
 // The index of the roller that a centimeter of hair is wound on.
 pub fn Setting.roller_at(self, lock: Int, place: Int) -> Size? {
   // It's the only one.

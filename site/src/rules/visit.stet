@@ -1,6 +1,7 @@
 // One customer's time in the chair: what's in the hair, what the dryer showed, and the score.
 import json { Json }
-import ./correction { Correction, correct, first_stray }
+import ./correction { correct, first_stray }
+import ./plan { Plan, plan_for }
 import ./roller { Roller }
 import ./setting { Setting }
 import ./style { Style }
@@ -11,7 +12,7 @@ const dryings_for_two_stars = 3
 pub type Stars = Int where 1 <= it <= max_stars
 
 // What the player knows about a lock. It's `wet` until it has been dried as it is now.
-pub type Verdict = wet | right | strays(Correction)
+pub type Verdict = wet | right | strays(Plan)
 
 pub type Visit {
   pub readonly style: Style,
@@ -148,8 +149,10 @@ pub fn Visit.verdict(self, lock: Size) -> Verdict {
       and first_stray(shape, picture) == first_stray(dried.shape(lock), picture))
 
   // The correction is for the first stray bend of the lock as it is now.
-  claim if result is :strays(it) {
+  claim if result is :strays(plan) {
+    it = plan.correction
     correct(@setting, lock, picture) == some(it)
+      and plan == plan_for(@setting, it)
       and it.lock == lock
       and shape[it.place] != picture[it.place]
       and every earlier in 0..it.place { shape[earlier] == picture[earlier] }
@@ -162,7 +165,7 @@ pub fn Visit.verdict(self, lock: Size) -> Verdict {
   }
 
   is_marked = first_stray(dried.shape(lock), pictured) == some(correction.place)
-  if is_marked { :strays(correction) } else { :wet }
+  if is_marked { :strays(plan_for(@setting, correction)) } else { :wet }
 }
 
 pub fn Visit.is_finished(self) -> Bool {

@@ -20,8 +20,8 @@ fn new_visit() -> Visit {
 }
 
 fn Visit.marked(self, lock: Size) -> Int? {
-  :strays(correction) = @verdict(lock) else return none
-  correction.place
+  :strays(plan) = @verdict(lock) else return none
+  plan.correction.place
 }
 
 test "nothing is known until the hair is dried, even if it's right" {

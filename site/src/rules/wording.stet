@@ -1,5 +1,6 @@
 // The sentences that the page builds from the rules' answers.
 import ./correction { Correction }
+import ./plan { Plan }
 import ./roller { Roller }
 import ./setting { Refusal, Setting }
 
@@ -52,7 +53,13 @@ fn fault(correction: Correction) -> Str {
   }
 }
 
-pub fn prescribe(correction: Correction) -> Text {
+// Says what to do about it, in order.
+pub fn prescribe(plan: Plan) -> Text {
+  if plan.in_the_way.is_empty() { return change_alone(plan.correction) }
+  "Take out {names(plan.in_the_way, plan.correction.lock)}. Then {change_after_steps(plan)}."
+}
+
+fn change_alone(correction: Correction) -> Text {
   which = if correction.found == :straight { "the next" } else { "that" }
   match correction.fix {
     :add(roller) => "Add a {recipe(roller)}."
@@ -66,3 +73,33 @@ pub fn prescribe(correction: Correction) -> Text {
 fn recipe(roller: Roller) -> Text {
   "{roller.size.name} roller, {turns(roller.quarters)} {roller.winding.name}"
 }
+
+// Once other rollers have been named, "that roller" could be any of them.
+fn change_after_steps(plan: Plan) -> Text {
+  roller = plan.correction.fix.roller() else panic("nothing comes before taking a roller out")
+  named = plan.named else return "add a {recipe(roller)}, at {roller.start} cm"
+  which = name(named, roller.lock)
+  match plan.correction.fix {
+    :slide(_, _) => "slide {which} to {roller.start} cm"
+    :wind(_, _) => "give {which} {turns(roller.quarters)}"
+    else => "use a {recipe(roller)}, in place of {which}"
+  }
+}
+
+// A note that's under lock `here` gives the letter of any other.
+fn spot(lock: Size, start: Int, here: Size) -> Text {
+  if lock == here { "at {start} cm" } else { "at {start} cm on lock {letter(lock)}" }
+}
+
+fn name(roller: Roller, here: Size) -> Text {
+  "the {roller.size.name} roller {spot(roller.lock, roller.start, here)}"
+}
+
+fn names(rollers: [Roller], here: Size) -> Text { in_a_row(rollers.map(it => name(it, here))) }
+
+fn in_a_row(items: [Text]) -> Text {
+  if items.size < 2 { return items.join("") }
+  "{items[..items.size - 1].join(", ")} and {items[items.size - 1]}"
+}
+
+expect in_a_row(["a"]) == "a" and in_a_row(["a", "b", "c"]) == "a, b and c"

@@ -50,7 +50,9 @@ view Lock(lock: Size, length: Int, verdict: Verdict) {
       on.pointercancel={hands.interrupt(event)}
     >
       <Ruler length={length}/>
-      if verdict is :strays(correction) { <span class="pin" style.--at={correction.place}></span> }
+      if verdict is :strays(plan) {
+        <span class="pin" style.--at={plan.correction.place}></span>
+      }
       for index, roller in salon.setting.rollers key index {
         if roller.lock == lock { <WoundRoller index={index} roller={roller}/> }
       }
@@ -71,8 +73,8 @@ view Note(lock: Size, verdict: Verdict) {
   match verdict {
     :wet => if salon.visit.dried is not none { <p>"Changed. Dry it again to see."</p> }
     :right => <p><b>"Just like the picture."</b></p>
-    :strays(correction) => {
-      <p><b>{diagnose(correction)}</b> " {prescribe(correction)}"</p>
+    :strays(plan) => {
+      <p><b>{diagnose(plan.correction)}</b> " {prescribe(plan)}"</p>
       <button
         class="small"
         aria-label="Fix it on lock {letter(lock)}"

@@ -30,7 +30,7 @@ fn lock_scene(lock: Size) -> LockScene {
     shape: salon.setting.shape(lock),
     is_out: (salon.visit.is_dry(lock) or salon.is_peeking or salon.is_in_studio)
       and not salon.is_drying,
-    stray: if salon.verdicts[lock] is :strays(correction) { correction.place } else { none },
+    stray: if salon.verdicts[lock] is :strays(plan) { plan.correction.place } else { none },
   }
 }
 

@@ -1,0 +1,39 @@
+import ./correction { correct }
+import ./curve { Root }
+import ./plan { plan_for }
+import ./roller { Place, Quarters, RollerSize }
+import ./setting { Cart }
+import ./style { Style }
+
+fn roller(size: RollerSize, start: Place, quarters: Quarters, lock: Size = 0) -> Roller {
+  Roller { lock, start, size, winding: :clockwise, quarters }
+}
+
+// What lock A's note says to do, on two locks of 20 cm.
+fn advice(rollers: [Roller], pictured: [Roller]) -> Text {
+  var recipe = Setting([20, 20], Cart { small: 4, medium: 2, large: 2, jumbo: 1 })
+  for it in pictured { recipe.add(it) }
+  style = Style(List.filled(2, Root { around: 0, heading: 0 }), recipe)
+  setting = style.set_with(rollers)
+  expect setting.rollers == rollers
+  correction = correct(setting, 0, style.shape(0)) else panic("the lock is right")
+  prescribe(plan_for(setting, correction))
+}
+
+test "every roller in the way is named from the root on, and one that only touches isn't" {
+  crowd = [roller(:large, 9, 1), roller(:small, 5, 1), roller(:small, 12, 1), roller(:small, 7, 2)]
+  expect advice(crowd, [roller(:medium, 4, 4)])
+    == "Take out the small roller at 5 cm, the small roller at 7 cm and the large roller at 9 cm. "
+      + "Then add a medium roller, 4 quarter turns clockwise, at 4 cm."
+}
+
+test "after another roller, the one to slide, wind or swap is named too" {
+  (wanted, neighbor) = ([roller(:medium, 4, 3)], roller(:small, 7, 1))
+  first = "Take out the small roller at 7 cm. Then"
+  expect advice([roller(:medium, 0, 3), neighbor], wanted)
+    == "{first} slide the medium roller at 0 cm to 4 cm."
+  expect advice([roller(:medium, 4, 1), neighbor], wanted)
+    == "{first} give the medium roller at 4 cm 3 quarter turns."
+  expect advice([roller(:large, 4, 1), neighbor], wanted)
+    == "{first} use a medium roller, 3 quarter turns clockwise, in place of the large roller at 4 cm."
+}
