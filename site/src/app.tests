@@ -108,13 +108,16 @@ test "a hairdo with one roller too many is right after one Fix it" {
   expect tab.is_visible("Made in 2 dryings")
 }
 
-test "a fix that needs a roller from an empty cart changes nothing, and says why" {
+test "a fix that needs a roller from an empty cart takes a wrong one, the first from the root" {
   tab = open_salon()
   for _ in 0..3 { tab.click("Add a roller to lock A") }
   dry(tab)
   tab.click("Fix it on lock C")
-  expect tab.is_visible("The cart has no large rollers left. Take one out of the hair.")
-  expect rollers(tab, 0).size == 3 and rollers(tab, 2).is_empty()
+  expect rollers(tab, 0) == [
+    "Large roller on lock A, 3 to 6 cm, 1 quarter turn clockwise",
+    "Large roller on lock A, 6 to 9 cm, 1 quarter turn clockwise",
+  ]
+  expect rollers(tab, 2) == ["Large roller on lock C, 5 to 11 cm, 2 quarter turns counterclockwise"]
 }
 
 test "the busiest style fits a phone, upright or on its side" {

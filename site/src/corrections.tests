@@ -45,8 +45,65 @@ test "a note names the roller that's in the way, until it has been taken out" {
   tab = dried("Medusa", [left(e, :large, 3, 1), right(e, :small, 7, 3)])
   expect notes(tab)[e]
     == "At 6 cm it should start to curl. Take out the small roller at 7 cm. "
-      + "Then add a medium roller, 2 quarter turns clockwise, at 6 cm."
+      + "Then add a medium roller, 2 quarter turns clockwise, at 6 cm on this lock."
   take_out(tab, "Small", "E", 7)
   expect notes(tab)[e]
     == "At 6 cm it should start to curl. Add a medium roller, 2 quarter turns clockwise."
+}
+
+fn hair(tab: BrowserTab, locks: Int) -> List<List<Text>> {
+  List.filled_by(locks, lock => rollers(tab, lock))
+}
+
+// The Countess, with the first rollers of A and D the wrong way round.
+const swapped: List<Roller> = [
+  right(a, :large, 5, 1), left(a, :small, 13, 3),
+  right(b, :large, 1, 1), left(b, :small, 9, 3),
+  right(c, :small, 8, 1), left(c, :medium, 9, 4),
+  left(d, :jumbo, 1, 1), right(d, :small, 9, 3),
+  left(e, :jumbo, 5, 1), right(e, :small, 13, 3),
+]
+
+test "Fix it takes a wrong roller from another lock, and one Undo brings back both" {
+  tab = dried("The Countess", swapped)
+  expect notes(tab)[a]
+    == "At 5 cm it curls too tightly. The cart has no jumbo rollers left, so take out the jumbo "
+      + "roller at 1 cm on lock D. Then use a jumbo roller, 1 quarter turn clockwise, in place of "
+      + "the large roller at 5 cm."
+
+  before = (hair(tab, 5), notes(tab))
+  tab.click("Fix it on lock A")
+  expect rollers(tab, a) == [
+    "Small roller on lock A, 13 to 16 cm, 3 quarter turns counterclockwise",
+    "Jumbo roller on lock A, 5 to 9 cm, 1 quarter turn clockwise",
+  ]
+  expect rollers(tab, d) == ["Small roller on lock D, 9 to 12 cm, 3 quarter turns clockwise"]
+  expect notes(tab)[d]
+    == "At 1 cm it should start to curl. Add a large roller, 1 quarter turn counterclockwise."
+
+  tab.click("Undo")
+  expect (hair(tab, 5), notes(tab)) == before
+  tab.click("Redo")
+  tab.click("Fix it on lock D")
+  dry(tab)
+  expect tab.is_visible("Made in 2 dryings")
+}
+
+test "of two rollers that are as wrong as each other, the first by letter comes out" {
+  tab = dried("Valentina", [left(d, :jumbo, 4, 1), left(a, :jumbo, 4, 1)])
+  for lock in [b, c] {
+    expect notes(tab)[lock].contains("the jumbo roller at 4 cm on lock A.")
+  }
+
+  tab.click("Fix it on lock B")
+  expect rollers(tab, a).is_empty()
+  expect notes(tab)[c].contains("the jumbo roller at 4 cm on lock D.")
+}
+
+test "the roller with the least hair right comes out, though its letter is later" {
+  tab = dried("Valentina", [right(b, :jumbo, 5, 2), left(d, :jumbo, 4, 1)])
+  expect notes(tab)[c]
+    == "At 6 cm it should start to curl. The cart has no jumbo rollers left, so take out the jumbo "
+      + "roller at 4 cm on lock D. Then add a jumbo roller, 2 quarter turns counterclockwise, at "
+      + "6 cm on this lock."
 }

@@ -1,7 +1,9 @@
+import ./curve { Root }
 import ./customers { customers }
 import ./plan { plan_for }
 import ./roller { Place, RollerSize, Winding }
-import ./setting { Cart, Refusal }
+import ./setting { Cart }
+import ./style { Style }
 
 const plenty = Cart { small: 40, medium: 40, large: 40, jumbo: 40 }
 
@@ -63,17 +65,21 @@ test "two rollers that do the work of one are right" {
   expect advice([roller(4, :medium, 1), roller(6, :medium, 2)], [roller(4, :medium, 3)]) is none
 }
 
-// The rollers after Fix it, on the way to a picture of these.
-fn fixed_toward(pictured: [Roller], setting: Setting) -> List<Roller> {
-  correction = correct(setting, 0, lock_with(pictured).shape(0)) else panic("the lock is right")
-  plan_for(setting, correction).applied_to(setting).rollers
+fn style_of(pictured: Setting) -> Style {
+  Style(List.filled(pictured.lengths.size, Root { around: 0, heading: 0 }), pictured)
 }
 
-test "a fix clears its way, and is refused when the cart has run out" {
+// The rollers after Fix it, on the way to a picture of these.
+fn fixed_toward(pictured: [Roller], setting: Setting) -> List<Roller> {
+  style = style_of(style_of(setting).set_with(pictured))
+  correction = correct(setting, 0, style.shape(0)) else panic("the lock is right")
+  plan_for(style, setting, correction).applied_to(setting).rollers
+}
+
+test "a fix clears its way" {
   wanted = roller(4, :medium, 3)
   crowded = lock_with([roller(6, :small, 1), roller(12, :small, 1), roller(9, :large, 1)])
   expect fixed_toward([wanted], crowded) == [roller(12, :small, 1), wanted]
-  expect fixed_toward([wanted], Setting([20], Cart {})) fails Refusal.none_left(:medium)
 }
 
 test "a fix leaves in the rollers that touch its own, are far beyond it, or are on another lock" {
@@ -90,9 +96,10 @@ test "a fix leaves in the rollers that touch its own, are far beyond it, or are 
 }
 
 // Follows the corrections, and expects each to mend its bend without spoiling any before it.
-fn follow_all(edit setting: Setting, lock: Size, picture: [Bend]) {
+fn follow_all(edit setting: Setting, lock: Size, style: Style) {
+  picture = style.shape(lock)
   while correct(setting, lock, picture) is some(correction) {
-    setting = plan_for(setting, correction).applied_to(setting)
+    setting = plan_for(style, setting, correction).applied_to(setting)
     expect setting.shape(lock)[..correction.place] == picture[..correction.place]
 
     // Where one curl overruns another, the first fix frees the hair and a second one curls it.
@@ -107,7 +114,7 @@ test "corrections lead from any lock to any picture" (
   pictured: List<Roller>,
 ) {
   var setting = lock_with(rollers)
-  follow_all(edit setting, 0, lock_with(pictured).shape(0))
+  follow_all(edit setting, 0, style_of(lock_with(pictured)))
 }
 
 // Rollers that are all alike run together into long curls, which random ones seldom do.
@@ -117,14 +124,12 @@ test "corrections lead through curls that span several rollers" (
   size: RollerSize,
 ) {
   var setting = lock_with(spots.map(it => roller(it.0, size, it.1)))
-  follow_all(edit setting, 0, lock_with(pictured.map(it => roller(it.0, size, it.1))).shape(0))
+  follow_all(edit setting, 0, style_of(lock_with(pictured.map(it => roller(it.0, size, it.1)))))
 }
 
 test "corrections lead from straight hair to each customer's style, with just that cart" {
   for customer in customers {
     var setting = customer.style.blank()
-    for lock in 0..setting.lengths.size {
-      follow_all(edit setting, lock, customer.style.shape(lock))
-    }
+    for lock in 0..setting.lengths.size { follow_all(edit setting, lock, customer.style) }
   }
 }

@@ -1,14 +1,14 @@
 // Where the corrections lead. The page never calls this file, which is here for its claims.
 import ./correction { correct, makes_a_later_curl }
 import ./plan { plan_for }
-import ./quarters { has_whole_quarters }
 import ./roller { Bend }
 import ./setting { Refusal, Setting }
+import ./style { Style }
 
 // Works out a lock's correction and carries it out, as Dry it and then Fix it do.
-pub fn mend(setting: Setting, lock: Size, picture: [Bend]) -> Setting {
-  require lock < setting.lengths.size and picture.size == setting.lengths[lock]
-  proved require has_whole_quarters(picture)
+pub fn mend(style: Style, setting: Setting, lock: Size) -> Setting {
+  require style.suits(setting) and lock < setting.lengths.size
+  spec picture = style.shape(lock)
   claim never panics
   claim terminates
   claim if succeeds { result.has_same_kit(setting) }
@@ -41,14 +41,8 @@ pub fn mend(setting: Setting, lock: Size, picture: [Bend]) -> Setting {
     }
   }
 
-  // The other locks keep their rollers.
-  claim if succeeds {
-    (every other in setting.rollers { other.lock == lock or result.rollers.has(other) })
-      and every other in result.rollers { other.lock == lock or setting.rollers.has(other) }
-  }
-
-  correction = correct(setting, lock, picture) else return setting
-  fixed = plan_for(setting, correction).applied_to(setting)
+  correction = correct(setting, lock, style.shape(lock)) else return setting
+  fixed = plan_for(style, setting, correction).applied_to(setting)
   prove if correction.fix.roller() is some(roller) { fixed.rollers.has(roller) }
   prove every earlier in 0..correction.place {
     fixed.bend_at(lock, earlier) == setting.bend_at(lock, earlier)
@@ -63,9 +57,9 @@ pub fn mend(setting: Setting, lock: Size, picture: [Bend]) -> Setting {
 }
 
 // Follows a lock's corrections until there are none.
-pub fn follow(setting: Setting, lock: Size, picture: [Bend]) -> Setting {
-  require lock < setting.lengths.size and picture.size == setting.lengths[lock]
-  proved require has_whole_quarters(picture)
+pub fn follow(style: Style, setting: Setting, lock: Size) -> Setting {
+  require style.suits(setting) and lock < setting.lengths.size
+  spec picture = style.shape(lock)
 
   // They never go round in circles. They end at the picture, unless the cart runs out first.
   claim never panics
@@ -73,10 +67,10 @@ pub fn follow(setting: Setting, lock: Size, picture: [Bend]) -> Setting {
   claim if succeeds { result.shape(lock) == picture } else { fails Refusal.none_left(_) }
 
   var followed = setting
-  while correct(followed, lock, picture) is not none {
+  while correct(followed, lock, style.shape(lock)) is not none {
     decreases fixes_left(followed, lock, picture)
 
-    followed = mend(followed, lock, picture)
+    followed = mend(style, followed, lock)
   }
 
   followed

@@ -15,6 +15,6 @@ test "corrections lead from straight hair to a link's style, with just its cart"
   if invented.rollers.is_empty() { return }
   style = guest(encode(invented.rollers))?.style else panic("the studio's link was refused")
   var setting = style.blank()
-  for lock in 0..5 { setting = follow(setting, lock, style.shape(lock)) }
+  for lock in 0..5 { setting = follow(style, setting, lock) }
   for lock in 0..5 { expect setting.shape(lock) == invented.shape(lock) }
 }

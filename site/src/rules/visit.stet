@@ -152,7 +152,7 @@ pub fn Visit.verdict(self, lock: Size) -> Verdict {
   claim if result is :strays(plan) {
     it = plan.correction
     correct(@setting, lock, picture) == some(it)
-      and plan == plan_for(@setting, it)
+      and plan == plan_for(@style, @setting, it)
       and it.lock == lock
       and shape[it.place] != picture[it.place]
       and every earlier in 0..it.place { shape[earlier] == picture[earlier] }
@@ -165,7 +165,7 @@ pub fn Visit.verdict(self, lock: Size) -> Verdict {
   }
 
   is_marked = first_stray(dried.shape(lock), pictured) == some(correction.place)
-  if is_marked { :strays(plan_for(@setting, correction)) } else { :wet }
+  if is_marked { :strays(plan_for(@style, @setting, correction)) } else { :wet }
 }
 
 pub fn Visit.is_finished(self) -> Bool {

@@ -55,8 +55,16 @@ fn fault(correction: Correction) -> Str {
 
 // Says what to do about it, in order.
 pub fn prescribe(plan: Plan) -> Text {
-  if plan.in_the_way.is_empty() { return change_alone(plan.correction) }
-  "Take out {names(plan.in_the_way, plan.correction.lock)}. Then {change_after_steps(plan)}."
+  here = plan.correction.lock
+  if plan.in_the_way.is_empty() and plan.supply == :at_hand { return change_alone(plan.correction) }
+
+  var words = ""
+  if not plan.in_the_way.is_empty() { words.add("Take out {names(plan.in_the_way, here)}. ") }
+  if plan.supply is :wrong_roller(roller) {
+    words.add("The cart has no {roller.size.name} rollers left, so take out {name(roller, here)}. ")
+  }
+
+  "{words}Then {change_after_steps(plan)}."
 }
 
 fn change_alone(correction: Correction) -> Text {
@@ -77,7 +85,7 @@ fn recipe(roller: Roller) -> Text {
 // Once other rollers have been named, "that roller" could be any of them.
 fn change_after_steps(plan: Plan) -> Text {
   roller = plan.correction.fix.roller() else panic("nothing comes before taking a roller out")
-  named = plan.named else return "add a {recipe(roller)}, at {roller.start} cm"
+  named = plan.named else return "add a {recipe(roller)}, at {roller.start} cm on this lock"
   which = name(named, roller.lock)
   match plan.correction.fix {
     :slide(_, _) => "slide {which} to {roller.start} cm"

@@ -17,14 +17,14 @@ fn advice(rollers: [Roller], pictured: [Roller]) -> Text {
   setting = style.set_with(rollers)
   expect setting.rollers == rollers
   correction = correct(setting, 0, style.shape(0)) else panic("the lock is right")
-  prescribe(plan_for(setting, correction))
+  prescribe(plan_for(style, setting, correction))
 }
 
 test "every roller in the way is named from the root on, and one that only touches isn't" {
   crowd = [roller(:large, 9, 1), roller(:small, 5, 1), roller(:small, 12, 1), roller(:small, 7, 2)]
   expect advice(crowd, [roller(:medium, 4, 4)])
     == "Take out the small roller at 5 cm, the small roller at 7 cm and the large roller at 9 cm. "
-      + "Then add a medium roller, 4 quarter turns clockwise, at 4 cm."
+      + "Then add a medium roller, 4 quarter turns clockwise, at 4 cm on this lock."
 }
 
 test "after another roller, the one to slide, wind or swap is named too" {
@@ -36,4 +36,14 @@ test "after another roller, the one to slide, wind or swap is named too" {
     == "{first} give the medium roller at 4 cm 3 quarter turns."
   expect advice([roller(:large, 4, 1), neighbor], wanted)
     == "{first} use a medium roller, 3 quarter turns clockwise, in place of the large roller at 4 cm."
+}
+
+test "the way is cleared before the cart is counted" {
+  pictured = [roller(:jumbo, 4, 2)]
+  add = "Then add a jumbo roller, 2 quarter turns clockwise, at 4 cm on this lock."
+  expect advice([Roller { ..roller(:jumbo, 6, 1), winding: :counterclockwise }], pictured)
+    == "Take out the jumbo roller at 6 cm. {add}"
+  expect advice([roller(:jumbo, 0, 1, lock: 1), roller(:small, 6, 1)], pictured)
+    == "Take out the small roller at 6 cm. The cart has no jumbo rollers left, so take out the "
+      + "jumbo roller at 0 cm on lock B. {add}"
 }
