@@ -107,3 +107,42 @@ test "the roller with the least hair right comes out, though its letter is later
       + "roller at 4 cm on lock D. Then add a jumbo roller, 2 quarter turns counterclockwise, at "
       + "6 cm on this lock."
 }
+
+test "a curl that's spread over two rollers gives one up, and is still like the picture" {
+  tab = dried("Valentina", [
+    right(a, :medium, 4, 3),
+    right(b, :jumbo, 6, 1),
+    right(b, :jumbo, 10, 1),
+    left(d, :medium, 4, 3),
+  ])
+  expect notes(tab)[c]
+    == "At 6 cm it should start to curl. The cart has no jumbo rollers left, so make the curl at "
+      + "6 cm on lock B with one jumbo roller. Take out the jumbo roller at 6 cm on lock B and the "
+      + "jumbo roller at 10 cm on lock B. Add a jumbo roller, 2 quarter turns clockwise, at 6 cm on "
+      + "lock B. Then add a jumbo roller, 2 quarter turns counterclockwise, at 6 cm on this lock."
+
+  tab.click("Fix it on lock C")
+  expect rollers(tab, b) == ["Jumbo roller on lock B, 6 to 14 cm, 2 quarter turns clockwise"]
+  expect rollers(tab, c) == ["Jumbo roller on lock C, 6 to 14 cm, 2 quarter turns counterclockwise"]
+  expect notes(tab)[b] == "Just like the picture."
+}
+
+test "if no other curl can spare a roller, the one that's being mended is set again" {
+  code = "00070087040407c40b840f44"
+  others = [b, c, d, e].map(lock => right(lock, :small, 2, 1))
+  set = others + [right(a, :small, 0, 3), right(a, :small, 3, 4)]
+  tab = dried("link {code}", set, address: "/?style={code}")
+  expect notes(tab)[a]
+    == "At 7 cm it should start to curl. The cart has no small rollers left, so make the curl at "
+      + "0 cm with 2 small rollers. Take out the small roller at 0 cm and the small roller at 3 cm. "
+      + "Add a small roller, 4 quarter turns clockwise, at 0 cm, and a small roller, 4 quarter turns "
+      + "clockwise, at 4 cm."
+
+  tab.click("Fix it on lock A")
+  expect rollers(tab, a) == [
+    "Small roller on lock A, 0 to 4 cm, 4 quarter turns clockwise",
+    "Small roller on lock A, 4 to 8 cm, 4 quarter turns clockwise",
+  ]
+  dry(tab)
+  expect tab.is_visible("Made in 2 dryings")
+}

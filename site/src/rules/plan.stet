@@ -34,6 +34,9 @@ pub fn Plan.applied_to(self, setting: Setting) -> Setting {
   var fixed = copy setting
   fixed.take_out(@in_the_way)
   fixed.take_out(@supply.coming_out())
+  for roller in @supply.going_in() { fixed.add(roller) }
+  if @supply is :own_curl(_) { return fixed }
+
   if @named is some(named) { fixed.take_out([named]) }
   if @correction.fix.roller() is some(roller) { fixed.add(roller) }
   fixed

@@ -1,8 +1,9 @@
 // The sentences that the page builds from the rules' answers.
 import ./correction { Correction }
 import ./plan { Plan }
-import ./roller { Roller }
+import ./roller { Roller, RollerSize }
 import ./setting { Refusal, Setting }
+import ./supply { Reset }
 
 // Locks are lettered from left to right.
 pub fn letter(lock: Size) -> Text { "{Char(u8('A') + u8(lock))}" }
@@ -20,9 +21,11 @@ pub fn explain(refusal: Refusal) -> Text {
   match refusal {
     :past_the_tip => "There isn't enough hair for that. Slide the roller toward the root first."
     :in_the_way => "Another roller is in the way, and hair can't be on two at once."
-    :none_left(size) => "The cart has no {size.name} rollers left. Take one out of the hair."
+    :none_left(size) => "{run_out(size)}. Take one out of the hair."
   }
 }
+
+fn run_out(size: RollerSize) -> Text { "The cart has no {size.name} rollers left" }
 
 // Sliding is no help to a roller that would take more hair than its lock has.
 pub fn explain_change(refusal: Refusal, setting: Setting, roller: Roller) -> Text {
@@ -58,13 +61,16 @@ pub fn prescribe(plan: Plan) -> Text {
   here = plan.correction.lock
   if plan.in_the_way.is_empty() and plan.supply == :at_hand { return change_alone(plan.correction) }
 
-  var words = ""
-  if not plan.in_the_way.is_empty() { words.add("Take out {names(plan.in_the_way, here)}. ") }
-  if plan.supply is :wrong_roller(roller) {
-    words.add("The cart has no {roller.size.name} rollers left, so take out {name(roller, here)}. ")
+  var sentences = List<Text>()
+  if not plan.in_the_way.is_empty() { sentences.push("Take out {names(plan.in_the_way, here)}.") }
+  match plan.supply {
+    :at_hand => {}
+    :wrong_roller(it) => sentences.push("{run_out(it.size)}, so take out {name(it, here)}.")
+    :other_curl(reset) | :own_curl(reset) => sentences.push(set_again(reset, here))
   }
 
-  "{words}Then {change_after_steps(plan)}."
+  if plan.supply is not :own_curl(_) { sentences.push("Then {change_after_steps(plan)}.") }
+  sentences.join(" ")
 }
 
 fn change_alone(correction: Correction) -> Text {
@@ -82,10 +88,28 @@ fn recipe(roller: Roller) -> Text {
   "{roller.size.name} roller, {turns(roller.quarters)} {roller.winding.name}"
 }
 
+fn set_again(reset: Reset, here: Size) -> Text {
+  curl = reset.curl
+  count = curl.rollers_needed()
+  fewest = if count == 1 {
+    "one {curl.size.name} roller"
+  } else {
+    "{count} {curl.size.name} rollers"
+  }
+
+  added = reset.going_in.map(it => "a {recipe(it)}, {spot(it.lock, it.start, here)}")
+  "{run_out(curl.size)}, so make the curl {spot(curl.lock, curl.start, here)} with {fewest}. "
+    + "Take out {names(reset.coming_out, here)}. Add {added.join(", and ")}."
+}
+
 // Once other rollers have been named, "that roller" could be any of them.
 fn change_after_steps(plan: Plan) -> Text {
   roller = plan.correction.fix.roller() else panic("nothing comes before taking a roller out")
-  named = plan.named else return "add a {recipe(roller)}, at {roller.start} cm on this lock"
+  add = "add a {recipe(roller)}, at {roller.start} cm on this lock"
+  named = plan.named else return add
+
+  // The roller to swap may have reached into the next curl, and come out when that was set again.
+  if plan.supply.coming_out().has(named) { return add }
   which = name(named, roller.lock)
   match plan.correction.fix {
     :slide(_, _) => "slide {which} to {roller.start} cm"

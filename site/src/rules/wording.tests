@@ -47,3 +47,29 @@ test "the way is cleared before the cart is counted" {
     == "Take out the small roller at 6 cm. The cart has no jumbo rollers left, so take out the "
       + "jumbo roller at 0 cm on lock B. {add}"
 }
+
+test "a curl that's set again loses the other rollers on it, and keeps one that's in its place" {
+  pictured = [roller(:small, 2, 1), roller(:small, 4, 4, lock: 1), roller(:small, 8, 4, lock: 1)]
+  set = [
+    roller(:medium, 3, 1, lock: 1),
+    roller(:small, 5, 1, lock: 1),
+    roller(:small, 6, 1, lock: 1),
+    roller(:small, 7, 1, lock: 1),
+    roller(:small, 8, 4, lock: 1),
+  ]
+  expect advice(set, pictured)
+    == "The cart has no small rollers left, so make the curl at 4 cm on lock B with 2 small rollers. "
+      + "Take out the medium roller at 3 cm on lock B, the small roller at 5 cm on lock B, the small "
+      + "roller at 6 cm on lock B and the small roller at 7 cm on lock B. Add a small roller, 4 "
+      + "quarter turns clockwise, at 4 cm on lock B. Then add a small roller, 1 quarter turn "
+      + "clockwise, at 2 cm on this lock."
+}
+
+test "a roller to swap that has to come out of the next curl isn't named again" {
+  pictured = [roller(:medium, 2, 1), roller(:medium, 5, 4)]
+  expect advice([roller(:jumbo, 2, 1), roller(:medium, 7, 1), roller(:medium, 9, 2)], pictured)
+    == "The cart has no medium rollers left, so make the curl at 5 cm with one medium roller. Take "
+      + "out the jumbo roller at 2 cm, the medium roller at 7 cm and the medium roller at 9 cm. Add "
+      + "a medium roller, 4 quarter turns clockwise, at 5 cm. Then add a medium roller, 1 quarter "
+      + "turn clockwise, at 2 cm on this lock."
+}

@@ -38,8 +38,8 @@ pub view Help(on.close) {
         <li>
           <b>"Dry it. "</b>
           "A red ring marks where each lock first strays. Mend that before anything else, since "
-          "every bend swings all the hair beyond it. Fix it makes the change for you, and takes "
-          "out any rollers that are in its way."
+          "every bend swings all the hair beyond it. The note under the lock says what to do, "
+          "and what has to come out first. Fix it does all of that for you."
         </li>
         <li>
           <b>"Earn stars. "</b>
