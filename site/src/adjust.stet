@@ -19,7 +19,16 @@ fn change(make_change: fn(edit Roller)) {
   salon.set(setting, index)
 }
 
-pub fn resize(size: RollerSize) { change(it => it.size = size) }
+pub fn resize(size: RollerSize) {
+  index = salon.selected else return
+  change(it => {
+    it = match salon.verdicts[it.lock] {
+      :strays(plan) => plan.correction.fix.resized(salon.setting, index, size)
+      :wet | :right => Roller { ..it, size }
+    }
+  })
+}
+
 pub fn turn(winding: Winding) { change(it => it.winding = winding) }
 pub fn wind(quarters: Quarters) { change(it => it.quarters = quarters) }
 

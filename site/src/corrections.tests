@@ -146,3 +146,34 @@ test "if no other curl can spare a roller, the one that's being mended is set ag
   dry(tab)
   expect tab.is_visible("Made in 2 dryings")
 }
+
+test "a swap can be followed in the order of its words, though the old turns wouldn't fit" {
+  // As jumbos, A's would run into the small roller, and E's would hang off the tip.
+  tab = dried("The Countess", [
+    right(a, :small, 5, 2),
+    left(a, :small, 12, 1),
+    left(e, :medium, 5, 4),
+  ])
+  expect notes(tab)[a]
+    == "At 5 cm it curls too tightly. Use a jumbo roller, 1 quarter turn clockwise."
+  for (size, lock) in [("Small", "A"), ("Medium", "E")] {
+    select(tab, size, lock, 5)
+    for label in ["Jumbo", "1 quarter turn"] {
+      tab.click(label)
+      expect tab.texts(css(".refusal")).all(it => it.is_empty())
+    }
+  }
+
+  expect rollers(tab, a)[0] == "Jumbo roller on lock A, 5 to 9 cm, 1 quarter turn clockwise"
+  expect rollers(tab, e) == ["Jumbo roller on lock E, 5 to 9 cm, 1 quarter turn counterclockwise"]
+}
+
+test "a roller keeps its turns if they fit the new size, or if no note asks for that size" {
+  tab = dried("The Countess", [right(a, :small, 5, 2), left(e, :small, 5, 4)])
+  select(tab, "Small", "A", 5)
+  tab.click("Jumbo")
+  expect rollers(tab, a) == ["Jumbo roller on lock A, 5 to 13 cm, 2 quarter turns clockwise"]
+  select(tab, "Small", "E", 5)
+  tab.click("Large")
+  expect tab.has_text(css(".refusal"), "There isn't enough hair for that.")
+}
