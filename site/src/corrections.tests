@@ -1,8 +1,9 @@
 // Corrections that need something done first, as they read and work on the page.
 import json
-import test_tabs { BrowserTab, css }
+import test_tabs { BrowserTab, css, wait }
 import ./playing { dry, notes, open_salon, rollers }
 import ./rules/roller { Place, Quarters, Roller, RollerSize }
+import ./rules/studio { encode }
 import ./rules/visit { Card }
 
 with test_tabs
@@ -176,4 +177,31 @@ test "a roller keeps its turns if they fit the new size, or if no note asks for 
   select(tab, "Small", "E", 5)
   tab.click("Large")
   expect tab.has_text(css(".refusal"), "There isn't enough hair for that.")
+}
+
+test "a note that takes out fifteen rollers can be read in full on a phone" {
+  code = encode([
+    right(b, :medium, 0, 4),
+    right(c, :medium, 0, 4), right(c, :medium, 8, 4), right(c, :medium, 16, 2),
+    right(d, :medium, 0, 4), right(d, :medium, 8, 4),
+  ])
+  set = [1, 4, 7].map(cm => right(b, :large, cm, 1))
+    + [0, 2, 4, 6].map(cm => right(c, :medium, cm, 1))
+    + [8, 9, 10, 11, 12, 13].map(cm => right(c, :small, cm, 1))
+    + [14, 17].map(cm => right(c, :large, cm, 1))
+    + [0, 8].map(cm => right(d, :medium, cm, 4))
+  tab = dried("link {code}", set, address: "/?style={code}")
+  expect notes(tab)[b].split_text(" roller at ").list().size == 16
+  expect notes(tab)[b].ends_with("at 0 cm on this lock.")
+
+  // The mirror and the tools stay put, so the note is scrolled to the gap between them.
+  tab.resize(360, 700)
+  wait(1s)
+  (note, chair) = (css(".lock:nth-child(2) .note"), tab.bounding_box(css(".chair")))
+  tab.scroll_by(css(".chair"), 0.0, tab.bounding_box(note).y - chair.height - 2.0)
+  wait(1s)
+  box = tab.bounding_box(note)
+  expect box.x >= 0.0 and box.x + box.width <= 360.0 and box.y >= chair.height
+  expect box.y + box.height <= tab.bounding_box(css(".tools")).y
+  expect not tab.overflows_horizontally(css("html")) and not tab.overflows_horizontally(note)
 }

@@ -29,6 +29,8 @@ pub fn plan_for(style: Style, setting: Setting, correction: Correction) -> Plan 
   Plan { correction, named, in_the_way, supply }
 }
 
+pub fn Plan.is_change_alone(self) -> Bool { @in_the_way.is_empty() and @supply == :at_hand }
+
 // Does all that the plan says. The last roller that it puts in comes last in the list.
 pub fn Plan.applied_to(self, setting: Setting) -> Setting {
   var fixed = copy setting

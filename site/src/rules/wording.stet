@@ -58,9 +58,9 @@ fn fault(correction: Correction) -> Str {
 
 // Says what to do about it, in order.
 pub fn prescribe(plan: Plan) -> Text {
-  here = plan.correction.lock
-  if plan.in_the_way.is_empty() and plan.supply == :at_hand { return change_alone(plan.correction) }
+  if plan.is_change_alone() { return change_alone(plan.correction) }
 
+  here = plan.correction.lock
   var sentences = List<Text>()
   if not plan.in_the_way.is_empty() { sentences.push("Take out {names(plan.in_the_way, here)}.") }
   match plan.supply {

@@ -147,6 +147,12 @@
   pointer-events: none;
 }
 
+/* On a phone, a note with several steps takes the bench's whole width, and its button goes below. */
+@media (max-width: 860px) {
+  .note.long { grid-column: 1 / -1; flex-direction: column; align-items: stretch; gap: 4px; }
+  .note.long button { align-self: end; }
+}
+
 @media (pointer: coarse) {
   .note button { min-height: 34px; }
 }
