@@ -1,7 +1,7 @@
 // Corrections that need something done first, as they read and work on the page.
 import json
 import test_tabs { BrowserTab, css, wait }
-import ./playing { dry, notes, open_salon, rollers }
+import ./playing { dry, notes, open_salon, point_along, rollers }
 import ./rules/roller { Place, Quarters, Roller, RollerSize }
 import ./rules/studio { encode }
 import ./rules/visit { Card }
@@ -204,4 +204,19 @@ test "a note that takes out fifteen rollers can be read in full on a phone" {
   expect box.x >= 0.0 and box.x + box.width <= 360.0 and box.y >= chair.height
   expect box.y + box.height <= tab.bounding_box(css(".tools")).y
   expect not tab.overflows_horizontally(css("html")) and not tab.overflows_horizontally(note)
+}
+
+test "dragging the cart's last jumbo to a lock doesn't push the lock from under the pointer" {
+  tab = dried("Valentina", [left(a, :jumbo, 4, 1)])
+  tab.resize(360, 1400)
+  wait(1s)
+  tab.hover(css(".tray", showing: "Jumbo"))
+  tab.pointer_down()
+  before = tab.bounding_box(css("#lock-2"))
+  point_along(tab, c, 16, 8.0)
+  expect tab.bounding_box(css("#lock-2")).y.is_near(before.y, 10.0)
+
+  tab.pointer_up()
+  expect rollers(tab, c) == ["Jumbo roller on lock C, 6 to 10 cm, 1 quarter turn clockwise"]
+  expect notes(tab)[b].contains("so take out the jumbo roller at 4 cm on lock A.")
 }

@@ -28,7 +28,6 @@ pub var is_peeking = false
 pub var notice = ""
 
 pub live setting = @visit.setting
-pub live verdicts = List.filled_by(@visit.lock_count(), lock => @visit.verdict(lock))
 pub live is_in_studio = @customer.origin == :studio
 pub live is_drying = dry.running
 pub live is_finished = @visit.is_finished()
@@ -36,6 +35,21 @@ pub live can_edit = not @is_drying and not @is_finished
 pub live can_undo = @can_edit and @history.can_undo()
 pub live can_redo = @can_edit and @history.can_redo()
 pub live can_dry = @can_edit and not @is_in_studio and not @visit.is_all_dry()
+
+// A note depends on the cart, so a drag could lengthen one, and push a lock from under the pointer.
+// The locks that a drag leaves alone therefore keep their notes until it ends.
+pub live verdicts = {
+  before = without_preview()
+  List.filled_by(@visit.lock_count(), lock => {
+    if @kept.shape(lock) == @setting.shape(lock) { before.verdict(lock) } else { @visit.verdict(lock) }
+  })
+}
+
+fn without_preview() -> Visit {
+  var before = copy @visit
+  before.set(@kept)
+  before
+}
 
 // The next customer in the book who has no stars yet, or the model once they've all been served.
 pub live next_customer = {
@@ -78,10 +92,8 @@ task follow_other_tabs {
   restart on progress.card(@customer.id())
 
   if progress.card(@customer.id()) is none { return }
-  var without_preview = copy @visit
-  without_preview.set(@kept)
   saved = resumed(@customer)
-  if saved != without_preview { begin(copy @customer, saved) }
+  if saved != without_preview() { begin(copy @customer, saved) }
 }
 
 fn begin(customer: Customer, visit: Visit) {
