@@ -1,25 +1,48 @@
 // What the browser remembers between visits to the page.
 import json { Json }
 import storage
+import ./rules/customers { Customer, link_prefix }
+import ./rules/studio { customer_with_id }
 import ./rules/visit { Card, Stars, Visit }
 
-// Both maps go by the customer's id.
-data Saved { seated: Text = "", cards: Map<Text, Card> = Map(), stars: Map<Text, Stars> = Map() }
+// Customers go by their ids. `dare` is the one whose link was opened last.
+data Saved {
+  seated: Text = "",
+  dare: Text = "",
+  cards: Map<Text, Card> = Map(),
+  stars: Map<Text, Stars> = Map(),
+}
+
 Saved is Json
+
+// A save from before the book had a dare names none, but it may hold some.
+fn Saved.latest_dare(self) -> Text {
+  ids = @cards.keys() + [@seated, @dare]
+  ids.last_where(it => it.starts_with(link_prefix)) else ""
+}
 
 live store = storage.slot("set-the-curls", Saved {})
 
 pub fn last_seated() -> Text { @store.value.seated }
+pub fn dare() -> Customer? { customer_with_id(@store.value.latest_dare()) }
 pub fn card(id: Str) -> Card? { @store.value.cards.get(id) }
 pub fn best_stars(id: Str) -> Int { @store.value.stars.get(id) else 0 }
 
 pub fn save(id: Str, visit: Visit) {
   @store.change(saved => {
+    saved.dare = saved.latest_dare()
     saved.seated = id
     saved.cards[id] = visit.card()
     if visit.is_finished() {
       saved.stars[id] = max(saved.stars.get(id) else 1, visit.stars())
     }
+  })
+}
+
+pub fn save_dare(id: Str) {
+  @store.change(saved => {
+    saved.dare = id
+    saved.seated = id
   })
 }
 

@@ -5,7 +5,7 @@ import ./links
 import ./progress
 import ./rules/customers { Customer, customers }
 import ./rules/setting { Setting }
-import ./rules/studio { model }
+import ./rules/studio { customer_with_id, model }
 import ./rules/visit { Card, Visit }
 import ./sound
 
@@ -41,7 +41,11 @@ pub live can_dry = @can_edit and not @is_in_studio and not @visit.is_all_dry()
 pub live verdicts = {
   before = without_preview()
   List.filled_by(@visit.lock_count(), lock => {
-    if @kept.shape(lock) == @setting.shape(lock) { before.verdict(lock) } else { @visit.verdict(lock) }
+    if @kept.shape(lock) == @setting.shape(lock) {
+      before.verdict(lock)
+    } else {
+      @visit.verdict(lock)
+    }
   })
 }
 
@@ -60,7 +64,12 @@ pub live next_customer = {
 
 fn first_customer() -> Customer {
   if links.linked_customer() is some(guest) { return guest }
-  (customers + [model]).first_where(it => it.id() == progress.last_seated()) else customers[0]
+  customer_with_id(progress.last_seated()) else customers[0]
+}
+
+// A dare counts as seated as soon as its link is opened, even if no roller is touched.
+task remember_link {
+  if links.linked_customer() is some(guest) { progress.save_dare(guest.id()) }
 }
 
 // The studio has no picture to judge by, so only its rollers are taken from what's saved.

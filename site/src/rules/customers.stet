@@ -22,8 +22,10 @@ pub data Customer {
 
 // What a customer's rollers and stars are saved under.
 pub fn Customer.id(self) -> Text {
-  if @origin is :link(code) { "link {code}" } else { @name }
+  if @origin is :link(code) { "{link_prefix}{code}" } else { @name }
 }
+
+pub const link_prefix = "link "
 
 type Piece = straight(Int) | curl(RollerSize, Winding, Quarters)
 type Tress { root: Root, pieces: List<Piece> }

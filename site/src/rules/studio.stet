@@ -1,6 +1,6 @@
 // Styles that players invent, and the codes that carry them in a link.
 import ./curve { Root }
-import ./customers { Customer, Looks }
+import ./customers { Customer, Looks, customers, link_prefix }
 import ./roller { Roller, RollerSize, Winding, max_length, max_quarters }
 import ./setting { Cart, Setting }
 import ./style { Style }
@@ -34,6 +34,12 @@ pub fn guest(code: Str) -> Customer? {
     style: Style(roots, try decode(code)),
     origin: :link(code),
   }
+}
+
+// Whoever is saved under an id. A dare's id holds its code, so she needs no link.
+pub fn customer_with_id(id: Str) -> Customer? {
+  if id.strip_prefix(link_prefix) is some(code) { return guest(code) }
+  (customers + [model]).first_where(it => it.id() == id)
 }
 
 // Each roller is one number, in hexadecimal.

@@ -65,7 +65,13 @@ view Lock(lock: Size, length: Int, verdict: Verdict) {
     >
       <Icon name={icons.plus}/>
     </button>
-    <div class="note" class.long={verdict is :strays(plan) and not plan.is_change_alone()} aria-live="polite"><Note lock={lock} verdict={verdict}/></div>
+    <div
+      class="note"
+      class.long={verdict is :strays(plan) and not plan.is_change_alone()}
+      aria-live="polite"
+    >
+      <Note lock={lock} verdict={verdict}/>
+    </div>
   </div>
 }
 

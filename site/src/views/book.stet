@@ -13,6 +13,7 @@ import ./speech { Stars }
 
 pub view Book(on.close) {
   earned = customers.sum(it => progress.best_stars(it.id()))
+  dares: List<Customer> = if progress.dare() is some(dare) { [dare] } else { [] }
 
   <dialog.Dialog
     class="book"
@@ -28,7 +29,7 @@ pub view Book(on.close) {
       </button>
     </header>
     <ul>
-      for customer in customers + [model] key customer.name {
+      for customer in customers + [model] + dares key customer.id() {
         <li>
           <Appointment
             customer={customer}
