@@ -1,5 +1,5 @@
 // Hair turns by whole quarters. A correction counts on that to find a roller for a pictured curl.
-import ./roller { Bend }
+import ./roller { Bend, RollerSize }
 import ./setting { Setting }
 
 // How many more centimeters it takes to finish the quarter turn that's under way at `place`.
@@ -62,5 +62,20 @@ pub proof fn curls_for_a_quarter(picture: [Bend], start: Size) {
   claim if picture[start] is :curl(size, _) {
     start + size.cm_per_quarter <= picture.size
       and every place in start..start + size.cm_per_quarter { picture[place] == picture[start] }
+  }
+}
+
+// A curl that's taken from end to end is a whole number of quarter turns.
+pub proof fn curls_by_whole_quarters(picture: [Bend], start: Size, end: Size, size: RollerSize) {
+  require has_whole_quarters(picture) and start < end <= picture.size
+  require picture[start] is :curl(curled, _) and curled == size
+  require every place in start..end { picture[place] == picture[start] }
+  require start == 0 or picture[start - 1] != picture[start]
+  require end == picture.size or picture[end] != picture[start]
+  claim (end - start) % size.cm_per_quarter == 0
+
+  prove left_of_quarter(picture, start) == 0 and left_of_quarter(picture, end) == 0
+  prove every place in start..=end {
+    (place - start + left_of_quarter(picture, place)) % size.cm_per_quarter == 0
   }
 }

@@ -55,3 +55,9 @@ pub fn Roller.is_clear_of(self, other: Roller) -> Bool {
 
   @lock != other.lock or @end() <= other.start or other.end() <= @start
 }
+
+pub spec fn are_apart(rollers: [Roller]) -> Bool {
+  every i in 0..rollers.size {
+    every j in 0..rollers.size { i == j or rollers[i].is_clear_of(rollers[j]) }
+  }
+}

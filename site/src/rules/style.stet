@@ -56,6 +56,17 @@ pub fn Style.shape(self, lock: Size) -> List<Bend> {
   @recipe.shape(lock)
 }
 
+// What one centimeter does in the picture. Off the lock, it's straight.
+pub fn Style.bend_at(self, lock: Int, place: Int) -> Bend { @recipe.bend_at(lock, place) }
+
+// The rollers that the picture was made with.
+pub spec fn Style.solution(self) -> Setting { @recipe }
+
+// All the roller's hair is curled as it's pictured.
+pub spec fn Style.agrees_with(self, roller: Roller) -> Bool {
+  every place in roller.start..roller.end() { @bend_at(roller.lock, place) == roller.bend() }
+}
+
 // Where each lock of the picture goes.
 pub fn Style.traces(self) -> List<List<Pose>> {
   List.filled_by(@roots.size, lock => trace(@roots[lock], curvatures(@shape(lock))))

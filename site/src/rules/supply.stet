@@ -57,12 +57,8 @@ fn first_spread(style: Style, setting: Setting, mended: Curl) -> Curl? {
   setting.rollers
     .filter(it => it.size == mended.size)
     .map(it => curl_at(style, it.lock, it.start))
-    .filter(it => it != mended and rollers_used(setting, it) > it.rollers_needed())
+    .filter(it => it != mended and it.rollers_used(setting.rollers) > it.rollers_needed())
     .min_by(it => (it.lock, it.start))
-}
-
-fn rollers_used(setting: Setting, curl: Curl) -> Int {
-  setting.rollers.count(it => it.size == curl.size and curl.is_on(it))
 }
 
 fn reset(setting: Setting, curl: Curl) -> Reset {
