@@ -80,6 +80,25 @@ pub fn correct(setting: Setting, lock: Size, picture: [Bend]) -> Correction? {
     }
   }
 
+  // Its roller is curled as pictured, unless it's a wrong one that has only been slid.
+  claim if result is some(it) and it.fix.roller() is some(roller) {
+    is_as_pictured(roller, picture)
+      or (it.fix is :slide(index, _)
+        and setting.rollers[index].size == roller.size
+        and not is_as_pictured(setting.rollers[index], picture))
+  }
+
+  // Sliding and winding change nothing else, and a roller from the cart starts at the stray bend.
+  claim if result is some(it) {
+    match it.fix {
+      :add(roller) | :swap(_, roller) => roller.start == it.place
+      :slide(index, roller) => roller == Roller { ..setting.rollers[index], start: roller.start }
+      :wind(index, roller) => roller
+        == Roller { ..setting.rollers[index], quarters: roller.quarters }
+      :remove(_) => true
+    }
+  }
+
   // It neither names a roller that makes a later curl, nor has one in its way.
   claim if result is some(it) {
     every i, other in setting.rollers {
@@ -163,7 +182,7 @@ fn fix_straight(setting: Setting, missing: Roller, picture: [Bend]) -> Fix {
   :add(missing)
 }
 
-pub fn is_as_pictured(roller: Roller, picture: [Bend]) -> Bool {
+fn is_as_pictured(roller: Roller, picture: [Bend]) -> Bool {
   roller.end() <= picture.size
     and picture[roller.start..roller.end()].all(it => it == roller.bend())
 }

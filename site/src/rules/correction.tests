@@ -72,8 +72,8 @@ fn style_of(pictured: Setting) -> Style {
 // The rollers after Fix it, on the way to a picture of these.
 fn fixed_toward(pictured: [Roller], setting: Setting) -> List<Roller> {
   style = style_of(style_of(setting).set_with(pictured))
-  correction = correct(setting, 0, style.shape(0)) else panic("the lock is right")
-  plan_for(style, setting, correction).applied_to(setting).rollers
+  plan = plan_for(style, setting, 0) else panic("the lock is right")
+  plan.applied_to(setting).rollers
 }
 
 test "a fix clears its way" {
@@ -98,8 +98,9 @@ test "a fix leaves in the rollers that touch its own, are far beyond it, or are 
 // Follows the corrections, and expects each to mend its bend without spoiling any before it.
 fn follow_all(edit setting: Setting, lock: Size, style: Style) {
   picture = style.shape(lock)
-  while correct(setting, lock, picture) is some(correction) {
-    setting = plan_for(style, setting, correction).applied_to(setting)
+  while plan_for(style, setting, lock) is some(plan) {
+    correction = plan.correction
+    setting = plan.applied_to(setting)
     expect setting.shape(lock)[..correction.place] == picture[..correction.place]
 
     // Where one curl overruns another, the first fix frees the hair and a second one curls it.

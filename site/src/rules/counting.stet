@@ -1,6 +1,6 @@
 // Why a roller can always be freed: the cart has enough to make every curl on its fewest rollers.
 import ./curls { Curl, curl_at }
-import ./roller { Roller, RollerSize, max_quarters }
+import ./roller { Roller, RollerSize, are_apart, max_quarters }
 import ./setting { Setting }
 import ./style { Style }
 
@@ -138,4 +138,23 @@ pub proof fn counts_more(
   require every roller in rollers { more(roller) or not few(roller) }
   require rollers.has(extra) and more(extra) and not few(extra)
   claim rollers.count(few) < rollers.count(more)
+}
+
+// No roller is in the hair twice, so each one that two lists share takes a place in the second.
+pub proof fn share_as_many(rollers: [Roller], others: [Roller]) {
+  require are_apart(rollers)
+  claim rollers.count(it => others.has(it)) <= others.count(it => rollers.has(it))
+
+  if others.last() is some(last) {
+    spec rest = others[..others.size - 1]
+    share_as_many(rollers, rest)
+    is_in_once(rollers, last)
+    prove rollers.count(it => others.has(it))
+      <= rollers.count(it => rest.has(it)) + rollers.count(it => it == last)
+  }
+}
+
+pub proof fn is_in_once(rollers: [Roller], roller: Roller) {
+  require are_apart(rollers)
+  claim rollers.count(it => it == roller) == Int(rollers.has(roller))
 }

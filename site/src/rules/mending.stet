@@ -41,8 +41,9 @@ pub fn mend(style: Style, setting: Setting, lock: Size) -> Setting {
     }
   }
 
-  correction = correct(setting, lock, style.shape(lock)) else return setting
-  fixed = plan_for(style, setting, correction).applied_to(setting)
+  plan = plan_for(style, setting, lock) else return setting
+  spec correction = plan.correction
+  fixed = plan.applied_to(setting)
   prove if correction.fix.roller() is some(roller) { fixed.rollers.has(roller) }
   prove every earlier in 0..correction.place {
     fixed.bend_at(lock, earlier) == setting.bend_at(lock, earlier)

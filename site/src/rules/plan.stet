@@ -1,6 +1,7 @@
 // What has to be done before a correction's change can be made, and doing all of it.
-import ./correction { Correction }
-import ./roller { Roller }
+import ./correction { Correction, correct }
+import ./counting
+import ./roller { Roller, RollerSize }
 import ./setting { Setting }
 import ./style { Style }
 import ./supply { Supply, free_a_roller }
@@ -15,31 +16,135 @@ pub data Plan {
   supply: Supply = :at_hand,
 }
 
-pub fn plan_for(style: Style, setting: Setting, correction: Correction) -> Plan {
+pub fn plan_for(style: Style, setting: Setting, lock: Size) -> Plan? {
+  require style.suits(setting) and lock < setting.lengths.size
+  claim never panics
+  claim terminates
+  claim result?.correction == correct(setting, lock, style.shape(lock))
+  claim if result is some(plan) { plan.is_for(style, setting) }
+
+  correction = try correct(setting, lock, style.shape(lock))
   named = correction.fix.index().map(index => setting.rollers[index])
   roller = correction.fix.roller() else return Plan { correction, named }
   in_the_way = setting.rollers
     .filter(it => named != some(it) and not it.is_clear_of(roller))
     .sorted_by(it => it.start)
 
-  var cleared = copy setting
-  cleared.take_out(in_the_way)
+  cleared = setting.without(in_the_way)
   is_at_hand = named?.size == some(roller.size) or cleared.left_on_cart(roller.size) > 0
   supply = if is_at_hand { Supply.at_hand } else { free_a_roller(style, cleared, roller) }
   Plan { correction, named, in_the_way, supply }
 }
 
+// It names just the rollers that are in the way, and frees one only if the cart would have none.
+pub spec fn Plan.is_for(self, style: Style, setting: Setting) -> Bool {
+  cleared = setting.without(@in_the_way)
+  @named == (if @correction.fix.index() is some(index) { setting.rollers.get(index) } else { none })
+    and (every other: Roller {
+      @in_the_way.has(other)
+        == (setting.rollers.has(other)
+          and @named != some(other)
+          and @correction.fix.roller() is some(roller)
+          and not other.is_clear_of(roller))
+    })
+    and if @correction.fix.roller() is some(roller)
+        and @named?.size != some(roller.size)
+        and cleared.left_on_cart(roller.size) == 0 {
+          style.agrees_with(roller) and @supply.provides(style, cleared, roller)
+        } else {
+          @supply == :at_hand
+        }
+}
+
 pub fn Plan.is_change_alone(self) -> Bool { @in_the_way.is_empty() and @supply == :at_hand }
 
-// Does all that the plan says. The last roller that it puts in comes last in the list.
-pub fn Plan.applied_to(self, setting: Setting) -> Setting {
-  var fixed = copy setting
-  fixed.take_out(@in_the_way)
-  fixed.take_out(@supply.coming_out())
-  for roller in @supply.going_in() { fixed.add(roller) }
-  if @supply is :own_curl(_) { return fixed }
+// The roller that the change leaves in the hair, unless a whole curl is set in its place.
+pub fn Plan.last_roller(self) -> Roller? {
+  if @supply is :own_curl(_) { none } else { @correction.fix.roller() }
+}
 
-  if @named is some(named) { fixed.take_out([named]) }
-  if @correction.fix.roller() is some(roller) { fixed.add(roller) }
-  fixed
+pub fn Plan.coming_out(self) -> List<Roller> { @in_the_way + @supply.coming_out() + listed(@named) }
+
+pub fn Plan.going_in(self) -> List<Roller> { @supply.going_in() + listed(@last_roller()) }
+
+fn listed(roller: Roller?) -> List<Roller> {
+  if roller is some(it) { [it] } else { [] }
+}
+
+// Does all that the plan says, and no more. The last roller that it puts in comes last in the list.
+pub fn Plan.applied_to(self, setting: Setting) -> Setting {
+  claim if succeeds {
+    result.has_same_kit(setting)
+      and result.rollers == setting.without(@coming_out()).rollers + @going_in()
+  }
+
+  setting.exchanged(@coming_out(), @going_in())
+}
+
+// Neither the steps before the change nor the change itself can be refused.
+pub proof fn can_be_followed(style: Style, setting: Setting, plan: Plan) {
+  require style.suits(setting) and plan.is_for(style, setting)
+  require if plan.correction.fix.roller() is some(roller) { setting.is_long_enough(roller) }
+  claim setting.can_exchange(plan.in_the_way + plan.supply.coming_out(), plan.supply.going_in())
+  claim setting.can_exchange(plan.coming_out(), plan.going_in())
+
+  spec cleared = setting.without(plan.in_the_way)
+  spec first_out = plan.in_the_way + plan.supply.coming_out()
+  prove every size: RollerSize {
+    setting.left_without(first_out, size) == cleared.left_without(plan.supply.coming_out(), size)
+  }
+
+  prove every size: RollerSize {
+    setting.left_without(plan.coming_out(), size) >= setting.left_without(first_out, size)
+  }
+
+  if plan.supply is :other_curl(reset) | :own_curl(reset) {
+    supply.reset_fits(style, cleared, reset)
+  }
+
+  prove cleared.can_exchange(plan.supply.coming_out(), plan.supply.going_in())
+  prove setting.can_exchange(first_out, plan.supply.going_in())
+  prove setting.can_exchange(plan.coming_out(), plan.supply.going_in())
+  if plan.last_roller() is some(roller) {
+    prove plan.supply.going_in().count(it => it.size == roller.size)
+        < setting.left_without(plan.coming_out(), roller.size) by {
+      if plan.named is some(named) and named.size == roller.size {
+        gives_one_back(setting, first_out, plan.coming_out(), named)
+      }
+
+      if plan.supply is :wrong_roller(wrong) {
+        gives_one_back(setting, plan.in_the_way, plan.coming_out(), wrong)
+      }
+    }
+
+    prove every other in plan.supply.going_in() { other.is_clear_of(roller) }
+    takes_one_more(setting, plan.coming_out(), plan.supply.going_in(), roller)
+  }
+}
+
+proof fn gives_one_back(setting: Setting, few: [Roller], more: [Roller], extra: Roller) {
+  require every roller in few { more.has(roller) }
+  require setting.rollers.has(extra) and more.has(extra) and not few.has(extra)
+  claim setting.left_without(more, extra.size) > setting.left_without(few, extra.size)
+
+  counting.counts_more(
+    setting.rollers,
+    extra,
+    it => it.size == extra.size and not more.has(it),
+    it => it.size == extra.size and not few.has(it),
+  )
+}
+
+proof fn takes_one_more(
+  setting: Setting,
+  coming_out: [Roller],
+  going_in: [Roller],
+  roller: Roller,
+) {
+  require setting.can_exchange(coming_out, going_in) and setting.is_long_enough(roller)
+  require every other in going_in { other.is_clear_of(roller) }
+  require every other in setting.rollers { coming_out.has(other) or other.is_clear_of(roller) }
+  require going_in.count(it => it.size == roller.size)
+    < setting.left_without(coming_out, roller.size)
+  claim setting.can_exchange(coming_out, going_in + [roller])
 }

@@ -1,5 +1,4 @@
 import random
-import ./correction { correct }
 import ./curve { Root }
 import ./roller { Bend, RollerSize, Winding }
 import ./setting { Cart }
@@ -128,11 +127,11 @@ fn play(seed: u32) -> List<Int> {
   style = any_style(edit rng, usual)
   var setting = any_attempt(edit rng, style, usual)
   loop {
-    corrections = [0, 1, 2].filter_map(lock => correct(setting, lock, style.shape(lock)))
-    if corrections.is_empty() { return steps }
+    plans = [0, 1, 2].filter_map(lock => plan_for(style, setting, lock))
+    if plans.is_empty() { return steps }
 
-    correction = corrections[rng.below(corrections.size)]
-    fixed = plan_for(style, setting, correction).applied_to(setting)
+    plan = plans[rng.below(plans.size)]
+    (correction, fixed) = (plan.correction, plan.applied_to(setting))
     (step, expected) = by_the_ticket(style, setting, correction)
     expect in_order(fixed.rollers) == in_order(expected)
 

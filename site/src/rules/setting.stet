@@ -1,5 +1,5 @@
 // A head of hair with its rollers in. Other files can change one only by the functions here.
-import ./roller { Bend, Length, Roller, RollerSize }
+import ./roller { Bend, Length, Roller, RollerSize, are_apart }
 
 // How many rollers of each size there are, whether they're in the hair or not.
 pub data Cart { small: u8 = 0, medium: u8 = 0, large: u8 = 0, jumbo: u8 = 0 }
@@ -121,12 +121,54 @@ pub fn Setting.remove(edit self, index: Size) {
   _ = @rollers.remove(index)
 }
 
-// Puts those of `rollers` that are in the hair back on the cart.
-pub fn Setting.take_out(edit self, rollers: [Roller]) {
-  claim @rollers == (old @rollers).filter(it => not rollers.has(it))
-  claim @has_same_kit(old self)
+// The same hair, with those of `rollers` that are in it back on the cart.
+pub fn Setting.without(self, rollers: [Roller]) -> Setting {
+  claim result.rollers == @rollers.filter(it => not rollers.has(it))
+  claim result.has_same_kit(self)
+  claim every size: RollerSize { result.left_on_cart(size) == @left_without(rollers, size) }
 
-  @rollers.retain(it => not rollers.has(it))
+  Setting { ..self, rollers: @rollers.filter(it => not rollers.has(it)) }
+}
+
+// How many of a size the cart would have, with those rollers back on it.
+pub spec fn Setting.left_without(self, coming_out: [Roller], size: RollerSize) -> Int {
+  @cart.stock(size) - @rollers.count(it => it.size == size and not coming_out.has(it))
+}
+
+// Once the first rollers are out, there's room for the second, and the cart has them.
+pub spec fn Setting.can_exchange(self, coming_out: [Roller], going_in: [Roller]) -> Bool {
+  are_apart(going_in)
+    and (every roller in going_in {
+      @is_long_enough(roller)
+        and every other in @rollers { coming_out.has(other) or other.is_clear_of(roller) }
+    })
+    and every size: RollerSize {
+      going_in.count(it => it.size == size) <= @left_without(coming_out, size)
+    }
+}
+
+pub fn Setting.exchanged(self, coming_out: [Roller], going_in: [Roller]) -> Setting {
+  spec kept = @without(coming_out)
+  spec is_possible = @can_exchange(coming_out, going_in)
+  claim never panics
+  claim terminates
+  claim if is_possible { succeeds }
+  claim if succeeds {
+    result.has_same_kit(self) and result.rollers == kept.rollers + going_in
+  }
+
+  var setting = @without(coming_out)
+  for index, roller in going_in {
+    invariant setting.has_same_kit(self) and setting.rollers == kept.rollers + going_in[..index]
+
+    prove going_in[..index].count(it => it.size == roller.size)
+      < going_in.count(it => it.size == roller.size)
+    prove if is_possible { setting.left_on_cart(roller.size) > 0 }
+    prove if is_possible { setting.rollers.all(it => it.is_clear_of(roller)) }
+    setting.add(roller)
+  }
+
+  setting
 }
 
 // The index of the roller that a centimeter of hair is wound on.

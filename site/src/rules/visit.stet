@@ -152,20 +152,19 @@ pub fn Visit.verdict(self, lock: Size) -> Verdict {
   claim if result is :strays(plan) {
     it = plan.correction
     correct(@setting, lock, picture) == some(it)
-      and plan == plan_for(@style, @setting, it)
+      and plan_for(@style, @setting, lock) == some(plan)
       and it.lock == lock
       and shape[it.place] != picture[it.place]
       and every earlier in 0..it.place { shape[earlier] == picture[earlier] }
   }
 
   dried = @dried else return :wet
-  pictured = @style.shape(lock)
-  correction = correct(@setting, lock, pictured) else {
+  plan = plan_for(@style, @setting, lock) else {
     return if @is_dry(lock) { :right } else { :wet }
   }
 
-  is_marked = first_stray(dried.shape(lock), pictured) == some(correction.place)
-  if is_marked { :strays(plan_for(@style, @setting, correction)) } else { :wet }
+  is_marked = first_stray(dried.shape(lock), @style.shape(lock)) == some(plan.correction.place)
+  if is_marked { :strays(plan) } else { :wet }
 }
 
 pub fn Visit.is_finished(self) -> Bool {

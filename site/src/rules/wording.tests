@@ -1,4 +1,3 @@
-import ./correction { correct }
 import ./curve { Root }
 import ./plan { plan_for }
 import ./roller { Place, Quarters, RollerSize }
@@ -16,8 +15,7 @@ fn advice(rollers: [Roller], pictured: [Roller]) -> Text {
   style = Style(List.filled(2, Root { around: 0, heading: 0 }), recipe)
   setting = style.set_with(rollers)
   expect setting.rollers == rollers
-  correction = correct(setting, 0, style.shape(0)) else panic("the lock is right")
-  prescribe(plan_for(style, setting, correction))
+  prescribe(plan_for(style, setting, 0) else panic("the lock is right"))
 }
 
 test "every roller in the way is named from the root on, and one that only touches isn't" {
