@@ -2,7 +2,7 @@
 import ./hands
 import ./rules/placing { next_start }
 import ./rules/roller { Quarters, Roller, RollerSize, Winding, max_quarters }
-import ./rules/wording { explain, explain_change }
+import ./rules/wording { explain_change }
 import ./salon
 
 pub live roller: Roller? = salon.selected.map(index => salon.setting.rollers[index])
@@ -66,8 +66,7 @@ pub fn remove() {
 pub fn correct(lock: Size) {
   :strays(plan) = salon.verdicts[lock] else return
   if hands.is_busy { return }
-  fixed = plan.applied_to(salon.setting) catch refusal { return salon.refuse(explain(refusal)) }
-
+  fixed = plan.applied_to(salon.setting) catch _ { panic("a correction's plan is never refused") }
   salon.set(fixed, if plan.correction.fix is :remove(_) { none } else { fixed.rollers.size - 1 })
 }
 

@@ -182,7 +182,7 @@ fn fix_straight(setting: Setting, missing: Roller, picture: [Bend]) -> Fix {
   :add(missing)
 }
 
-fn is_as_pictured(roller: Roller, picture: [Bend]) -> Bool {
+pub fn is_as_pictured(roller: Roller, picture: [Bend]) -> Bool {
   roller.end() <= picture.size
     and picture[roller.start..roller.end()].all(it => it == roller.bend())
 }

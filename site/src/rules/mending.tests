@@ -1,7 +1,6 @@
 import ./roller { Roller }
 import ./studio { encode, guest, model }
 
-// The proofs allow for the cart running out, which it mustn't if the player only presses Fix it.
 test "corrections lead from straight hair to a link's style, with just its cart" (
   rollers: List<Roller>,
   are_alike: Bool,
@@ -14,7 +13,6 @@ test "corrections lead from straight hair to a link's style, with just its cart"
 
   if invented.rollers.is_empty() { return }
   style = guest(encode(invented.rollers))?.style else panic("the studio's link was refused")
-  var setting = style.blank()
-  for lock in 0..5 { setting = follow(style, setting, lock) }
+  setting = follow(Visit(style)).setting
   for lock in 0..5 { expect setting.shape(lock) == invented.shape(lock) }
 }

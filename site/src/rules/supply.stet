@@ -26,6 +26,11 @@ pub fn Supply.going_in(self) -> List<Roller> {
   }
 }
 
+// The curl that it sets again.
+pub spec fn Supply.curl(self) -> Curl? {
+  if self is :other_curl(reset) | :own_curl(reset) { reset.curl } else { none }
+}
+
 // The cart has no roller of the size of `needed`, so one has to come from the hair.
 pub fn free_a_roller(style: Style, setting: Setting, needed: Roller) -> Supply {
   proved require style.suits(setting) and style.agrees_with(needed)
@@ -60,6 +65,7 @@ pub spec fn Supply.provides(self, style: Style, setting: Setting, needed: Roller
       and reset.curl.rollers_used(setting.rollers) > reset.curl.rollers_needed()
     :own_curl(reset) => reset.is_for(setting)
       and reset.curl.is_in(style)
+      and reset.curl.size == needed.size
       and reset.curl.is_on(needed)
       and reset.curl.rollers_used(setting.rollers) >= reset.curl.rollers_needed()
   }
