@@ -1,7 +1,7 @@
 // Corrections that need something done first, as they read and work on the page.
 import json
 import test_tabs { BrowserTab, css, wait }
-import ./playing { dry, notes, open_salon, point_along, rollers }
+import ./playing { dry, notes, open_salon, point_along, put_in, rollers }
 import ./rules/roller { Place, Quarters, Roller, RollerSize }
 import ./rules/studio { encode }
 import ./rules/visit { Card }
@@ -126,6 +126,19 @@ test "a curl that's spread over two rollers gives one up, and is still like the 
   expect rollers(tab, b) == ["Jumbo roller on lock B, 6 to 14 cm, 2 quarter turns clockwise"]
   expect rollers(tab, c) == ["Jumbo roller on lock C, 6 to 14 cm, 2 quarter turns counterclockwise"]
   expect notes(tab)[b] == "Just like the picture."
+}
+
+test "a note that sets another curl again can be followed by hand" {
+  tab = dried("Valentina", [right(b, :jumbo, 6, 1), right(b, :jumbo, 10, 1)])
+  for start in [6, 10] { take_out(tab, "Jumbo", "B", start) }
+  expect notes(tab)[b] == "Changed. Dry it again to see."
+  put_in(tab, right(b, :jumbo, 6, 2), 16)
+  expect notes(tab)[b..d] == [
+    "Just like the picture.",
+    "At 6 cm it should start to curl. Add a jumbo roller, 2 quarter turns counterclockwise.",
+  ]
+  put_in(tab, left(c, :jumbo, 6, 2), 16)
+  expect rollers(tab, c) == ["Jumbo roller on lock C, 6 to 14 cm, 2 quarter turns counterclockwise"]
 }
 
 test "if no other curl can spare a roller, the one that's being mended is set again" {

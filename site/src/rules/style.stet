@@ -93,7 +93,7 @@ pub fn Style.make(self) -> Setting {
 }
 
 // The roller comes off the cart, is aimed at its place, and gets its turns and then its winding.
-fn put_in_by_hand(edit setting: Setting, roller: Roller) {
+pub fn put_in_by_hand(edit setting: Setting, roller: Roller) {
   proved require setting.is_long_enough(roller) and setting.left_on_cart(roller.size) > 0
   proved require setting.rollers.all(it => it.is_clear_of(roller))
   claim succeeds
