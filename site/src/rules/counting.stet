@@ -74,17 +74,17 @@ proof fn is_outnumbered(style: Style, ours: [Roller], theirs: [Roller], size: Ro
   if ours.first_where(it => it.size == size) is some(roller) {
     prove style.bend_at(roller.lock, roller.start) == roller.bend()
     spec first = curl_at(style, roller.lock, roller.start)
-    prove first.uses(roller)
     prove every curl: Curl {
       if curl.is_in(style) and curl.size == size {
         curl.rollers_used(off(first, ours)) <= curl.rollers_used(off(first, theirs))
       }
     } by {
       leaves_other_curls(style, ours, first, curl)
-      leaves_other_curls(style, theirs, first, curl)
     }
 
     is_outnumbered(style, off(first, ours), off(first, theirs), size)
+
+    // Each side has the rollers on the first curl, and those off it.
     splits_the_count(ours, first)
     splits_the_count(theirs, first)
   }
@@ -95,11 +95,6 @@ proof fn recipe_has_enough(style: Style, curl: Curl) {
   claim curl.rollers_used(style.solution().rollers) >= curl.rollers_needed()
 
   recipe_reaches(style, curl, curl.end())
-  count_same(
-    style.solution().rollers,
-    it => curl.uses(it) and it.start < curl.end(),
-    it => curl.uses(it),
-  )
 }
 
 // No roller holds more than four quarter turns of the way to `place`.
@@ -117,8 +112,9 @@ proof fn recipe_reaches(style: Style, curl: Curl, place: Int) {
     prove style.bend_at(curl.lock, place - 1) == curl.bend()
     if style.solution().roller_at(curl.lock, place - 1) is some(index) {
       spec last = recipe[index]
-      curls.stays_in_its_curl(style, curl, last)
       recipe_reaches(style, curl, last.start)
+
+      // The roller that holds the last centimeter is one more than those before it.
       counts_more(
         recipe,
         last,
@@ -148,13 +144,5 @@ pub proof fn share_as_many(rollers: [Roller], others: [Roller]) {
   if others.last() is some(last) {
     spec rest = others[..others.size - 1]
     share_as_many(rollers, rest)
-    is_in_once(rollers, last)
-    prove rollers.count(it => others.has(it))
-      <= rollers.count(it => rest.has(it)) + rollers.count(it => it == last)
   }
-}
-
-pub proof fn is_in_once(rollers: [Roller], roller: Roller) {
-  require are_apart(rollers)
-  claim rollers.count(it => it == roller) == Int(rollers.has(roller))
 }

@@ -87,8 +87,6 @@ pub fn Curl.fewest_rollers(self) -> List<Roller> {
 pub proof fn stays_in_its_curl(style: Style, curl: Curl, roller: Roller) {
   require curl.is_in(style) and style.agrees_with(roller) and curl.is_on(roller)
   claim roller.bend() == curl.bend() and curl.start <= roller.start and roller.end() <= curl.end()
-
-  prove style.bend_at(curl.lock, max(curl.start, roller.start)) == roller.bend()
 }
 
 pub proof fn is_on_one_curl(style: Style, one: Curl, other: Curl, roller: Roller) {
@@ -97,7 +95,4 @@ pub proof fn is_on_one_curl(style: Style, one: Curl, other: Curl, roller: Roller
   claim one == other
 
   stays_in_its_curl(style, one, roller)
-  stays_in_its_curl(style, other, roller)
-  prove one.start == other.start
-  prove one.end() == other.end()
 }

@@ -153,8 +153,6 @@ proof fn stays_or_goes_in(style: Style, setting: Setting, plan: Plan, curl: Curl
   claim plan.named != some(roller) and not plan.supply.coming_out().has(roller)
   claim plan.supply.going_in().has(roller)
     or (setting.rollers.has(roller) and not plan.in_the_way.has(roller))
-
-  prove roller.size == curl.size
 }
 
 // Away from the change itself, hair is as it was or as pictured, unless it was on a wrong roller.
@@ -401,6 +399,7 @@ pub fn follow(start: Visit) -> Visit {
   var visit = copy start
   visit.dry()
   while first_marked(visit) is some(lock) {
+    // All the hair is dry, so every wrong lock has a mark.
     invariant visit.style == start.style and visit.is_all_dry()
     decreases (wrong_rollers(visit.style, visit.setting), fixes_left(visit.style, visit.setting))
 

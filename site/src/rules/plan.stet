@@ -118,7 +118,6 @@ pub proof fn can_be_followed(style: Style, setting: Setting, plan: Plan) {
     }
 
     prove every other in plan.supply.going_in() { other.is_clear_of(roller) }
-    takes_one_more(setting, plan.coming_out(), plan.supply.going_in(), roller)
   }
 }
 
@@ -126,25 +125,4 @@ proof fn gives_one_back(setting: Setting, few: [Roller], more: [Roller], extra: 
   require every roller in few { more.has(roller) }
   require setting.rollers.has(extra) and more.has(extra) and not few.has(extra)
   claim setting.left_without(more, extra.size) > setting.left_without(few, extra.size)
-
-  counting.counts_more(
-    setting.rollers,
-    extra,
-    it => it.size == extra.size and not more.has(it),
-    it => it.size == extra.size and not few.has(it),
-  )
-}
-
-proof fn takes_one_more(
-  setting: Setting,
-  coming_out: [Roller],
-  going_in: [Roller],
-  roller: Roller,
-) {
-  require setting.can_exchange(coming_out, going_in) and setting.is_long_enough(roller)
-  require every other in going_in { other.is_clear_of(roller) }
-  require every other in setting.rollers { coming_out.has(other) or other.is_clear_of(roller) }
-  require going_in.count(it => it.size == roller.size)
-    < setting.left_without(coming_out, roller.size)
-  claim setting.can_exchange(coming_out, going_in + [roller])
 }

@@ -74,7 +74,6 @@ pub proof fn curls_by_whole_quarters(picture: [Bend], start: Size, end: Size, si
   require end == picture.size or picture[end] != picture[start]
   claim (end - start) % size.cm_per_quarter == 0
 
-  prove left_of_quarter(picture, start) == 0 and left_of_quarter(picture, end) == 0
   prove every place in start..=end {
     (place - start + left_of_quarter(picture, place)) % size.cm_per_quarter == 0
   }

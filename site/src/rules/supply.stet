@@ -41,7 +41,6 @@ pub fn free_a_roller(style: Style, setting: Setting, needed: Roller) -> Supply {
 
   if least_right(style, setting, needed.size) is some(roller) { return :wrong_roller(roller) }
 
-  prove style.bend_at(needed.lock, needed.start) == needed.bend()
   mended = curl_at(style, needed.lock, needed.start)
   if first_spread(style, setting, mended) is some(curl) {
     proof if curl.is_on(needed) { curls.is_on_one_curl(style, curl, mended, needed) }
