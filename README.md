@@ -47,6 +47,13 @@ A correction gives its change, and before that whatever has to be done first:
 **Fix it** does all of that and no more, as one step for Undo. The words follow the rollers and the
 cart as they are now, and a lock that loses a roller is treated as if you'd taken it out.
 
+- So a note drops the rest of step 3 once you've taken out one roller by hand, since the cart then
+  has one. And taking a roller out between the root and the mark hides the note, until that hair is
+  right again or has been dried.
+- During a drag, the notes on the other locks wait for it to end, so that the bench keeps still.
+- If a note says to use another size with fewer turns, and the roller's own turns wouldn't fit at
+  that size, then choosing the size gives it the note's turns too.
+
 These must always hold:
 
 - From any rollers, on any style, Dry it and Fix it alone reach the picture. Fix it is never
@@ -59,7 +66,8 @@ These must always hold:
 The dare from the latest good link that was opened has a card in the book, after the studio's. An
 older link still brings back its own rollers and stars, and a damaged one changes nothing. A dare's
 stars aren't among the 27, and Next never leads to it. The page's plain address opens with whoever
-was last seated, even a dare.
+was last seated, even a dare. A save from before the book had that card gets the dare that was
+seated, or else the last to be started.
 
 ## Limits
 
@@ -81,8 +89,11 @@ These are proved, for any locks, cart and rollers. The claims are in site/src/ru
 | No stretch of hair is on two rollers | No setting can have two rollers on one centimeter, or more of a size than its cart holds. A new roller or a change to one is refused only if it would break one of those rules or hang off its lock, and the reason that's given is true. | roller.stet, setting.stet |
 | A roller goes where it's aimed | If the rules allow it there, that's where it starts, and otherwise it starts at the nearest place where they do. It's refused only if there's none, and the reason is true. No other roller moves. | placing.stet |
 | The correction concerns the first stray bend | Every dry lock that's wrong has a correction, and working it out never panics or hangs, for any style. It names a bend that's wrong in the lock as it is now, and every bend nearer the root is right. It stays for just as long as the lock first strays where it did under the dryer. | correction.stet, quarters.stet, visit.stet |
-| Fix it does what it says, and no more | It puts in its own roller, and takes out only the one that it names and those in its way. It mends the stray bend, or else takes a wrong curl off it so that the next fix mends it. The bends nearer the root and the other locks stay as they were, and so does a roller that's right in a later curl. It's refused only if the cart has none of its size left. | correction.stet, mending.stet |
-| Corrections lead to the picture | Following a lock's corrections always ends, either at the picture or with the cart out of a size. | mending.stet |
+| A correction says what must come out first | It lists just the rollers that are in the way, and frees one only if the cart would still have none. That one is a wrong roller of the size, or else comes from setting a pictured curl on its fewest rollers. Which roller or curl it picks, and the note's words, are only tested. | plan.stet, supply.stet, curls.stet |
+| Fix it does what it says, and no more | It takes out and puts in just the rollers that the correction lists. It mends the stray bend, or else takes a wrong curl off it so that the next fix mends it. | plan.stet, mending.stet |
+| A fix spoils nothing that's right | A lock that matches the picture keeps its shape, and so does every bend between the root and the mark. A roller that's right, on another lock or in a later curl, stays in unless its whole curl is set again, and its hair is then still right. Other locks lose no roller unless the cart is out. | mending.stet |
+| Dry it and Fix it always reach the picture | From any rollers, on any style, Fix it is never refused. Whichever lock it's used on, there's less left to do, and drying and fixing in turn end with the visit won. | mending.stet, counting.stet |
+| A correction can be followed by hand | Done in order, with each roller aimed at its place and given its size, its turns and then its winding, no step is refused. That leaves the same rollers as Fix it. | by_hand.stet |
 | Every pictured style can be made from the cart | For any style, including one from a link, there are rollers that give the picture's shape. Each can be taken from the cart, aimed at its place, and given its turns and its winding, with no step refused. No link makes its reader panic or hang. | style.stet, studio.stet |
 | Only the right hairdo wins | A visit is finished just when every lock matches the picture, both now and as it was at the latest drying. Setting rollers dries nothing, and drying moves no roller. The pictured hairdo always wins once it's set and dried. Its stars follow from the count of dryings and from Peek, and neither can be taken back within a visit. Until it's finished, its stars are those that a right drying would earn next. | visit.stet |
 | A saved visit comes back as it was | A visit that's made from another's card has the same rollers, dryings and peek. Writing the card to the browser and reading it back are only tested. | visit.stet, style.stet |
@@ -92,7 +103,8 @@ draws. That it hands a visit only locks of the picture's lengths, and the same c
 every call. A claim about a function that doesn't say `never panics`, such as one that places or
 changes a roller, is about the calls that return. A saved visit is taken at its word on what was
 dried and how often. The claims share a few short definitions with the code, so those are only
-tested: the hair that a roller takes, the cart's stock of a size, and what makes two kits the same.
+tested: the hair that a roller takes, the cart's stock of a size, what makes two kits the same,
+whether a roller is on a curl, and how many rollers a curl needs.
 
 These are only tested:
 
@@ -102,8 +114,12 @@ These are only tested:
   the numbers, the letters and the rings' tags from the pixels too.
 - That each of those styles can be made on the page, and that the bench's notes, pins, rulers and
   rollers are in the right places.
-- That the cart doesn't run out if you start from straight hair and only follow the corrections.
+- That a correction picks the roller or the curl that the four steps above give. Fix it is compared
+  with a slow model of them, over thousands of games on carts with nothing to spare.
+- That a note's words give the steps that Fix it takes, and that a note which takes out fifteen
+  rollers fits a phone 360 pixels wide.
 - That a link brings back the rollers that it was made from.
+- All that's said above about dares.
 - That the browser keeps each visit, and that two tabs follow each other.
 - The wording, dragging, double presses, keys, Undo and the book's best stars.
 
