@@ -1,8 +1,9 @@
 # Set the Curls
 
 A salon puzzle. A customer brings the silhouette of an outrageous hairdo, and you put rollers along
-her straight locks so that they spring into it when the dryer lifts. There are nine customers, and a
-studio where you can invent a style and send it to a friend as a link.
+her straight locks so that they spring into it when the dryer lifts. There are nine customers, three
+levels of walk-ins whose styles the salon invents, and a studio where you can invent a style and
+send it to a friend as a link.
 
 It's a web page written in Stet, whose pages are experimental. It has been tried only in Chromium.
 
@@ -30,6 +31,18 @@ and the bench says what to change. **How to play** lists the keys.
   another drying to mark another bend.
 - Rollers and stars are saved in the browser. If two tabs have the same customer, each shows what's
   done in the other. That stops its own drag or dryer, and clears its Undo.
+
+### A close look
+
+Pressing a lock's letter on the bench shows that lock alone in the mirror, with its picture as large
+as fits. Its notches and numbers go over the hair, and its red ring stays. Your own hair may run off
+the edge. Setting rollers, Peek and Fix it work meanwhile, and another letter moves the look. The
+same letter, Dry it, or seating someone brings back the whole head. Set it again doesn't, and nor
+does anything that's done in another tab. It's free, isn't saved, and isn't offered in the studio.
+
+This must always hold:
+
+- A close look changes no roller, drying or star, and shows no undried curl without Peek.
 
 ### Corrections
 
@@ -68,6 +81,38 @@ older link still brings back its own rollers and stars, and a damaged one change
 stars aren't among the 27, and Next never leads to it. The page's plain address opens with whoever
 was last seated, even a dare. A save from before the book had that card gets the dare that was
 seated, or else the last to be started.
+
+### Walk-ins
+
+Each level has walk-ins numbered 1 to 999. A curl is a whole stretch that bends one way at one size,
+and spare rollers are those beyond the fewest that make the style.
+
+| Level | Locks | Curls on each lock | Spare rollers |
+|-|-|-|-|
+| Easy | 3 | 1 or 2, with straight hair between | none |
+| Tricky | 4 | 2 | 2 |
+| Outrageous | 5 | 2 or 3 | 4 |
+
+- Locks are 10 to 24 cm long. An Outrageous style uses all four sizes, and somewhere has two curls
+  with no straight hair between.
+- No lock touches itself, the face or the cape, and the middle lines of two stay 1.5 cm apart.
+- On odd numbers the left and right locks are mirror images, and on even numbers no pair is. No two
+  walk-ins have the same picture, and neighbors look plainly different.
+- A level's card in the book shows and seats its lowest number without stars, or No. 1 if all have
+  some. A walk-in's first win counts her as served. It adds one to the level's run if it earns three
+  stars, and otherwise sets the run to 0. Winning her again can only raise her stars, which aren't
+  among the 27.
+- Next after a walk-in seats the one on her level's card. After anyone else, once all nine customers
+  have stars, it seats the one on Tricky's.
+- A seated walk-in offers a link, such as `?walkin=tricky-12`, which seats her and leaves the dare's
+  card alone. Any other spelling is a damaged link, which says so and changes nothing. If an address
+  has `style` too, even a damaged one, `walkin` is ignored.
+
+These must always hold:
+
+- Every walk-in can be made from her own cart, and no two of her locks touch.
+- A level and number always give the same picture and cart, on any device, whatever was played
+  before.
 
 ## Limits
 
