@@ -70,7 +70,31 @@ pub fn middle_line(root: Root, shape: [Bend]) -> List<Spot> {
 }
 
 pub fn keep_apart(one: [Spot], other: [Spot]) -> Bool {
-  one.all(spot => not other.any(it => it.is_within(gap_between_locks, spot)))
+  one.all(spot => not passes_within(other, gap_between_locks, spot))
+}
+
+// Whether, with one picture laid over the other, three fifths of the hair has the other's close by.
+pub fn look_alike(one: [List<Spot>], other: [List<Spot>]) -> Bool {
+  spots = one.sum(it => it.size) + other.sum(it => it.size)
+  5 * (spots_close_to(one, other) + spots_close_to(other, one)) >= 3 * spots
+}
+
+fn spots_close_to(lines: [List<Spot>], others: [List<Spot>]) -> Int {
+  lines.sum(line => line.count(spot => others.any(it => passes_within(it, cm, spot))))
+}
+
+fn passes_within(line: [Spot], distance: Int, spot: Spot) -> Bool {
+  var index = 0
+  while index < line.size {
+    here = line[index]
+    if here.is_within(distance, spot) { return true }
+
+    // Hair that's far off can't get near in the next few spots, which are under 0.51 cm apart.
+    to_spare = max((here.x - spot.x).abs(), (here.y - spot.y).abs()) - distance
+    index += 1 + max(to_spare, 0) / 510
+  }
+
+  false
 }
 
 // Whether a lock is in the frame, and off the cape, the head and itself.
@@ -84,9 +108,7 @@ pub fn hangs_free(line: [Spot]) -> Bool {
     }
 
     behind = index - 3 * spots_per_cm
-    if behind >= 0 and line[..=behind].any(it => it.is_within(gap_within_lock, spot)) {
-      return false
-    }
+    if behind >= 0 and passes_within(line[..=behind], gap_within_lock, spot) { return false }
   }
 
   true

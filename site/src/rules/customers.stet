@@ -1,6 +1,6 @@
 // The appointment book. Each style is written as its locks, from root to tip.
 import ./curve { Root }
-import ./roller { Quarters, Roller, RollerSize, Winding }
+import ./roller { Bend, Quarters, Roller, RollerSize, Winding }
 import ./setting { Cart, Setting }
 import ./style { Style }
 
@@ -27,8 +27,8 @@ pub fn Customer.id(self) -> Text {
 
 pub const link_prefix = "link "
 
-type Piece = straight(Int) | curl(RollerSize, Winding, Quarters)
-type Tress { root: Root, pieces: List<Piece> }
+pub type Piece = straight(Int) | curl(RollerSize, Winding, Quarters)
+pub data Tress { root: Root, pieces: List<Piece> }
 
 fn right(size: RollerSize, quarters: Quarters) -> Piece { :curl(size, :clockwise, quarters) }
 fn left(size: RollerSize, quarters: Quarters) -> Piece { :curl(size, :counterclockwise, quarters) }
@@ -39,12 +39,25 @@ fn tress(around: Int, heading: Int, pieces: [Piece]) -> List<Tress> {
 
 // A lock, and its mirror image on the other side of the head.
 fn pair(around: Int, heading: Int, pieces: [Piece]) -> List<Tress> {
-  mirrored = pieces.map(piece => match piece {
-    :straight(_) => piece
-    :curl(size, winding, quarters) => :curl(size, winding.opposite(), quarters)
-  })
+  tress(around, heading, pieces).flat_map(it => [it.mirrored(), it])
+}
 
-  tress(-around, -heading, mirrored) + tress(around, heading, pieces)
+pub fn Tress.mirrored(self) -> Tress {
+  Tress {
+    root: Root { around: -@root.around, heading: -@root.heading },
+    pieces: @pieces.map(piece => match piece {
+      :straight(_) => piece
+      :curl(size, winding, quarters) => :curl(size, winding.opposite(), quarters)
+    }),
+  }
+}
+
+pub fn Tress.shape(self) -> List<Bend> {
+  @pieces.flat_map(piece => List.filled(piece.length(), piece.bend()))
+}
+
+pub fn Piece.bend(self) -> Bend {
+  if self is :curl(size, winding, _) { :curl(size, winding) } else { :straight }
 }
 
 fn Piece.length(self) -> Int {
@@ -54,8 +67,8 @@ fn Piece.length(self) -> Int {
   }
 }
 
-// This runs when the page is built, so a style that needs more than its cart holds stops the build.
-fn design(cart: Cart, tresses: [Tress]) -> Style {
+// The book is made when the page is built, so a style there that outruns its cart stops the build.
+pub fn design(cart: Cart, tresses: [Tress]) -> Style {
   left_to_right = tresses.sorted_by(it => it.root.around)
   var recipe = Setting(left_to_right.map(it => it.pieces.sum(piece => piece.length())), cart)
   for lock, tress in left_to_right {
