@@ -39,9 +39,9 @@ pub fn save(id: Str, visit: Visit) {
   })
 }
 
-pub fn save_dare(id: Str) {
+pub fn save_linked(id: Str) {
   @store.change(saved => {
-    saved.dare = id
+    saved.dare = if id.starts_with(link_prefix) { id } else { saved.latest_dare() }
     saved.seated = id
   })
 }

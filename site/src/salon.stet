@@ -67,9 +67,9 @@ fn first_customer() -> Customer {
   customer_with_id(progress.last_seated()) else customers[0]
 }
 
-// A dare counts as seated as soon as its link is opened, even if no roller is touched.
+// A dare or a walk-in counts as seated as soon as her link is opened, even if no roller is touched.
 task remember_link {
-  if links.linked_customer() is some(guest) { progress.save_dare(guest.id()) }
+  if links.linked_customer() is some(guest) { progress.save_linked(guest.id()) }
 }
 
 // The studio has no picture to judge by, so only its rollers are taken from what's saved.

@@ -3,12 +3,13 @@ import ./curve { Root }
 import ./roller { Bend, Quarters, Roller, RollerSize, Winding }
 import ./setting { Cart, Setting }
 import ./style { Style }
+import ./walk_in { WalkIn }
 
 // What a customer looks like. Hair is a hue, a saturation and a lightness.
 pub data Looks { hair: (Int, Int, Int), skin: Text, cape: Text }
 
 // Where a customer came from. One from a link has the link's code.
-pub type Origin = book | studio | link(Text)
+pub type Origin = book | studio | link(Text) | walk_in(WalkIn)
 
 pub data Customer {
   name: Text,
@@ -22,7 +23,11 @@ pub data Customer {
 
 // What a customer's rollers and stars are saved under.
 pub fn Customer.id(self) -> Text {
-  if @origin is :link(code) { "{link_prefix}{code}" } else { @name }
+  match @origin {
+    :book | :studio => @name
+    :link(code) => "{link_prefix}{code}"
+    :walk_in(walk_in) => walk_in.id()
+  }
 }
 
 pub const link_prefix = "link "

@@ -3,7 +3,9 @@ import ./curve { Root }
 import ./customers { Customer, Looks, customers, link_prefix }
 import ./roller { Roller, RollerSize, Winding, max_length, max_quarters }
 import ./setting { Cart, Setting }
+import ./strangers { stranger }
 import ./style { Style }
+import ./walk_in { WalkIn }
 
 // Links that have been sent depend on these, so they mustn't change.
 const roots = [-80, -40, 0, 40, 80].map(angle => Root { around: angle, heading: angle })
@@ -39,6 +41,7 @@ pub fn guest(code: Str) -> Customer? {
 // Whoever is saved under an id. A dare's id holds its code, so she needs no link.
 pub fn customer_with_id(id: Str) -> Customer? {
   if id.strip_prefix(link_prefix) is some(code) { return guest(code) }
+  if WalkIn.from_id(id) is some(walk_in) { return stranger(walk_in) }
   (customers + [model]).first_where(it => it.id() == id)
 }
 

@@ -27,6 +27,7 @@
 
 h2 { margin: 0; font-size: 1.45rem; font-style: italic; }
 p { margin: 0; }
+.share { margin-right: auto; color: var(--ink); }
 .remark { width: 100%; }
 .tally { color: var(--alarm); }
 .score { display: flex; align-items: center; gap: 6px; font-size: 13px; }

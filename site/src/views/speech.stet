@@ -1,5 +1,6 @@
 // What the customer has to say, and the stars that are at stake.
 import icons { Icon }
+import ../links
 import ../rules/visit { max_stars }
 import ../salon
 
@@ -19,6 +20,12 @@ live remark = if salon.is_finished {
 pub view Speech() {
   <section class="speech" aria-label="Customer">
     <h2>{salon.customer.title}</h2>
+    if salon.customer.origin is :walk_in(walk_in) {
+      <button class="small ghost share" on.click={links.copy_link(links.link_to_walk_in(walk_in))}>
+        <Icon name={icons.link}/>
+        "Copy a link"
+      </button>
+    }
     if not salon.is_in_studio {
       <p class="score">
         <span>{progress()}</span>
