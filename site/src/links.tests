@@ -55,7 +55,7 @@ fn win_simple_dare() -> BrowserTab {
 
 fn expect_dare_in_book(tab: BrowserTab, stars: Int) {
   tab.click("Customers")
-  expect tab.texts(css(".appointment b"))[9..] == ["Your Own Creation", "A Friend's Dare"]
+  expect tab.texts(css(".appointment b"))[12..] == ["Your Own Creation", "A Friend's Dare"]
   expect tab.name_of(css(".book li:last-child .stars")) == "{stars} of 3 stars"
   expect tab.is_visible("0 of 27 stars")
   tab.click("Close")
@@ -103,7 +103,7 @@ test "a good link replaces the book's dare, a damaged one doesn't, and an old on
 test "the book has no dare until a good link is opened" {
   tab = open_salon(address: "/?style=zzzz")
   tab.click("Customers")
-  expect tab.count(css(".appointment")) == 10
+  expect tab.count(css(".appointment")) == 13
 }
 
 test "Next goes on to the studio, and never to a dare that has no stars" {

@@ -2,8 +2,11 @@
 import json { Json }
 import storage
 import ./rules/customers { Customer, link_prefix }
+import ./rules/ledger { Run }
+import ./rules/strangers { stranger }
 import ./rules/studio { customer_with_id }
 import ./rules/visit { Card, Stars, Visit }
+import ./rules/walk_in { Level }
 
 // Customers go by their ids. `dare` is the one whose link was opened last.
 data Saved {
@@ -11,6 +14,7 @@ data Saved {
   dare: Text = "",
   cards: Map<Text, Card> = Map(),
   stars: Map<Text, Stars> = Map(),
+  runs: Map<Text, Run> = Map(),
 }
 
 Saved is Json
@@ -27,6 +31,12 @@ pub fn last_seated() -> Text { @store.value.seated }
 pub fn dare() -> Customer? { customer_with_id(@store.value.latest_dare()) }
 pub fn card(id: Str) -> Card? { @store.value.cards.get(id) }
 pub fn best_stars(id: Str) -> Int { @store.value.stars.get(id) else 0 }
+pub fn served(level: Level) -> Int { ledger.count_served(@store.value.stars, level) }
+pub fn run_of(level: Level) -> Run { ledger.run_of(@store.value.runs, level) }
+
+pub fn next_in_line(level: Level) -> Customer {
+  stranger(ledger.next_in_line(@store.value.stars, level))
+}
 
 pub fn save(id: Str, visit: Visit) {
   @store.change(saved => {
@@ -34,7 +44,7 @@ pub fn save(id: Str, visit: Visit) {
     saved.seated = id
     saved.cards[id] = visit.card()
     if visit.is_finished() {
-      saved.stars[id] = max(saved.stars.get(id) else 1, visit.stars())
+      ledger.record_win(edit saved.stars, edit saved.runs, id, visit.stars())
     }
   })
 }

@@ -3,16 +3,21 @@ import test_tabs { BrowserTab, css, open_tab, role }
 import ./playing { cart, dry, open_salon, put_in, rollers, seat }
 import ./rules/inventing { invent }
 import ./rules/walk_in { Level, WalkIn }
+import ./rules/wording { describe }
 
 with test_tabs
 
 fn seated(tab: BrowserTab) -> Text { tab.texts(css(".speech h2"))[0] }
 
-// Sets the seated walk-in's hair on the fewest rollers, and dries it.
-fn win(tab: BrowserTab, level: Level, number: Int) {
+// Sets the seated walk-in's hair on the fewest rollers.
+fn set_hair(tab: BrowserTab, level: Level, number: Int) {
   expect seated(tab) == "{level.label} No. {number}"
   made = invent(WalkIn { level, number }).make()
   for roller in made.rollers { put_in(tab, roller, made.lengths[roller.lock]) }
+}
+
+fn win(tab: BrowserTab, level: Level, number: Int) {
+  set_hair(tab, level, number)
   dry(tab)
   expect tab.is_visible("Set it again")
 }
@@ -82,4 +87,87 @@ test "a walk-in's link leaves the dare's card alone, even in a save that only ha
   tab.visit("/?walkin=easy-7")
   seat(tab, "A Friend's Dare")
   expect seated(tab) == "A Friend's Dare"
+}
+
+// What a level's card says.
+fn card(tab: BrowserTab, level: Level) -> Text {
+  tab.click("Customers")
+  lines = tab.texts(css(".book li:nth-child({10 + Int(level)}) :is(b, .record)"))
+  expect tab.is_visible("0 of 27 stars")
+  tab.click("Close")
+  lines.join(" / ")
+}
+
+test "with nothing saved, the book has each level's No. 1 between Medusa and the studio" {
+  set_time_limit(2m)
+  tab = open_salon()
+  tab.click("Customers")
+  expect tab.texts(css(".appointment b"))[8..] == [
+    "The Stone-Cold Classic",
+    "Easy No. 1",
+    "Tricky No. 1",
+    "Outrageous No. 1",
+    "Your Own Creation",
+  ]
+  tab.click("Close")
+  for level in Level.all {
+    expect card(tab, level) == "{level.label} No. 1 / 0 served / Run 0, best 0"
+    seat(tab, "{level.label} No. 1")
+    expect seated(tab) == "{level.label} No. 1"
+  }
+}
+
+test "Dry it and Fix it finish the last Outrageous walk-in, out of turn and beside a dare" {
+  set_time_limit(3m)
+  tab = open_salon(address: "/?style=0815")
+  tab.visit("/?walkin=outrageous-999")
+  expect tab.count(css(".lock")) == 5
+  dry(tab)
+  while not tab.is_visible("Set it again") {
+    for button in ["A", "B", "C", "D", "E"].map(it => "Fix it on lock {it}") {
+      if tab.is_visible(button) { tab.click(button) }
+    }
+
+    dry(tab)
+  }
+
+  // The browser has invented the very style that this test does.
+  made = invent(WalkIn { level: :outrageous, number: 999 }).make()
+  expect [0, 1, 2, 3, 4].flat_map(lock => rollers(tab, lock)) == made.rollers.map(describe)
+  expect cart(tab).filter_map(it => it.cut_text("×").1?.to_int()).sum() == 4
+
+  expect card(tab, :outrageous) == "Outrageous No. 1 / 1 served / Run 0, best 0"
+  tab.click("Customers")
+  expect tab.texts(css(".appointment b"))[13..] == ["A Friend's Dare"]
+}
+
+test "a walk-in who's in two tabs is served once, even if both dry her at the same time" {
+  set_time_limit(3m)
+  do_both_dry = each(false, true)
+  tabs = [0, 1].map(_ => open_salon(address: "/?walkin=tricky-12"))
+  set_hair(tabs[0], :tricky, 12)
+  if do_both_dry { tabs[1].click("Dry it") }
+  dry(tabs[0])
+  for tab in tabs {
+    expect card(tab, :tricky) == "Tricky No. 1 / 1 served / Run 1, best 1"
+    tab.reload()
+    expect card(tab, :tricky) == "Tricky No. 1 / 1 served / Run 1, best 1"
+  }
+
+  plain = open_salon()
+  expect seated(plain) == "Tricky No. 12" and plain.is_visible("Made in 1 drying")
+}
+
+test "a save from before there were walk-ins loses nothing when one is served" {
+  set_time_limit(2m)
+  tab = open_salon()
+  roller = `{"lock":0,"start":2,"size":"large","winding":"clockwise","quarters":1}`
+  cards = `"cards":{"Dot":{"rollers":[` + roller + `],"dried":[],"dryings":1}}`
+  tab.store(:local, "set-the-curls", `{"dare":"link 0815","stars":{"Dot":2},` + cards + "}")
+  tab.visit("/?walkin=easy-1")
+  win(tab, :easy, 1)
+  seat(tab, "The Big Flip")
+  expect rollers(tab, 0).size == 1 and tab.is_visible("Drying 2 can earn")
+  tab.click("Customers")
+  expect tab.is_visible("2 of 27 stars") and tab.is_visible("A Friend's Dare")
 }

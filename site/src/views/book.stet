@@ -8,11 +8,13 @@ import ../progress
 import ../rules/customers { Customer, customers }
 import ../rules/studio { model }
 import ../rules/visit { max_stars }
+import ../rules/walk_in { Level }
 import ../salon
 import ./speech { Stars }
 
 pub view Book(on.close) {
   earned = customers.sum(it => progress.best_stars(it.id()))
+  walk_ins = Level.all.map(level => progress.next_in_line(level))
   dares: List<Customer> = if progress.dare() is some(dare) { [dare] } else { [] }
 
   <dialog.Dialog
@@ -29,7 +31,7 @@ pub view Book(on.close) {
       </button>
     </header>
     <ul>
-      for customer in customers + [model] + dares key customer.id() {
+      for customer in customers + walk_ins + [model] + dares key customer.id() {
         <li>
           <Appointment
             customer={customer}
@@ -61,5 +63,13 @@ view Appointment(customer: Customer, on.choose) {
     } else {
       <Stars count={progress.best_stars(customer.id())}/>
     }
+    if customer.origin is :walk_in(walk_in) { <Record level={walk_in.level}/> }
   </button>
+}
+
+view Record(level: Level) {
+  streak = progress.run_of(level)
+
+  <small class="record">"{progress.served(level)} served"</small>
+  <small class="record">"Run {streak.length}, best {streak.best}"</small>
 }
