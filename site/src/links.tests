@@ -106,15 +106,24 @@ test "the book has no dare until a good link is opened" {
   expect tab.count(css(".appointment")) == 13
 }
 
-test "Next goes on to the studio, and never to a dare that has no stars" {
+test "Next goes on to Tricky's walk-in, and never to a dare that has no stars" {
   tab = open_salon(address: "/?style={simple}")
   seat(tab, "The Big Flip")
   set_dots_hair(tab)
   dry(tab)
   everyone = customers.map(it => "\"{it.name}\":2").join(",")
   tab.store(:local, "set-the-curls", `{"dare":"link 0815","stars":{` + everyone + "}}")
-  tab.click("Next: Kiki")
-  expect tab.texts(css("h2")) == ["Your Own Creation"]
+  tab.click("Next: Mei")
+  expect tab.texts(css("h2")) == ["Tricky No. 1"]
+}
+
+test "once all nine have stars, Next after a dare seats the walk-in on Tricky's card" {
+  (served, next) = each(("", "Tricky No. 1"), (`,"walk-in tricky-1":1`, "Tricky No. 2"))
+  tab = win_simple_dare()
+  everyone = customers.map(it => "\"{it.name}\":2").join(",")
+  tab.store(:local, "set-the-curls", `{"stars":{` + everyone + served + "}}")
+  tab.click(css(".counter .primary"))
+  expect tab.texts(css("h2")) == [next]
 }
 
 test "work on an older dare in one tab doesn't take the card from one that's opened in another" {

@@ -216,7 +216,7 @@ test "whatever a save says was dried, the hair can still be worked on" {
   }
 }
 
-test "the next customer is the next one without stars, and then the model" {
+test "the next customer is the next one without stars, and then Tricky's walk-in" {
   tab = open_salon()
   set_dots_hair(tab)
   dry(tab)
@@ -225,6 +225,6 @@ test "the next customer is the next one without stars, and then the model" {
 
   everyone = customers.map(it => "\"{it.name}\":2").join(",")
   tab.store(:local, "set-the-curls", `{"stars":{` + everyone + "}}")
-  tab.click("Next: Kiki")
-  expect tab.texts(css("h2")) == ["Your Own Creation"]
+  tab.click("Next: Mei")
+  expect tab.texts(css("h2")) == ["Tricky No. 1"]
 }

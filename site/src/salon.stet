@@ -5,7 +5,7 @@ import ./links
 import ./progress
 import ./rules/customers { Customer, customers }
 import ./rules/setting { Setting }
-import ./rules/studio { customer_with_id, model }
+import ./rules/studio { customer_with_id }
 import ./rules/visit { Card, Visit }
 import ./sound
 
@@ -55,11 +55,17 @@ fn without_preview() -> Visit {
   before
 }
 
-// The next customer in the book who has no stars yet, or the model once they've all been served.
-pub live next_customer = {
+pub live next_customer = if @customer.origin is :walk_in(walk_in) {
+  progress.next_in_line(walk_in.level)
+} else {
+  next_in_book() else progress.next_in_line(:tricky)
+}
+
+// The next of the nine customers who has no stars yet.
+fn next_in_book() -> Customer? {
   after = customers.find_where(it => it.id() == @customer.id()).map(it => it + 1) else 0
   in_turn = customers[after..] + customers[..after]
-  in_turn.first_where(it => progress.best_stars(it.id()) == 0) else model
+  in_turn.first_where(it => progress.best_stars(it.id()) == 0)
 }
 
 fn first_customer() -> Customer {

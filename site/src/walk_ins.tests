@@ -117,6 +117,32 @@ test "with nothing saved, the book has each level's No. 1 between Medusa and the
   }
 }
 
+fn go_on(tab: BrowserTab) { tab.click(css(".counter button", showing: "Next")) }
+
+test "a run goes by first wins alone, and Next follows the level's card" {
+  set_time_limit(5m)
+  tab = open_salon()
+  seat(tab, "Easy No. 1")
+  win(tab, :easy, 1)
+  go_on(tab)
+  win(tab, :easy, 2)
+  expect card(tab, :easy) == "Easy No. 3 / 2 served / Run 2, best 2"
+
+  go_on(tab)
+  tab.click("Peek")
+  win(tab, :easy, 3)
+  expect card(tab, :easy) == "Easy No. 4 / 3 served / Run 0, best 2"
+  expect card(tab, :tricky) == "Tricky No. 1 / 0 served / Run 0, best 0"
+
+  tab.visit("/?walkin=easy-3")
+  tab.click("Set it again")
+  win(tab, :easy, 3)
+  expect (tab.stored(:local, "set-the-curls") else "").contains(`"walk-in easy-3":3`)
+  expect card(tab, :easy) == "Easy No. 4 / 3 served / Run 0, best 2"
+  go_on(tab)
+  expect seated(tab) == "Easy No. 4"
+}
+
 test "Dry it and Fix it finish the last Outrageous walk-in, out of turn and beside a dare" {
   set_time_limit(3m)
   tab = open_salon(address: "/?style=0815")
