@@ -24,6 +24,9 @@ pub var selected: Size? = none
 // Whether the mirror shows the curls as they're being set.
 pub var is_peeking = false
 
+// The lock that the mirror shows alone.
+pub var close_look: Size? = none
+
 // Why the latest thing that the player tried was refused.
 pub var notice = ""
 
@@ -92,6 +95,7 @@ fn save() { progress.save(@customer.id(), @visit) }
 // Brings a customer to the chair, with the rollers that they were left in.
 pub fn seat(customer: Customer) {
   links.forget_link()
+  @close_look = none
   begin(customer, resumed(customer))
   save()
 }
@@ -168,6 +172,10 @@ pub fn toggle_peek() {
   save()
 }
 
+pub fn toggle_close_look(lock: Size) {
+  @close_look = if @close_look == some(lock) { none } else { lock }
+}
+
 pub fn refuse(reason: Str) { @notice = reason }
 
 pub action dry() {
@@ -175,6 +183,7 @@ pub action dry() {
 
   if @is_in_studio or @visit.is_all_dry() or hands.is_dragging { return }
   select(none)
+  @close_look = none
   sound.hum(drying_time)
   await sleep(drying_time)
   @visit.dry()

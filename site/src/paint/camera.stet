@@ -1,15 +1,25 @@
 // Choosing how much of the salon a canvas shows.
-import ../rules/curve { Point, Pose }
+import ../rules/curve { Point, Pose, steps_per_cm }
 
-const margin = 1.7
+const head_margin = 1.7
+
+// This is just enough for a red ring, or for a lock's last centimeter, which never has one.
+const lock_margin = 1.2
 
 pub data Bounds { left: F64, top: F64, right: F64, bottom: F64 }
 
 // The head and shoulders are always in view.
 const bust = Bounds { left: -7.0, top: -7.0, right: 7.0, bottom: 8.0 }
 
-pub fn bounds_around(locks: [List<Pose>]) -> Bounds {
-  var bounds = bust
+pub fn bounds_around(locks: [List<Pose>]) -> Bounds { widened(bust, locks, head_margin) }
+
+pub fn bounds_of_lock(poses: [Pose]) -> Bounds {
+  root = poses[0].at
+  at_root = Bounds { left: root.x, top: root.y, right: root.x, bottom: root.y }
+  widened(at_root, [copy poses[..poses.size - steps_per_cm]], lock_margin)
+}
+
+fn widened(take bounds: Bounds, locks: [List<Pose>], margin: F64) -> Bounds {
   for poses in locks {
     for pose in poses {
       bounds.left = min(bounds.left, pose.at.x - margin)

@@ -44,7 +44,7 @@ pub fn paint_stretch(pen: Pen, poses: [Pose], roller: Roller, is_selected: Bool)
 
 // A notch at each centimeter and a number at every fifth, to match the ruler on the bench. Where
 // hair crosses, numbers go over notches, and one that would run into another is left as a notch.
-pub fn paint_measure(pen: Pen, picture: [List<Pose>]) {
+pub fn paint_measure(pen: Pen, picture: [List<Pose>], is_bold: Bool = false) {
   var numbers = List<(Int, Point)>()
   for poses in picture {
     for cm in 1..poses.size / steps_per_cm {
@@ -52,8 +52,7 @@ pub fn paint_measure(pen: Pen, picture: [List<Pose>]) {
       if cm % 5 == 0 and numbers.all(((_, at)) => at.distance_to(pose.at) > number_spacing) {
         numbers.push((cm, pose.at))
       } else {
-        line_through(pen, [pose.beside(-0.2), pose.beside(0.2)])
-        stroke(pen, "#b99bc7", 0.08)
+        paint_notch(pen, pose, is_bold)
       }
     }
   }
@@ -63,6 +62,14 @@ pub fn paint_measure(pen: Pen, picture: [List<Pose>]) {
     fill(pen, ink)
     write(pen, "{cm}", at, 0.62, cream)
   }
+}
+
+// A bold notch has a dark edge, which shows it up on hair of any color.
+fn paint_notch(pen: Pen, pose: Pose, is_bold: Bool) {
+  reach = if is_bold { 0.28 } else { 0.2 }
+  line_through(pen, [pose.beside(-reach), pose.beside(reach)])
+  if is_bold { stroke(pen, ink, 0.32) }
+  stroke(pen, "#b99bc7", if is_bold { 0.12 } else { 0.08 })
 }
 
 // The lines that run along a lock, with how far each is from the hair's own lightness.

@@ -16,6 +16,7 @@ const tag_distance = 28.0
 pub fn paint_strays(pen: Pen, scene: Scene, camera: Camera) {
   var taken = scene.traces().flat_map(poses => poses.map(it => it.at))
   for index, lock in scene.locks {
+    if not scene.shows(index) { continue }
     place = lock.stray else continue
     ring = scene.picture[index][place * steps_per_cm].at
     tag = clearest_spot(ring, taken, camera)

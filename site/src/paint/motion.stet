@@ -1,6 +1,6 @@
 // How the mirror gets from one scene to the next. Everything that moves hangs on a spring.
 import ../rules/curve { curvatures }
-import ./camera { Bounds, bounds_around }
+import ./camera { Bounds, bounds_around, bounds_of_lock }
 import ./scene { Scene }
 
 // A lock comes off its rollers wound this much too tight, and then relaxes.
@@ -59,9 +59,14 @@ pub fn Motion.at_rest(scene: Scene) -> Motion {
   }
 }
 
-// The camera pulls back for a lock that has gone wide of the picture.
+// The camera pulls back for a lock that has gone wide of the picture, but not in a close look.
 fn edges_of(scene: Scene) -> List<F64> {
-  bounds = bounds_around(scene.traces())
+  bounds = if scene.close_look is some(lock) {
+    bounds_of_lock(scene.picture[lock])
+  } else {
+    bounds_around(scene.traces())
+  }
+
   [bounds.left, bounds.top, bounds.right, bounds.bottom]
 }
 

@@ -2,6 +2,7 @@
 import browser
 import ../rules/curve { Pose, toward, trace }
 import ../rules/wording { letter }
+import ./camera { Camera }
 import ./hair { paint_lock, paint_measure, paint_silhouette, paint_stretch }
 import ./marks { paint_strays }
 import ./motion { Motion }
@@ -19,16 +20,14 @@ pub fn paint_reflection(
   pen = canvas.get_context("2d") else return
   camera = begin(canvas, pen, motion.bounds())
   paint_portrait(pen, scene.looks, scene.mood, is_blinking)
-  paint_curlers(pen, scene.rollers.filter(it => not motion.locks[it.lock].is_out))
+  curlers = scene.rollers.filter(it => scene.shows(it.lock) and not motion.locks[it.lock].is_out)
+  paint_curlers(pen, curlers)
 
   // The picture dims while the dryer is in front of it.
   opacity = (motion.picture.value * (1.0 - 0.85 * motion.hood.value)).clamp(0.0, 1.0)
   faded(pen, opacity, () => paint_picture(pen, scene))
   paint_locks(pen, scene, motion)
-  faded(pen, opacity, () => {
-    for index, lock in scene.locks { paint_letter(pen, index, lock.root.pose()) }
-    if scene.mood != :dozing { paint_strays(pen, scene, camera) }
-  })
+  faded(pen, opacity, () => paint_signs(pen, scene, camera))
 
   paint_hood(pen, motion.hood.value, motion.seconds_drying)
   paint_confetti(pen, motion.seconds_delighted)
@@ -41,19 +40,33 @@ fn faded(pen: Pen, opacity: F64, paint: fn()) {
 }
 
 fn paint_picture(pen: Pen, scene: Scene) {
-  for poses in scene.picture { paint_silhouette(pen, poses) }
+  for poses in scene.shown_picture() { paint_silhouette(pen, poses) }
   for index, roller in scene.rollers {
-    if scene.locks[roller.lock].is_out { continue }
+    if scene.locks[roller.lock].is_out or not scene.shows(roller.lock) { continue }
     paint_stretch(pen, scene.picture[roller.lock], roller, scene.selected == some(index))
   }
 
-  paint_measure(pen, scene.picture)
+  if scene.close_look is none { paint_measure(pen, scene.picture) }
+}
+
+// What goes over the hair. In a close look the notches do, and over the ring too, since it passes
+// just where the notches on either side of it are.
+fn paint_signs(pen: Pen, scene: Scene, camera: Camera) {
+  if scene.close_look is none {
+    for index, lock in scene.locks { paint_letter(pen, index, lock.root.pose()) }
+  }
+
+  if scene.mood != :dozing { paint_strays(pen, scene, camera) }
+  if scene.close_look is some(lock) {
+    paint_measure(pen, scene.shown_picture(), is_bold: true)
+    paint_letter(pen, lock, scene.locks[lock].root.pose())
+  }
 }
 
 // A lock springs out by growing from its root.
 fn paint_locks(pen: Pen, scene: Scene, motion: Motion) {
   for index, lock in motion.locks {
-    if lock.reach.value < 0.02 { continue }
+    if lock.reach.value < 0.02 or not scene.shows(index) { continue }
     poses = trace(scene.locks[index].root, lock.curvatures.map(it => it.value))
     root = poses[0].at
     pen.save()

@@ -15,9 +15,22 @@ pub data Scene {
   locks: List<LockScene>,
   rollers: List<Roller>,
   selected: Size?,
+  close_look: Size? = none,
+}
+
+// A close look leaves out every other lock.
+pub fn Scene.shows(self, lock: Size) -> Bool { @close_look is none or @close_look == some(lock) }
+
+pub fn Scene.shown_picture(self) -> List<List<Pose>> {
+  if @close_look is some(lock) { [@picture[lock]] } else { @picture }
 }
 
 // The picture's locks, and the real ones that are out, where they'll come to rest.
 pub fn Scene.traces(self) -> List<List<Pose>> {
-  @picture + @locks.filter(it => it.is_out).map(it => trace(it.root, curvatures(it.shape)))
+  var traces = @shown_picture()
+  for index, lock in @locks {
+    if lock.is_out and @shows(index) { traces.push(trace(lock.root, curvatures(lock.shape))) }
+  }
+
+  traces
 }

@@ -23,13 +23,13 @@ const thanks: List<Text> = [
 ]
 
 table request_for(cut: Cut) -> Str {
-  :fountain => "I passed a fountain on the way here, and it gave me an idea."
-  :wings => "Something with wings, please. I've missed my bus."
-  :cascade => "I want it to tumble, but on purpose."
+  :fountain   => "I passed a fountain on the way here, and it gave me an idea."
+  :wings      => "Something with wings, please. I've missed my bus."
+  :cascade    => "I want it to tumble, but on purpose."
   :chandelier => "Think of a chandelier, and then don't hold back."
-  :sunburst => "It's been gray all week. Somebody has to be the sun."
-  :tulip => "The flower show is at noon, and I intend to win it."
-  :flip => "Turn the ends up, dear. I could do with the cheering."
+  :sunburst   => "It's been gray all week. Somebody has to be the sun."
+  :tulip      => "The flower show is at noon, and I intend to win it."
+  :flip       => "Turn the ends up, dear. I could do with the cheering."
 }
 
 pub fn stranger(walk_in: WalkIn) -> Customer {

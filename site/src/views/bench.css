@@ -15,7 +15,7 @@
   column-gap: 6px;
 }
 
-.lock > button { margin-top: 8px; }
+.lock > .icon { margin-top: 8px; }
 
 .letter {
   display: grid;
@@ -27,6 +27,22 @@
   border-radius: 50%;
   font-weight: 700;
 }
+
+button.letter {
+  position: relative;
+  min-width: 0;
+  min-height: 0;
+  padding: 0;
+  color: var(--ink);
+  background: white;
+  line-height: 1;
+  box-shadow: 0 2px 0 var(--ink);
+  cursor: pointer;
+}
+
+/* A finger gets more to press than it sees, but none of the hair. */
+button.letter::before { content: ""; position: absolute; inset: -11px -6px -11px -14px; }
+button.letter[aria-pressed="true"] { box-shadow: 0 0 0 3px #ffd95a, 0 0 0 5px var(--ink); }
 
 .hair {
   --cm: calc(100% / var(--length));

@@ -38,7 +38,7 @@ view Lock(lock: Size, length: Int, verdict: Verdict) {
     role="group"
     aria-label="Lock {letter(lock)}, {length} cm"
   >
-    <span class="letter" aria-hidden="true">{letter(lock)}</span>
+    <Letter lock={lock}/>
     <div
       class="hair"
       id="lock-{lock}"
@@ -73,6 +73,23 @@ view Lock(lock: Size, length: Int, verdict: Verdict) {
       <Note lock={lock} verdict={verdict}/>
     </div>
   </div>
+}
+
+// The studio has no picture to look closely at.
+view Letter(lock: Size) {
+  if salon.is_in_studio {
+    <span class="letter" aria-hidden="true">{letter(lock)}</span>
+  } else {
+    <button
+      class="plain letter"
+      aria-label="Close look at lock {letter(lock)}"
+      data-tip="A close look"
+      aria-pressed={salon.close_look == some(lock)}
+      on.click={salon.toggle_close_look(lock)}
+    >
+      {letter(lock)}
+    </button>
+  }
 }
 
 view Note(lock: Size, verdict: Verdict) {

@@ -26,6 +26,11 @@ pub view Help(on.close) {
           "curl. Each notch is a centimeter."
         </li>
         <li>
+          <b>"Take a close look. "</b>
+          "Press a lock's letter on the bench to see that lock alone, as large as it fits. It's "
+          "free. Press the letter again for the whole head."
+        </li>
+        <li>
           <b>"Put a roller there. "</b>
           "Pick a size from the cart and press the lock, or drag one over. The picture outlines "
           "the stretch that it covers."

@@ -3,6 +3,7 @@ import browser
 import ../paint/motion { Motion }
 import ../paint/reflection { paint_reflection }
 import ../paint/scene { LockScene, Mood, Scene }
+import ../rules/wording { letter }
 import ../salon
 
 const blink_every_ms = 4200.0
@@ -12,10 +13,11 @@ live scene = Scene {
   looks: salon.customer.looks,
   mood: mood(),
   picture: if salon.is_in_studio { [] } else { salon.visit.style.traces() },
-  shows_picture: not salon.is_finished,
+  shows_picture: not salon.is_finished or salon.close_look is not none,
   locks: List.filled_by(salon.visit.lock_count(), lock => lock_scene(lock)),
   rollers: salon.setting.rollers,
   selected: salon.selected,
+  close_look: salon.close_look,
 }
 
 fn mood() -> Mood {
@@ -66,6 +68,10 @@ fn animate(canvas: HTMLCanvasElement) {
 
 fn description() -> Text {
   customer = salon.customer
+  if salon.close_look is some(lock) {
+    return "A close look at lock {letter(lock)} of {customer.title}"
+  }
+
   has_picture = not salon.is_in_studio and not salon.is_finished
   relation = if has_picture { "with a silhouette of" } else { "wearing" }
   "{customer.name} in the mirror, {relation} {customer.title}"

@@ -68,12 +68,22 @@ pub data Glass { tab: BrowserTab, size: Point, origin: Point, pixels_per_cm: F64
 
 // The mirror is filled by the head and shoulders and these locks, with 1.7 cm round the locks.
 pub fn Glass.showing(tab: BrowserTab, locks: [Sketch]) -> Glass {
-  var left = -7.0, top = -7.0, right = 7.0, bottom = 8.0
-  for point in locks.flat_map(it => it.points()) {
-    left = min(left, point.x - 1.7)
-    top = min(top, point.y - 1.7)
-    right = max(right, point.x + 1.7)
-    bottom = max(bottom, point.y + 1.7)
+  bust = [Point { x: -5.3, y: -5.3 }, Point { x: 5.3, y: 6.3 }]
+  Glass.around(tab, locks.flat_map(it => it.points()) + bust, 1.7)
+}
+
+// In a close look it's filled by the one lock, with 1.2 cm round all but its last centimeter.
+pub fn Glass.close_on(tab: BrowserTab, lock: Sketch) -> Glass {
+  Glass.around(tab, lock.points()[..=(lock.length - 1) * 10], 1.2)
+}
+
+fn Glass.around(tab: BrowserTab, points: [Point], margin: F64) -> Glass {
+  var left = points[0].x, top = points[0].y, right = left, bottom = top
+  for point in points {
+    left = min(left, point.x - margin)
+    top = min(top, point.y - margin)
+    right = max(right, point.x + margin)
+    bottom = max(bottom, point.y + margin)
   }
 
   box = tab.bounding_box(css("#mirror"))

@@ -19,25 +19,25 @@ const dare = "000c0151048804c805850c3d108d"
 const everyone = customers + [guest(dare) else panic("the dare's code is damaged")]
 const titles = everyone.map(it => it.title)
 
-fn bringing(title: Str) -> Customer {
+pub fn bringing(title: Str) -> Customer {
   everyone.first_where(it => it.title == title) else panic("nobody brings that style")
 }
 
-fn open_for(customer: Customer) -> BrowserTab {
+pub fn open_for(customer: Customer) -> BrowserTab {
   if customer.origin is :link(code) { return open_salon(address: "/?style={code}") }
   tab = open_salon()
   seat(tab, customer.title)
   tab
 }
 
-fn picture_of(customer: Customer) -> List<Sketch> {
+pub fn picture_of(customer: Customer) -> List<Sketch> {
   sketch(customer.style.roots, customer.style.make())
 }
 
-fn is_picture(color: TestColor) -> Bool { color == TestColor { r: 58, g: 31, b: 71, a: 255 } }
+pub fn is_picture(color: TestColor) -> Bool { color == TestColor { r: 58, g: 31, b: 71, a: 255 } }
 
 // Hair has lighter and darker streaks, which all have its hue.
-fn is_hair(color: TestColor, customer: Customer) -> Bool {
+pub fn is_hair(color: TestColor, customer: Customer) -> Bool {
   (r, g, b) = (F64(color.r), F64(color.g), F64(color.b))
   hue = (1.732 * (g - b)).atan2(2.0 * r - g - b).to_degrees()
   color.a == 255
@@ -58,7 +58,7 @@ fn is_crossed(locks: [Sketch], lock: Int, cm: F64, reach: F64) -> Bool {
 }
 
 // Expects bare glass on both sides of each lock and just past its tip, away from the customer.
-fn expect_nothing_else(glass: Glass, locks: [Sketch]) {
+pub fn expect_nothing_else(glass: Glass, locks: [Sketch]) {
   hair = locks.flat_map(it => it.points())
   for lock in locks {
     beside = [-0.9, 0.9].flat_map(
@@ -94,11 +94,11 @@ test "each picture follows its style from root to tip" {
   }
 }
 
-const notch = TestColor { r: 185, g: 155, b: 199, a: 255 }
-const numbers = Lettering { height: 0.62, half_width: 0.7, alphabet: "0123456789" }
+pub const notch = TestColor { r: 185, g: 155, b: 199, a: 255 }
+pub const numbers = Lettering { height: 0.62, half_width: 0.7, alphabet: "0123456789" }
 const letters = Lettering { height: 0.68, half_width: 0.45, alphabet: "ABCDE" }
 
-fn is_pale(color: TestColor) -> Bool { color.g > 170 }
+pub fn is_pale(color: TestColor) -> Bool { color.g > 170 }
 
 test "each picture has a notch at every centimeter, and the right number at every fifth" {
   set_time_limit(5m)
@@ -177,7 +177,7 @@ fn short_of_a_turn(lock: Sketch) -> Sketch {
   Sketch { ..lock, rollers }
 }
 
-fn open_dried(customer: Customer, locks: [Sketch]) -> BrowserTab {
+pub fn open_dried(customer: Customer, locks: [Sketch]) -> BrowserTab {
   tab = open_for(customer)
   rollers = locks.flat_map(it => it.rollers)
   card = json.encode(Card { rollers, dried: rollers, dryings: 1 })
@@ -191,14 +191,14 @@ fn open_dried(customer: Customer, locks: [Sketch]) -> BrowserTab {
 }
 
 // How much of a circle 0.9 cm round the point is red, in twelfths.
-fn red_round(glass: Glass, center: Point) -> Int {
+pub fn red_round(glass: Glass, center: Point) -> Int {
   List
     .filled_by(12, hour => glass.color(center + step(tau * F64(hour) / 12.0, 0.9)))
     .count(it => it == red)
 }
 
 // What's written on the tags that hang 28 pixels outside a ring, at any hour of the clock.
-fn tags_of(glass: Glass, ring: Point) -> List<Text> {
+pub fn tags_of(glass: Glass, ring: Point) -> List<Text> {
   pixel = 1.0 / glass.pixels_per_cm
   spots = List.filled_by(12, hour => ring + step(tau * F64(hour) / 12.0, 0.9 + 28.0 * pixel))
   rim = [(-12.0, -8.0), (12.0, -8.0), (-12.0, 8.0), (12.0, 8.0), (-20.0, 0.0), (20.0, 0.0)]
