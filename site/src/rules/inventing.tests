@@ -1,6 +1,7 @@
 // Each of these goes through all of a level's walk-ins, and judges them by their pictures alone.
 import codec
 import sha256
+import ../paint/camera { Bounds, Camera, bounds_around, bounds_of_lock }
 import ../views/sketch { Sketch, sketch }
 import ./curve { Point }
 import ./mending { follow }
@@ -168,6 +169,18 @@ test "of two neighbors' hair, over a third is nowhere near the other's" {
     (one, next) = (pictures[index - 1], pictures[index])
     apart = one.count(it => gap(it, next) > 1.0) + next.count(it => gap(it, one) > 1.0)
     expect 3 * apart > one.size + next.size
+  }
+}
+
+// These are the pixels that the mirror has on a phone of 360 by 640.
+fn on_a_phone(bounds: Bounds) -> F64 { Camera.fitting(bounds, 314.0, 198.0).scale }
+
+test "on a phone, no walk-in is drawn smaller than Medusa, and a close look is half as large again" {
+  set_time_limit(2m)
+  medusa = on_a_phone(bounds_around(customers.customers[8].style.traces()))
+  for style in styles_of(each(Level.all)) {
+    expect on_a_phone(bounds_around(style.traces())) >= medusa
+    expect style.traces().all(it => on_a_phone(bounds_of_lock(it)) >= 1.5 * medusa)
   }
 }
 

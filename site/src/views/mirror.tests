@@ -1,9 +1,11 @@
 import test_tabs { BrowserTab, css, role, wait }
-import ../paint/camera { Bounds, Camera }
+import ../paint/camera { Bounds, Camera, bounds_around }
 import ../playing {
   open_salon, click_along, dry, rollers, set_dots_hair, set_dots_left, set_dots_right, set_dots_top,
 }
-import ../rules/curve { Point }
+import ../rules/curve { Point, steps_per_cm }
+import ../rules/inventing { invent }
+import ../rules/walk_in { Level, WalkIn }
 
 with test_tabs
 
@@ -129,4 +131,25 @@ test "the book has the same picture as the mirror" {
     it => seen_at(tab, it, canvas: ".book li:first-child canvas")
   )
   expect seen == ["picture", "picture", "picture", "glass"]
+}
+
+fn has_silhouette(tab: BrowserTab, walk_in: WalkIn) -> Bool {
+  (canvas, locks) =
+    (css(".book li:nth-child({10 + Int(walk_in.level)}) canvas"), invent(walk_in).traces())
+  box = tab.bounding_box(canvas)
+  camera = Camera.fitting(bounds_around(locks), box.width, box.height)
+  points = locks.flat_map(poses => List.filled_by(9, cm => poses[cm * steps_per_cm].at))
+  points.map(it => camera.pixel(it)).all(it => tab.color_at(canvas, it.x, it.y).a == 255)
+}
+
+test "a level's card has its walk-in's picture, and the next one's once another tab serves her" {
+  set_time_limit(2m)
+  tab = open_salon()
+  tab.click("Customers")
+  wait(1s)
+  expect Level.all.all(level => has_silhouette(tab, WalkIn { level, number: 1 }))
+  tab.store(:local, "set-the-curls", `{"stars":{"walk-in easy-1":3}}`)
+  wait(1s)
+  expect has_silhouette(tab, WalkIn { level: :easy, number: 2 })
+  expect not has_silhouette(tab, WalkIn { level: :easy, number: 1 })
 }

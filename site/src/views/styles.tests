@@ -6,8 +6,10 @@ import ../playing { dry, notes, open_salon, put_in, seat }
 import ../rules/curve { Point }
 import ../rules/customers { Customer, customers }
 import ../rules/roller { Roller }
+import ../rules/strangers { stranger }
 import ../rules/studio { guest }
 import ../rules/visit { Card }
+import ../rules/walk_in { WalkIn }
 import ./reading { Lettering, read }
 import ./sketch { Glass, Sketch, sketch, step }
 
@@ -16,7 +18,9 @@ with test_tabs
 // This has a curl at a root, one at a tip, one that takes two rollers, and a lock with none.
 const dare = "000c0151048804c805850c3d108d"
 
-const everyone = customers + [guest(dare) else panic("the dare's code is damaged")]
+const passer_by = stranger(WalkIn { level: :outrageous, number: 4 })
+
+const everyone = customers + [guest(dare) else panic("the dare's code is damaged"), passer_by]
 const titles = everyone.map(it => it.title)
 
 pub fn bringing(title: Str) -> Customer {
@@ -25,6 +29,7 @@ pub fn bringing(title: Str) -> Customer {
 
 pub fn open_for(customer: Customer) -> BrowserTab {
   if customer.origin is :link(code) { return open_salon(address: "/?style={code}") }
+  if customer.origin is :walk_in(it) { return open_salon(address: "/?walkin={it.code()}") }
   tab = open_salon()
   seat(tab, customer.title)
   tab
