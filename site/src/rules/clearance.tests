@@ -45,3 +45,10 @@ test "two locks keep apart unless they cross or come close, even at the roots" {
   expect not keep_apart(upright, line_from(25, 25, straight(9)))
   expect not keep_apart(upright, line_from(-40, 0, straight(2) + right(:large, 1) + straight(4)))
 }
+
+test "skipping far-off hair misses none that's near" (heading: i8, shape: Shape, other: Shape) {
+  line = line_from(0, Int(heading) * 5, shape)
+  for spot in line_from(40, 0, other) {
+    expect passes_within(line, 1800, spot) == line.any(it => it.is_within(1800, spot))
+  }
+}

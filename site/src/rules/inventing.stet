@@ -110,10 +110,18 @@ fn add_lock(
 }
 
 // The locks so far, with their middle lines.
-data Head { tresses: List<Tress> = [], lines: List<List<Spot>> = [] }
+type Head { tresses: List<Tress> = [], lines: List<List<Spot>> = [] }
+  claim @lines.size == @tresses.size
+  claim every i, tress in @tresses { @lines[i] == line_of(tress) }
+  // No lock touches another, whatever is drawn.
+  claim every later in 0..@lines.size {
+    every earlier in 0..later { keep_apart(@lines[later], @lines[earlier]) }
+  }
+
+fn line_of(tress: Tress) -> List<Spot> { middle_line(tress.root, tress.shape()) }
 
 fn Head.with_lock(self, tress: Tress) -> Head? {
-  line = middle_line(tress.root, tress.shape())
+  line = line_of(tress)
   if not hangs_free(line) or not @lines.all(other => keep_apart(line, other)) { return none }
   Head { tresses: @tresses + [tress], lines: @lines + [line] }
 }
