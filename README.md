@@ -120,6 +120,8 @@ These must always hold:
   style.
 - A save is taken at its word, so one that's been edited can award itself stars. If it can't be read
   at all, the book starts empty, and the old text is kept under "set-the-curls.unread".
+- Every walk-in's rollers are kept. With all 2,997 served, the save is about 4 MB, which Chromium
+  holds, and each change then takes about a tenth of a second to save.
 - The page ships no font. The tests' reader, in views/reading.tests, is known to work where the
   system's bold font is DejaVu Sans. With Liberation Sans it took a small 5 for a 9, so on another
   machine, look at the mirror before you believe a misread sign.
@@ -139,9 +141,12 @@ These are proved, for any locks, cart and rollers. The claims are in site/src/ru
 | A fix spoils nothing that's right | A lock that matches the picture keeps its shape, and so does every bend between the root and the mark. A roller that's right, on another lock or in a later curl, stays in unless its whole curl is set again, and its hair is then still right. Other locks lose no roller unless the cart is out. | mending.stet |
 | Dry it and Fix it always reach the picture | From any rollers, on any style, Fix it is never refused. Whichever lock it's used on, there's less left to do, and drying and fixing in turn end with the visit won. | mending.stet, counting.stet |
 | A correction can be followed by hand | Done in order, with each roller aimed at its place and given its size, its turns and then its winding, no step is refused. That leaves the same rollers as Fix it. | by_hand.stet |
-| Every pictured style can be made from the cart | For any style, including one from a link, there are rollers that give the picture's shape. Each can be taken from the cart, aimed at its place, and given its turns and its winding, with no step refused. No link makes its reader panic or hang. | style.stet, studio.stet |
+| Every pictured style can be made from the cart | For any style, including a dare's or a walk-in's, there are rollers that give the picture's shape. Each can be taken from the cart, aimed at its place, and given its turns and its winding, with no step refused. No dare's link makes its reader panic or hang. | style.stet, studio.stet |
 | Only the right hairdo wins | A visit is finished just when every lock matches the picture, both now and as it was at the latest drying. Setting rollers dries nothing, and drying moves no roller. The pictured hairdo always wins once it's set and dried. Its stars follow from the count of dryings and from Peek, and neither can be taken back within a visit. Until it's finished, its stars are those that a right drying would earn next. | visit.stet |
 | A saved visit comes back as it was | A visit that's made from another's card has the same rollers, dryings and peek. Writing the card to the browser and reading it back are only tested. | visit.stet, style.stet |
+| Only a first win counts toward a run | A walk-in's first win adds one to her level's run or sets it to 0, and the best run keeps up. No other win changes a run. A win takes no star from anyone, and gives none to anyone else. Telling a walk-in by her saved id, and counting those served, are only tested. | ledger.stet |
+| A level's card has its lowest number without stars | Every lower number has stars, and it has none, unless all 999 do and it's No. 1. | ledger.stet |
+| A walk-in's link has one spelling | No other text is taken for her code, and none makes its reader panic or hang. That her own code is accepted is tested, for each of them. | walk_in.stet |
 
 The proofs stop at the edge of rules/. They don't cover which calls the page makes, or what it
 draws. That it hands a visit only locks of the picture's lengths, and the same cart, is checked on
@@ -151,10 +156,21 @@ dried and how often. The claims share a few short definitions with the code, so 
 tested: the hair that a roller takes, the cart's stock of a size, what makes two kits the same,
 whether a roller is on a curl, and how many rollers a curl needs.
 
+That a walk-in's locks keep apart is checked on every call, as each lock is invented. What's proved
+is just that no lock gets past that check.
+
 These are only tested:
 
+- Every one of the 2,997 walk-ins' styles: that inventing it ends, and that it keeps all the rules
+  above, measured on a plain model of the picture. Of two neighbors' hair, over a third is more than
+  1 cm from the other's, and on a 360 by 640 phone no picture is drawn smaller than Medusa's.
+- That a level and number always give the same picture and cart. They're the only seed, the work is
+  done in whole numbers, and a test holds a fingerprint of every style. Links and saves depend on
+  it, so don't change a draw in inventing.stet or a gap in clearance.stet. `stet test --js
+  site/src/rules/inventing.tests` tries it as JavaScript too.
+- All that's said above about a close look, and about walk-ins' cards, links and Next on the page.
 - The geometry: that a lock is drawn at its own length, and that a bend swings the rest of it.
-- What the mirror shows, for all nine customers and for one style from a link. Tests compare its
+- What the mirror shows, for all nine customers, one dare and one walk-in. Tests compare its
   pixels with a plain model: the picture, the dried hair, the notches and the red rings. They read
   the numbers, the letters and the rings' tags from the pixels too.
 - That each of those styles can be made on the page, and that the bench's notes, pins, rulers and
@@ -174,7 +190,7 @@ The sounds are run by the tests, but nobody has listened to them.
 
 | In site/src | |
 |-|-|
-| rules/ | The game, with no vars or views. The styles are in customers.stet. |
+| rules/ | The game, with no vars or views. The nine styles are in customers.stet, and inventing.stet makes the walk-ins'. |
 | salon, hands, adjust, commands | The page's state, and what the pointer, the buttons and the keys do to it. |
 | progress, links, sound | The browser's storage, address and speaker. |
 | paint/ | The mirror's canvas, and the springs that move it. |
