@@ -15,6 +15,7 @@ li { margin: 0; }
 .appointment {
   display: grid;
   grid-template-columns: minmax(0, 1fr);
+  align-content: start;
   justify-items: center;
   gap: 1px;
   width: 100%;
