@@ -44,6 +44,30 @@ This must always hold:
 
 - A close look changes no roller, drying or star, and shows no undried curl without Peek.
 
+### Copy across
+
+The first and last locks are opposite, and so are the second and the next to last. Each lock but a
+middle one has a **Copy across** button under its plus sign, for everyone and in the studio. The
+opposite lock's rollers go back to the cart, and it gets one for each of this lock's, at the same
+distance from the root, with the same size and quarter turns, wound the other way. No roller is then
+selected. The button is disabled while its lock has no rollers, under the dryer and once the style
+is made, and does nothing during a drag.
+
+- A copy is free, and is one step for Undo. Saving, other tabs, the notes and Peek follow it as they
+  do a change by hand, and a close look stays where it is.
+- If the opposite lock already has just those rollers, in whatever order they went in, it adds no
+  step and leaves Redo alone.
+- **A copy that won't fit is refused whole.** The ticket left this open. If a roller would hang off
+  the opposite lock, or the cart is short of a size even with that lock's rollers back, the bench
+  says which, and that's all that changes. No roller is trimmed, left out or taken from a third
+  lock. If both are so, it names the short lock.
+
+These must always hold:
+
+- A copy changes no lock but the opposite one, and no drying or star.
+- One Undo after a copy puts back exactly the rollers that were there before it. A press that
+  changed no roller isn't a step, so Undo then takes back the change before it.
+
 ### Corrections
 
 A correction gives its change, and before that whatever has to be done first:
