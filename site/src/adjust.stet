@@ -1,8 +1,9 @@
 // The changes that are made by a button or a key, most of them to the selected roller.
 import ./hands
+import ./rules/copying { copied_across }
 import ./rules/placing { next_start }
 import ./rules/roller { Quarters, Roller, RollerSize, Winding, max_quarters }
-import ./rules/wording { explain_change }
+import ./rules/wording { explain_change, explain_copy }
 import ./salon
 
 pub live roller: Roller? = salon.selected.map(index => salon.setting.rollers[index])
@@ -68,6 +69,15 @@ pub fn correct(lock: Size) {
   if hands.is_busy { return }
   fixed = plan.applied_to(salon.setting) catch _ { panic("a correction's plan is never refused") }
   salon.set(fixed, if plan.correction.fix is :remove(_) { none } else { fixed.rollers.size - 1 })
+}
+
+pub fn copy_across(from: Size, to: Size) {
+  if hands.is_busy { return }
+  copied = copied_across(salon.setting, from, to) catch refusal {
+    return salon.refuse(explain_copy(refusal, from, to))
+  }
+
+  salon.set(copied, none)
 }
 
 pub fn remove_all() {

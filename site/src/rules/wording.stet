@@ -1,4 +1,5 @@
 // The sentences that the page builds from the rules' answers.
+import ./copying { CopyRefusal }
 import ./correction { Correction }
 import ./plan { Plan }
 import ./roller { Roller, RollerSize }
@@ -34,6 +35,15 @@ pub fn explain_change(refusal: Refusal, setting: Setting, roller: Roller) -> Tex
   }
 
   explain(refusal)
+}
+
+pub fn explain_copy(refusal: CopyRefusal, from: Size, to: Size) -> Text {
+  reason = match refusal {
+    :too_short => "Lock {letter(to)} is too short for lock {letter(from)}'s rollers."
+    :too_few(size) => "The cart doesn't have enough {size.name} rollers for lock {letter(to)}."
+  }
+
+  "Nothing was copied. {reason}"
 }
 
 // Says what's wrong at the first stray bend.

@@ -15,7 +15,11 @@
   column-gap: 6px;
 }
 
-.lock > .icon { margin-top: 8px; }
+/* The two buttons share a column, so that the second takes nothing from the ruler. */
+.beside { display: grid; justify-items: end; margin-top: 8px; }
+
+/* It's a little narrower than the column, to clear the number at the ruler's tip. */
+.copy { width: 24px; min-width: 0; height: 24px; min-height: 0; padding: 0; }
 
 .letter {
   display: grid;
@@ -171,4 +175,6 @@ button.letter[aria-pressed="true"] { box-shadow: 0 0 0 3px #ffd95a, 0 0 0 5px va
 
 @media (pointer: coarse) {
   .note button { min-height: 34px; }
+  .beside { margin-top: 0; }
+  .copy { width: 34px; height: 28px; }
 }

@@ -2,6 +2,7 @@
 import icons { Icon }
 import ../adjust
 import ../hands
+import ../rules/copying { opposite_lock }
 import ../rules/roller { Roller }
 import ../rules/visit { Verdict }
 import ../rules/wording { describe, diagnose, letter, prescribe }
@@ -57,14 +58,17 @@ view Lock(lock: Size, length: Int, verdict: Verdict) {
         if roller.lock == lock { <WoundRoller index={index} roller={roller}/> }
       }
     </div>
-    <button
-      class="icon small ghost"
-      aria-label="Add a roller to lock {letter(lock)}"
-      disabled={not salon.can_edit}
-      on.click={hands.add_to(lock)}
-    >
-      <Icon name={icons.plus}/>
-    </button>
+    <div class="beside">
+      <button
+        class="icon small ghost"
+        aria-label="Add a roller to lock {letter(lock)}"
+        disabled={not salon.can_edit}
+        on.click={hands.add_to(lock)}
+      >
+        <Icon name={icons.plus}/>
+      </button>
+      if opposite_lock(salon.setting, lock) is some(other) { <CopyAcross from={lock} to={other}/> }
+    </div>
     <div
       class="note"
       class.long={verdict is :strays(plan) and not plan.is_change_alone()}
@@ -90,6 +94,18 @@ view Letter(lock: Size) {
       {letter(lock)}
     </button>
   }
+}
+
+view CopyAcross(from: Size, to: Size) {
+  <button
+    class="icon small ghost copy"
+    aria-label="Copy lock {letter(from)} across to lock {letter(to)}"
+    data-tip="Copy across"
+    disabled={not salon.can_edit or not salon.setting.rollers.any(it => it.lock == from)}
+    on.click={adjust.copy_across(from, to)}
+  >
+    <Icon name={icons.copy_icon}/>
+  </button>
 }
 
 view Note(lock: Size, verdict: Verdict) {

@@ -41,6 +41,14 @@ pub view Help(on.close) {
           "roller to 4 cm on a jumbo. Clockwise bends to the right as you travel from the root."
         </li>
         <li>
+          <b>"Copy across. "</b>
+          "The "
+          <Icon name={icons.copy_icon}/>
+          " button beside a lock gives the opposite lock the same rollers, wound the other way, in "
+          "place of its own. It's free, but that lock must be long enough, and the cart must have "
+          "them all."
+        </li>
+        <li>
           <b>"Dry it. "</b>
           "A red ring marks where each lock first strays. Mend that before anything else, since "
           "every bend swings all the hair beyond it. The note under the lock says what to do, "
