@@ -1,9 +1,12 @@
 // Copying a lock's rollers to the opposite lock, as it works on the page.
-import test_tabs { BrowserTab, css, role, wait }
+import test_tabs { BrowserTab, css, open_blank_tab, role, wait }
 import ./playing {
-  cart, dry, open_salon, point_along, put_in, rollers, seat, set_dots_left, set_dots_top,
+  cart, dry, notes, open_salon, point_along, put_in, rollers, seat, set_dots_left, set_dots_top,
 }
 import ./rules/roller { Place, Quarters, Roller, RollerSize }
+import ./rules/studio { guest }
+import ./views/sketch { Glass }
+import ./views/styles { bringing, expect_nothing_else, is_hair, is_picture, picture_of }
 
 with test_tabs
 
@@ -11,6 +14,7 @@ const a = 0
 const b = 1
 const c = 2
 const d = 3
+const e = 4
 
 const copy_a = "Copy lock A across to lock C"
 const copy_c = "Copy lock C across to lock A"
@@ -149,4 +153,117 @@ test "the button's tip and How to play both name it" {
   expect tab.texts(role(:tooltip)) == ["Copy across"]
   tab.click("How to play")
   expect tab.texts(css(".help b")).has("Copy across.")
+}
+
+test "in a close look, a copy shows no curl without Peek, and the notes follow it" {
+  set_time_limit(2m)
+  dot = bringing("The Big Flip")
+  (locks, tab) = (picture_of(dot), open_salon())
+  set_dots_left(tab)
+  dry(tab)
+  tab.click("Close look at lock C")
+  tab.click(copy_a)
+  wait(3s)
+  expect tab.is_visible(role(:img, "A close look at lock C of The Big Flip"))
+  glass = Glass.close_on(tab, locks[c])
+  past_the_curl = locks[c].at(12.5)
+  expect is_picture(glass.color(past_the_curl))
+  expect_nothing_else(glass, [locks[c]])
+  expect notes(tab) == [
+    "Just like the picture.",
+    "At 4 cm it should start to curl. Add a medium roller, 3 quarter turns clockwise.",
+    "Changed. Dry it again to see.",
+  ]
+  expect tab.is_visible("Drying 2 can earn") and tab.is_visible(role(:img, "2 of 3 stars"))
+
+  tab.click("Undo")
+  tab.click("Peek")
+  wait(3s)
+  expect is_picture(glass.color(past_the_curl))
+  tab.click(copy_a)
+  wait(3s)
+  expect is_hair(glass.color(past_the_curl), dot)
+}
+
+test "in the studio, a copy shows its loop at once, and is in the link and the dare" {
+  set_time_limit(2m)
+  dare = guest("04270ba3") else panic("that code is damaged")
+  (locks, tab) = (picture_of(dare), open_salon())
+  seat(tab, "Your Own Creation")
+  put_in(tab, right(b, :small, 3, 4), 18)
+  tab.click("Copy lock B across to lock D")
+  wait(3s)
+  glass = Glass.showing(tab, locks)
+  for cm in 0..18 {
+    expect is_hair(glass.color(locks[d].at(F64(cm) + 0.5)), dare)
+  }
+
+  tab.click("Copy a link")
+  expect (tab.copied() else "").ends_with("/?style=04270ba3")
+
+  tab.visit("/?style=04270ba3")
+  put_in(tab, left(d, :small, 3, 4), 18)
+  tab.click("Copy lock D across to lock B")
+  dry(tab)
+  expect tab.is_visible("Made in 1 drying")
+}
+
+fn expect_yukis_copy(tab: BrowserTab) {
+  expect rollers(tab, e) == [
+    "Medium roller on lock E, 6 to 8 cm, 1 quarter turn counterclockwise",
+    "Small roller on lock E, 11 to 12 cm, 1 quarter turn counterclockwise",
+    "Large roller on lock E, 14 to 20 cm, 2 quarter turns clockwise",
+  ]
+  expect cart(tab) == ["Small ×6", "Medium ×0", "Large ×1", "Jumbo ×5"]
+}
+
+fn expect_nothing_covered(tab: BrowserTab) {
+  buttons = tab.bounding_boxes(css(".beside button"))
+  for box in tab.bounding_boxes(css(".letter, .hair, .ruler, .ruler span, .note")) {
+    expect not buttons.any(it => it.overlaps(box))
+  }
+
+  expect buttons.all(it => it.width >= 24.0 and it.height >= 24.0)
+  expect not tab.overflows_horizontally(css("html"))
+}
+
+test "a walk-in's copy on a phone reaches another tab, and outlasts a reload" {
+  set_time_limit(2m)
+  desk = open_salon(address: "/?walkin=outrageous-37")
+  phone = open_salon(address: "/?walkin=outrageous-37")
+  phone.resize(360, 640)
+  for roller in [right(a, :medium, 6, 1), right(a, :small, 11, 1), left(a, :large, 14, 2)] {
+    put_in(phone, roller, 21)
+  }
+
+  phone.click("Copy lock A across to lock E")
+  expect_nothing_covered(phone)
+  expect_yukis_copy(phone)
+  expect_yukis_copy(desk)
+  phone.reload()
+  desk.reload()
+  expect_yukis_copy(phone)
+  expect_yukis_copy(desk)
+}
+
+test "on a phone, the buttons take nothing from the rulers, and cover no note, long or short" {
+  set_time_limit(2m)
+
+  // These are the longest ruler's widths from before there was a button.
+  (is_touch, width) = each((false, 250.0), (true, 240.0))
+  tab = open_blank_tab()
+  if is_touch { tab.add_touch_screen() }
+  tab.resize(360, 640)
+  tab.visit("/?walkin=outrageous-37")
+  tab.set_frame_rate(4)
+
+  // With both mediums on B, the notes on A and E have to say where to get one.
+  playing.choose(tab, "Medium")
+  for _ in 0..2 { tab.click("Add a roller to lock B") }
+  dry(tab)
+  expect tab.count(css(".copy")) == 4 and tab.count(css(".note.long")) == 2
+  expect_nothing_covered(tab)
+  for index, cm in [21.0, 20.0, 12.0, 20.0, 21.0] {
+    expect tab.bounding_box(css("#lock-{index} .ruler")).width.is_near(width * cm / 21.0, 0.1)
+  }
 }
