@@ -83,22 +83,11 @@ pub fn copied_across(setting: Setting, from: Size, to: Size) -> Setting {
     fail CopyRefusal.too_few(size)
   }
 
+  // The copies are apart because their originals are.
   prove are_apart(setting.rollers.filter(it => it.lock == from))
   prove are_apart(images)
   prove setting.can_exchange(own, images)
-  proof filter_join(cleared.rollers, images, it => it.lock != to)
-  proof filter_all(cleared.rollers, it => it.lock != to)
-  proof filter_none(images, it => it.lock != to)
-  prove (cleared.rollers + images).filter(it => it.lock != to) == cleared.rollers
-  spec after = cleared.rollers + images
-  prove every image in images {
-    after.has(image) and (own.has(image) or not setting.rollers.has(image))
-  }
-
-  prove every roller in own {
-    setting.rollers.has(roller) and (images.has(roller) or not after.has(roller))
-  }
-
+  proof changes_just_that_lock(setting.rollers, to, images)
   setting.exchanged(own, images) catch _ { panic("the copies fit, and the cart has them") }
 }
 
@@ -111,4 +100,17 @@ spec fn mirrors(image: Roller, roller: Roller) -> Bool {
     and image.size == roller.size
     and image.quarters == roller.quarters
     and image.winding != roller.winding
+}
+
+// Putting rollers on a lock in place of its own leaves the other locks alone. Unless they're the
+// ones that it had, some roller is new or some roller is gone.
+proof fn changes_just_that_lock(before: [Roller], lock: Size, going_in: [Roller]) {
+  require every roller in going_in { roller.lock == lock }
+
+  spec own = before.filter(it => it.lock == lock)
+  spec others = before.filter(it => it.lock != lock)
+  spec after = others + going_in
+  claim after.filter(it => it.lock != lock) == others
+  claim every it in going_in { after.has(it) and (own.has(it) or not before.has(it)) }
+  claim every it in own { before.has(it) and (going_in.has(it) or not after.has(it)) }
 }
