@@ -159,6 +159,7 @@ These are proved, for any locks, cart and rollers. The claims are in site/src/ru
 | Each lock keeps its whole-number length | A lock's shape has one bend for each centimeter, and every roller is wholly on its lock. | setting.stet |
 | No stretch of hair is on two rollers | No setting can have two rollers on one centimeter, or more of a size than its cart holds. A new roller or a change to one is refused only if it would break one of those rules or hang off its lock, and the reason that's given is true. | roller.stet, setting.stet |
 | A roller goes where it's aimed | If the rules allow it there, that's where it starts, and otherwise it starts at the nearest place where they do. It's refused only if there's none, and the reason is true. No other roller moves. | placing.stet |
+| A copy mirrors one lock, and changes only the opposite one | Locks pair off from the outside in. The opposite lock gets each of this one's rollers, wound the other way, and keeps no other. Every other lock keeps its rollers. If the rollers come out the same, so does their order, which Undo goes by. It's refused only if that lock is too short or the cart hasn't enough, and the reason is true. Working it out never panics or hangs. | copying.stet |
 | The correction concerns the first stray bend | Every dry lock that's wrong has a correction, and working it out never panics or hangs, for any style. It names a bend that's wrong in the lock as it is now, and every bend nearer the root is right. It stays for just as long as the lock first strays where it did under the dryer. | correction.stet, quarters.stet, visit.stet |
 | A correction says what must come out first | It lists just the rollers that are in the way, and frees one only if the cart would still have none. That one is a wrong roller of the size, or else comes from setting a pictured curl on its fewest rollers. Which roller or curl it picks, and the note's words, are only tested. | plan.stet, supply.stet, curls.stet |
 | Fix it does what it says, and no more | It takes out and puts in just the rollers that the correction lists. It mends the stray bend, or else takes a wrong curl off it so that the next fix mends it. | plan.stet, mending.stet |
@@ -193,6 +194,8 @@ These are only tested:
   it, so don't change a draw in inventing.stet or a gap in clearance.stet. `stet test --js
   site/src/rules/inventing.tests` tries it as JavaScript too.
 - All that's said above about a close look, and about walk-ins' cards, links and Next on the page.
+- The Copy across button: when it's offered and disabled, that it costs no drying or star, that one
+  Undo takes it back, and its refusals' words. So is its place on a phone, for one walk-in.
 - The geometry: that a lock is drawn at its own length, and that a bend swings the rest of it.
 - What the mirror shows, for all nine customers, one dare and one walk-in. Tests compare its
   pixels with a plain model: the picture, the dried hair, the notches and the red rings. They read
