@@ -152,37 +152,49 @@ These must always hold:
 
 ## The rules that it keeps
 
-These are proved, for any locks, cart and rollers. The claims are in site/src/rules.
+These are proved, for any locks, cart and rollers. The claims are in site/src/rules. A bend is what
+one centimeter of hair does, and a lock matches the picture when all its bends are the same.
 
 | Rule | What's proved | Where |
 |-|-|-|
-| Each lock keeps its whole-number length | A lock's shape has one bend for each centimeter, and every roller is wholly on its lock. | setting.stet |
-| No stretch of hair is on two rollers | No setting can have two rollers on one centimeter, or more of a size than its cart holds. A new roller or a change to one is refused only if it would break one of those rules or hang off its lock, and the reason that's given is true. | roller.stet, setting.stet |
-| A roller goes where it's aimed | If the rules allow it there, that's where it starts, and otherwise it starts at the nearest place where they do. It's refused only if there's none, and the reason is true. No other roller moves. | placing.stet |
-| A copy mirrors one lock, and changes only the opposite one | Locks pair off from the outside in. The opposite lock gets each of this one's rollers, wound the other way, and keeps no other. Every other lock keeps its rollers. If the rollers come out the same, so does their order, which Undo goes by. It's refused only if that lock is too short or the cart hasn't enough, and the reason is true. Working it out never panics or hangs. | copying.stet |
-| The correction concerns the first stray bend | Every dry lock that's wrong has a correction, and working it out never panics or hangs, for any style. It names a bend that's wrong in the lock as it is now, and every bend nearer the root is right. It stays for just as long as the lock first strays where it did under the dryer. | correction.stet, quarters.stet, visit.stet |
-| A correction says what must come out first | It lists just the rollers that are in the way, and frees one only if the cart would still have none. That one is a wrong roller of the size, or else comes from setting a pictured curl on its fewest rollers. Which roller or curl it picks, and the note's words, are only tested. | plan.stet, supply.stet, curls.stet |
-| Fix it does what it says, and no more | It takes out and puts in just the rollers that the correction lists. It mends the stray bend, or else takes a wrong curl off it so that the next fix mends it. | plan.stet, mending.stet |
+| Each lock keeps its whole-number length | A lock has one bend for each centimeter, and every roller is wholly on its lock. | setting.stet |
+| No stretch of hair is on two rollers | No centimeter is ever on two rollers, and the hair never has more of a size than the cart began with. A new or changed roller is refused only if it would break one of those rules or hang off its lock, and the reason is true. | roller.stet, setting.stet |
+| A roller goes where it's aimed | It starts at the centimeter that it's aimed at, or else at the nearest one where it fits. It's refused only if it fits nowhere or the cart is out, and the reason is true. No other roller moves. | placing.stet |
+| A copy mirrors one lock, and changes only the opposite one | Locks pair off from the outside in. The opposite lock gets each of this one's rollers, wound the other way, and keeps no other. Every other lock keeps its rollers. If the opposite lock already has just those, nothing changes. A copy is refused only if that lock is too short or the cart hasn't enough, and the reason is true. | copying.stet |
+| The correction concerns the first stray bend | Every dry lock that's wrong has a correction. It names a bend that's wrong in the lock as it is now, and every bend nearer the root is right. It stays for just as long as the lock first strays where it did under the dryer. | correction.stet, quarters.stet, visit.stet |
+| A correction says what must come out first | It lists just the rollers that are in the way. Only if the cart would still have none of the size does it free another, by taking out a wrong one or by setting a curl on its fewest rollers. Which roller or curl it picks is only tested. | plan.stet, supply.stet, curls.stet |
+| Fix it makes the correction, and no more | It takes out and puts in just the rollers that the correction lists. It mends the stray bend, or else takes a wrong curl off it so that the next fix mends it. | plan.stet, mending.stet |
 | A fix spoils nothing that's right | A lock that matches the picture keeps its shape, and so does every bend between the root and the mark. A roller that's right, on another lock or in a later curl, stays in unless its whole curl is set again, and its hair is then still right. Other locks lose no roller unless the cart is out. | mending.stet |
-| Dry it and Fix it always reach the picture | From any rollers, on any style, Fix it is never refused. Whichever lock it's used on, there's less left to do, and drying and fixing in turn end with the visit won. | mending.stet, counting.stet |
-| A correction can be followed by hand | Done in order, with each roller aimed at its place and given its size, its turns and then its winding, no step is refused. That leaves the same rollers as Fix it. | by_hand.stet |
-| Every pictured style can be made from the cart | For any style, including a dare's or a walk-in's, there are rollers that give the picture's shape. Each can be taken from the cart, aimed at its place, and given its turns and its winding, with no step refused. No dare's link makes its reader panic or hang. | style.stet, studio.stet |
-| Only the right hairdo wins | A visit is finished just when every lock matches the picture, both now and as it was at the latest drying. Setting rollers dries nothing, and drying moves no roller. The pictured hairdo always wins once it's set and dried. Its stars follow from the count of dryings and from Peek, and neither can be taken back within a visit. Until it's finished, its stars are those that a right drying would earn next. | visit.stet |
-| A saved visit comes back as it was | A visit that's made from another's card has the same rollers, dryings and peek. Writing the card to the browser and reading it back are only tested. | visit.stet, style.stet |
-| Only a first win counts toward a run | A walk-in's first win adds one to her level's run or sets it to 0, and the best run keeps up. No other win changes a run. A win takes no star from anyone, and gives none to anyone else. Telling a walk-in by her saved id, and counting those served, are only tested. | ledger.stet |
-| A level's card has its lowest number without stars | Every lower number has stars, and it has none, unless all 999 do and it's No. 1. | ledger.stet |
-| A walk-in's link has one spelling | No other text is taken for her code, and none makes its reader panic or hang. That her own code is accepted is tested, for each of them. | walk_in.stet |
+| Dry it and Fix it always reach the picture | From any rollers, on any style, Fix it is never refused. Drying and fixing in turn always end in a win, whichever lock is fixed first. | mending.stet, counting.stet |
+| A correction can be followed by hand | No step is refused if they're done in order, with each roller put at its place and given its size, its turns and then its winding. That leaves the same rollers as Fix it. | by_hand.stet |
+| Every pictured style can be made from the cart | For any style, including a dare's or a walk-in's, the cart has rollers that make the picture. They can be put in and wound one at a time, with no step refused. | style.stet |
+| Only the right hairdo wins | You win just when every lock matches the picture, both now and at the latest drying. Setting rollers dries nothing, and drying moves no roller. | visit.stet |
+| Stars go by dryings and Peek | A win earns three stars on the first drying without Peek, one from the fourth drying on, and otherwise two. No drying or peek can be taken back without starting afresh. Until you win, the stars at stake are those that the next drying would earn. | visit.stet |
+| A saved visit comes back as it was | What's handed to the browser is enough to bring back a customer's rollers, dryings and peek exactly. Storing it and reading it back are only tested. | visit.stet, style.stet |
+| Only a first win counts toward a run | A walk-in's first win adds one to her level's run if it earns three stars, and otherwise sets it to 0. The best run keeps up, and no other win changes a run. A win takes no star from anyone, and gives none to anyone else. | ledger.stet |
+| A level's card has its lowest number without stars | The card has the lowest number that isn't found among the saved stars, or No. 1 if all 999 are. | ledger.stet |
 
-The proofs stop at the edge of rules/. They don't cover which calls the page makes, or what it
-draws. That it hands a visit only locks of the picture's lengths, and the same cart, is checked on
-every call. A claim about a function that doesn't say `never panics`, such as one that places or
-changes a roller, is about the calls that return. A saved visit is taken at its word on what was
-dried and how often. The claims share a few short definitions with the code, so those are only
-tested: the hair that a roller takes, the cart's stock of a size, what makes two kits the same,
-whether a roller is on a curl, and how many rollers a curl needs.
+It's also proved that reading a link's code, and working out a copy, a correction or a fix, never
+panic or hang. That isn't proved of placing or changing a roller, or of inventing a walk-in.
 
-That a walk-in's locks keep apart is checked on every call, as each lock is invented. What's proved
-is just that no lock gets past that check.
+The proofs leave these gaps:
+
+- **The page.** Nothing is proved about what a press or a key does, what's drawn, or how a note is
+  worded. So a rule above can hold while the page does the wrong thing. REVIEWS.md has such cases.
+- **Finding a walk-in's stars.** The last two rules rely on matching her to the name that her stars
+  are saved under. That's only tested, and so is counting those served.
+- **A few short definitions** are shared by the claims and the code, so they're only tested: the
+  hair that a roller takes and the curl that it gives, the cart's stock of a size, whether two heads
+  have the same locks and cart, whether a roller is on a curl, and how many rollers a curl needs.
+- **A save** is taken at its word on what was dried and how often.
+
+These are checked on every call:
+
+- A walk-in's link has one spelling. What's proved is that no other spelling gets past the check.
+  That her own is accepted is tested, for each of them.
+- A walk-in's locks keep apart. What's proved is that no lock gets past the check. That it measures
+  the distance rightly is only tested.
+- The page never gives a customer other locks or another cart than her picture's.
 
 These are only tested:
 
