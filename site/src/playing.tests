@@ -1,12 +1,53 @@
 // Steps that the page tests share.
-import test_tabs { BrowserTab, css, open_tab, wait }
+import json
+import test_tabs { BrowserTab, css, open_blank_tab, open_tab, wait }
 import ./rules/roller { Roller }
+import ./rules/visit { Card }
 
 // Few frames make for quick tests, and the springs end up in the same place.
 pub fn open_salon(address: Str = "/") -> BrowserTab {
   tab = open_tab(address)
   tab.set_frame_rate(4)
   tab
+}
+
+// Opens the page on a touch screen, with these rollers in the hair of the customer who has this id.
+pub fn open_device(
+  width: Int,
+  height: Int,
+  id: Str,
+  set: [Roller] = [],
+  browser: Str = "tab",
+) -> BrowserTab {
+  tab = open_blank_tab(browser: browser)
+  tab.add_touch_screen()
+  tab.resize(width, height)
+  card = json.encode(Card { rollers: set })
+  tab.store(:local, "set-the-curls", "\{\"seated\":\"{id}\",\"cards\":\{\"{id}\":{card}}}")
+  tab.visit("/")
+  tab.set_frame_rate(4)
+  tab
+}
+
+// Scrolls the page, as far as it goes, to bring what's at one height in the window to another.
+pub fn scroll(tab: BrowserTab, from: F64, to: F64) {
+  tab.scroll_by(css(".mirror"), 0.0, from - to)
+  wait(1s)
+}
+
+// Scrolls a lock to where the tools won't open over it.
+pub fn scroll_to_lock(tab: BrowserTab, lock: Int) {
+  hair = tab.bounding_box(css("#lock-{lock}"))
+  scroll(tab, hair.y + hair.height, tab.bounding_box(css(".tools")).y - 60.0)
+}
+
+// Taps a point in the window, on whatever is there.
+pub fn tap_at(tab: BrowserTab, x: F64, y: F64, held_for: Duration = 0ms) {
+  page = tab.bounding_box(css(".salon"))
+  tab.finger_down(css(".salon"), x - page.x, y - page.y)
+  wait(held_for)
+  tab.finger_up()
+  wait(1s)
 }
 
 pub fn seat(tab: BrowserTab, title: Str) {

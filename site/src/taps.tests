@@ -1,0 +1,78 @@
+// Taps on a lock. A browser gives a finger's tap to any button that's near it, and ends the tap
+// with a click on whatever is there by then.
+
+import test_tabs { BrowserTab, css, role, wait }
+import ./playing { cart, dry, open_device, rollers, scroll_to_lock, tap_at }
+import ./rules/customers { customers }
+import ./rules/roller { Roller }
+
+with test_tabs
+
+fn tap_along(tab: BrowserTab, lock: Int, length: Int, cm: F64) {
+  hair = tab.bounding_box(css("#lock-{lock}"))
+  tap_at(tab, hair.x + hair.width * cm / F64(length), hair.y + 22.0)
+}
+
+// Scrolls to a size on the cart and taps it, and then does the same for a place on a lock.
+fn tap_in(tab: BrowserTab, size: Str, lock: Int, length: Int, cm: F64) {
+  tab.tap(css(".tray", showing: size))
+  scroll_to_lock(tab, lock)
+  tap_along(tab, lock, length, cm)
+}
+
+fn selected(tab: BrowserTab) -> Text { tab.name_of(css(".roller[aria-pressed=true]")) }
+
+test "a tap that adds a roller just past another selects the new one" {
+  tab = open_device(390, 844, "Mrs. Pekoe")
+  tap_in(tab, "Small", 1, 12, 2.5)
+  tap_in(tab, "Medium", 1, 12, 3.5)
+  for tool in ["2 quarter turns", "Counterclockwise"] {
+    tab.tap(tool)
+    expect not tab.is_visible(css(".refusal:not(:empty)"))
+  }
+
+  expect rollers(tab, 1) == [
+    "Small roller on lock B, 2 to 3 cm, 1 quarter turn clockwise",
+    "Medium roller on lock B, 3 to 7 cm, 2 quarter turns counterclockwise",
+  ]
+  expect selected(tab) == rollers(tab, 1)[1]
+}
+
+test "a tap that adds a roller just before another selects the new one too" {
+  tab = open_device(360, 640, "Ramona", set: [Roller { ..Roller.fresh(0, :large), start: 12 }])
+  tap_in(tab, "Small", 0, 24, 11.5)
+  tab.tap("Counterclockwise")
+  both: List<Text> = [
+    "Large roller on lock A, 12 to 15 cm, 1 quarter turn clockwise",
+    "Small roller on lock A, 11 to 12 cm, 1 quarter turn counterclockwise",
+  ]
+  expect rollers(tab, 0) == both
+  tap_along(tab, 0, 24, 13.5)
+  expect rollers(tab, 0) == both and selected(tab) == both[0]
+}
+
+// On Dot's first screen the tools open over her lock B.
+fn tap_b_above_the_tools(tab: BrowserTab, cm: F64, held_for: Duration) {
+  hair = tab.bounding_box(css("#lock-1"))
+  (x, y) = (hair.x + hair.width * cm / 10.0, hair.y + 22.0)
+  expect (tab.bounding_box(css(".tools")).y - y).is_near(20.0, 5.0)
+  tap_at(tab, x, y, held_for: held_for)
+}
+
+test "a tap that adds a roller doesn't press the size that comes up under it" {
+  tab = open_device(390, 844, "Dot")
+  tab.tap(css(".tray", showing: "Medium"))
+  tap_b_above_the_tools(tab, 4.5, each(0ms, 100ms, 2s))
+  expect rollers(tab, 1) == ["Medium roller on lock B, 4 to 6 cm, 1 quarter turn clockwise"]
+  expect cart(tab) == ["Small ×1", "Medium ×1", "Large ×3"]
+  tab.tap("Undo")
+  expect rollers(tab, 1).is_empty()
+}
+
+test "a tap that selects a roller doesn't press the winding that comes up under it" {
+  tab = open_device(390, 844, "Dot", set: customers[0].style.make().rollers)
+  tap_b_above_the_tools(tab, 9.5, each(0ms, 100ms, 2s))
+  expect selected(tab) == "Medium roller on lock B, 4 to 10 cm, 3 quarter turns clockwise"
+  dry(tab)
+  expect tab.is_visible("Made in 1 drying") and tab.is_visible(role(:img, "3 of 3 stars"))
+}
