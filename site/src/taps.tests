@@ -1,8 +1,9 @@
 // Taps on a lock. A browser gives a finger's tap to any button that's near it, and ends the tap
 // with a click on whatever is there by then.
 
+import random
 import test_tabs { BrowserTab, css, role, wait }
-import ./playing { cart, dry, open_device, rollers, scroll_to_lock, tap_at }
+import ./playing { cart, dry, open_device, rollers, scroll, scroll_to_lock, tap_at }
 import ./rules/customers { customers }
 import ./rules/roller { Roller }
 
@@ -75,4 +76,54 @@ test "a tap that selects a roller doesn't press the winding that comes up under 
   expect selected(tab) == "Medium roller on lock B, 4 to 10 cm, 3 quarter turns clockwise"
   dry(tab)
   expect tab.is_visible("Made in 1 drying") and tab.is_visible(role(:img, "3 of 3 stars"))
+}
+
+test "a tap anywhere on a lock does just what a mouse press there does" {
+  set_time_limit(5m)
+  (width, height) = each((390, 844), (360, 640), (740, 360))
+  is_dried = each(false, true)
+
+  // Lulu's locks are 24, 26 and 24 cm long, so a finger is wider than a centimeter.
+  set = [(0, 1), (0, 12), (1, 6), (1, 8), (1, 24), (2, 0)].map(((lock, start)) => Roller {
+    ..Roller.fresh(lock, if lock == 0 { :small } else { :medium }),
+    start,
+  })
+
+  finger = open_device(width, height, "Lulu", set: set, browser: "finger")
+  mouse = open_device(width, height, "Lulu", set: set, browser: "mouse")
+  if is_dried {
+    for tab in [finger, mouse] { dry(tab) }
+  }
+
+  var draws = random.new(width + Int(is_dried))
+  for _ in 0..30 {
+    lock = css("#lock-{draws.below(3)}")
+    hair = mouse.bounding_box(lock)
+
+    // Half of the taps are on a lock's very edge, next to the buttons that are round it.
+    x = [1.0, hair.width - 1.0, hair.width * draws.float(), hair.width * draws.float()][draws.below(
+      4
+    )]
+    y = [1.0, hair.height - 1.0, 22.0, 22.0][draws.below(4)]
+    above_tools = 4.0 + 40.0 * draws.float()
+    for tab in [finger, mouse] {
+      scroll(tab, tab.bounding_box(lock).y + y, tab.bounding_box(css(".tools")).y - above_tools)
+    }
+
+    before = mouse.stored(:local, "set-the-curls")
+    mouse.point_at(lock, x, y)
+    mouse.pointer_down()
+    mouse.pointer_up()
+    finger.finger_down(lock, x, y)
+    wait([0ms, 80ms, 1s][draws.below(3)])
+    finger.finger_up()
+    wait(1s)
+    expect finger.screen() == mouse.screen()
+
+    has_changed = mouse.stored(:local, "set-the-curls") != before
+    for tab in [finger, mouse] {
+      if has_changed { tab.press("ctrl+z") }
+      tab.press("escape")
+    }
+  }
 }
