@@ -32,6 +32,15 @@ and the bench says what to change. **How to play** lists the keys.
 - Rollers and stars are saved in the browser. If two tabs have the same customer, each shows what's
   done in the other. That stops its own drag or dryer, and clears its Undo.
 
+### Taps and drags
+
+A tap goes by the point that's touched. On a lock, no button beside it takes the tap, and nor does a
+tool that comes up under the finger.
+
+This must always hold:
+
+- A tap on a lock adds, changes or selects no roller but as a mouse press there would.
+
 ### A close look
 
 Pressing a lock's letter on the bench shows that lock alone in the mirror, with its picture as large

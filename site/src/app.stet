@@ -14,7 +14,7 @@ view Page() {
   <div
     class="salon light"
     on.keydown={commands.press(event)}
-    on.pointerdown={hands.note_press(event)}
+    on.pointerdown={hands.press_page(event)}
   >
     <Marquee/>
     <main>

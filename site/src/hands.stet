@@ -1,4 +1,5 @@
 // Picking up rollers, and dragging them with a mouse or a finger.
+import browser
 import page
 import ./rules/placing { put_near }
 import ./rules/roller { Roller, RollerSize }
@@ -19,6 +20,9 @@ data Press { x: F64, y: F64, time_ms: F64 }
 
 // The latest press, unless it took hold of a roller.
 var press_elsewhere: Press? = none
+
+// The element that heard the latest press, if that was on a lock or took a roller from the cart.
+var touched: Element? = none
 
 var choice = RollerSize.large
 
@@ -61,8 +65,31 @@ fn place(take before: Setting, index: Size?, roller: Roller, aim: Int) {
   salon.preview(setting, index else before.rollers.size)
 }
 
-// The page calls this for every press, after the lock or the cart has had it. A press doesn't leave
-// a dialog, so each of those calls it too.
+// The page calls this for every press, after the cart has had it. A browser sends a finger's press
+// to any button that's near, so only its place can say whether it's on a lock.
+pub fn press_page(event: PointerEvent) {
+  pressed_hair = document.element_from_point(event.client_x, event.client_y)?.closest(".hair")
+  if pressed_hair is some(hair) {
+    hair.set_pointer_capture(event.id)
+    press_lock(event, hair.id.strip_prefix("lock-")?.to_int() else panic("a lock has a number"))
+  }
+
+  is_spent = pressed_hair is not none or @is_dragging
+  @touched = if is_spent { browser.event_of(event.handle)?.target?.as<Element>() } else { none }
+  note_press(event)
+}
+
+// A tap ends in a click on whatever is near the finger by then, which may be another roller, or a
+// tool that has just come up. The page can't listen for its end, since the element may have gone.
+task drop_click {
+  restart on @touched
+
+  element = @touched else return
+  element.on_touchend(end => end.prevent_default())
+  await sleep(forever)
+}
+
+// A press doesn't leave a dialog, so each of those calls this too.
 pub fn note_press(event: PointerEvent) {
   @press_elsewhere = if @is_dragging {
     none
@@ -88,13 +115,18 @@ fn start(event: PointerEvent, index: Size?, roller: Roller, grip: F64) {
 }
 
 // A press on a roller takes hold of it, and a press on bare hair puts a new one there.
-pub fn press_lock(event: PointerEvent, lock: Size) {
+fn press_lock(event: PointerEvent, lock: Size) {
   if not can_start(event) { return }
   along = distance_along(lock, event)
   index = salon.setting.roller_at(lock, along.floor().to_int_clamped())
   roller = if index is some(i) { salon.setting.rollers[i] } else { fresh_roller(lock) }
   start(event, index, roller, if index is none { 0.5 } else { along - F64(roller.start) })
   slide(event, lock)
+}
+
+// A long press may give the focus to a roller that's beside the one that's held.
+pub fn select(index: Size) {
+  if not @is_dragging { salon.select(index) }
 }
 
 pub fn press_cart(event: PointerEvent, size: RollerSize) {

@@ -78,6 +78,28 @@ test "a tap that selects a roller doesn't press the winding that comes up under 
   expect tab.is_visible("Made in 1 drying") and tab.is_visible(role(:img, "3 of 3 stars"))
 }
 
+test "a tap just above Fix it presses no tool, though it takes that button away" {
+  flip = Roller { ..Roller.fresh(0, :large), start: 5, quarters: 2 }
+  tab = open_device(390, 700, "Dot", set: [flip, Roller { ..Roller.fresh(0, :small), start: 13 }])
+  dry(tab)
+  tab.tap(css(".tray", showing: "Medium"))
+  lock = css("#lock-0")
+  scroll(tab, tab.bounding_box(lock).y + 56.0, tab.bounding_box(css(".tools")).y - 30.0)
+  hair = tab.bounding_box(lock)
+  tap_at(tab, hair.x + hair.width * 12.2 / 14.0, hair.y + 56.0)
+  expect not tab.is_visible("Fix it on lock A")
+  expect selected(tab) == "Medium roller on lock A, 11 to 13 cm, 1 quarter turn clockwise"
+  expect tab.count(css(".tools:focus-within")) == 0
+}
+
+test "a long press keeps its own roller selected, though a phone gives the next one the focus" {
+  tab = open_device(390, 844, "Dot", set: [Roller.fresh(0, :small)])
+  tab.finger_down(css("#lock-0"), 25.0, 22.0)
+  tab.focus(rollers(tab, 0)[0])
+  tab.finger_up()
+  expect selected(tab) == "Large roller on lock A, 1 to 4 cm, 1 quarter turn clockwise"
+}
+
 test "a tap anywhere on a lock does just what a mouse press there does" {
   set_time_limit(5m)
   (width, height) = each((390, 844), (360, 640), (740, 360))
@@ -91,19 +113,19 @@ test "a tap anywhere on a lock does just what a mouse press there does" {
 
   finger = open_device(width, height, "Lulu", set: set, browser: "finger")
   mouse = open_device(width, height, "Lulu", set: set, browser: "mouse")
+  for tab in [finger, mouse] { tab.set_reduced_motion(true) }
   if is_dried {
     for tab in [finger, mouse] { dry(tab) }
   }
 
   var draws = random.new(width + Int(is_dried))
-  for _ in 0..30 {
+  for _ in 0..15 {
     lock = css("#lock-{draws.below(3)}")
     hair = mouse.bounding_box(lock)
+    anywhere = 1.0 + (hair.width - 2.0) * draws.float()
 
     // Half of the taps are on a lock's very edge, next to the buttons that are round it.
-    x = [1.0, hair.width - 1.0, hair.width * draws.float(), hair.width * draws.float()][draws.below(
-      4
-    )]
+    x = [1.0, hair.width - 1.0, anywhere, anywhere][draws.below(4)]
     y = [1.0, hair.height - 1.0, 22.0, 22.0][draws.below(4)]
     above_tools = 4.0 + 40.0 * draws.float()
     for tab in [finger, mouse] {

@@ -45,7 +45,6 @@ view Lock(lock: Size, length: Int, verdict: Verdict) {
       id="lock-{lock}"
       style.width="{F64(length) * 100.0 / F64(@longest)}%"
       style.--length={length}
-      on.pointerdown={hands.press_lock(event, lock)}
       on.pointermove={hands.slide(event, lock)}
       on.pointerup={hands.let_go(event)}
       on.pointercancel={hands.interrupt(event)}
@@ -146,8 +145,8 @@ view WoundRoller(index: Size, roller: Roller) {
     style.--girth={roller.size.cm_per_quarter}
     style.--quarters={roller.quarters}
     style.background-color={roller.size.color}
-    on.focus={salon.select(index)}
-    on.click={salon.select(index)}
+    on.focus={hands.select(index)}
+    on.click={hands.select(index)}
   >
     <WindingIcon winding={roller.winding}/>
   </button>
