@@ -11,16 +11,17 @@ pub fn open_salon(address: Str = "/") -> BrowserTab {
   tab
 }
 
-// Opens the page on a touch screen, with these rollers in the hair of the customer who has this id.
+// Opens the page at this size, with these rollers in the hair of the customer who has this id.
 pub fn open_device(
   width: Int,
   height: Int,
   id: Str,
   set: [Roller] = [],
+  has_touch: Bool = true,
   browser: Str = "tab",
 ) -> BrowserTab {
   tab = open_blank_tab(browser: browser)
-  tab.add_touch_screen()
+  if has_touch { tab.add_touch_screen() }
   tab.resize(width, height)
   card = json.encode(Card { rollers: set })
   tab.store(:local, "set-the-curls", "\{\"seated\":\"{id}\",\"cards\":\{\"{id}\":{card}}}")
