@@ -36,10 +36,10 @@ pub fn scroll(tab: BrowserTab, from: F64, to: F64) {
   wait(1s)
 }
 
-// Scrolls a lock to where the tools won't open over it.
-pub fn scroll_to_lock(tab: BrowserTab, lock: Int) {
-  hair = tab.bounding_box(css("#lock-{lock}"))
-  scroll(tab, hair.y + hair.height, tab.bounding_box(css(".tools")).y - 60.0)
+// Scrolls the target to where the tools won't open over it.
+pub fn scroll_to(tab: BrowserTab, target: Str) {
+  box = tab.bounding_box(target)
+  scroll(tab, box.y + box.height, tab.bounding_box(css(".tools")).y - 60.0)
 }
 
 // Taps a point in the window, on whatever is there.

@@ -1,6 +1,7 @@
 // The locks keep still while a roller is dragged.
 import test_tabs { BoundingBox, BrowserTab, css }
-import ./playing { dry, open_device, rollers }
+import ./playing { dry, open_device, rollers, scroll_to }
+import ./rules/roller { Roller }
 
 with test_tabs
 
@@ -46,4 +47,50 @@ test "after a drying, a roller from the cart can be dropped on a ruler's numbers
 
   hand.let_go()
   expect rollers(tab, 0) == ["Jumbo roller on lock A, 3 to 7 cm, 1 quarter turn clockwise"]
+}
+
+// Drags the target along every lock that's in the window and off them all, and calls the drag off.
+fn expect_still_from(tab: BrowserTab, target: Str, window_height: F64) {
+  // Pointing at a target may scroll to it.
+  tab.point_at(target, 5.0, 20.0)
+  (hand, before) = (Hand { tab, is_finger: false }, locks(tab))
+  tab.pointer_down()
+  expect locks(tab) == before
+  for lock in before.filter(it => 0.0 < it.y + 22.0 < window_height) {
+    for share in [0.05, 0.5] {
+      hand.move_to(lock.x + lock.width * share, lock.y + 22.0)
+      expect locks(tab) == before
+    }
+  }
+
+  hand.move_to(1.0, 1.0)
+  expect locks(tab) == before
+  tab.press("escape")
+  hand.let_go()
+}
+
+test "no lock moves during any drag, whatever it does to the words and the tools" {
+  set_time_limit(3m)
+  (width, height) = each((360, 640), (740, 360), (820, 1180), (1024, 768))
+  is_dried = each(false, true)
+
+  // A is right and B is wrong. B has the only large roller, and a drag can take the last jumbo.
+  set: List<Roller> = [
+    Roller { ..Roller.fresh(0, :medium), start: 4, quarters: 3 },
+    Roller.fresh(1, :large),
+    Roller { ..Roller.fresh(1, :jumbo), start: 6 },
+  ]
+  tab = open_device(width, height, "Valentina", set: set, has_touch: false)
+  if is_dried { dry(tab) }
+
+  // The last lock comes last, when the page is at its foot and would scroll if it got shorter.
+  trays = ["Large", "Jumbo"].map(it => css(".tray", showing: it))
+  held = [css("#lock-0 .roller"), css("#lock-1 .roller:last-of-type"), css("#lock-3")]
+  for target in trays + held {
+    for has_tools in [false, true] {
+      if has_tools { tab.focus(css("#lock-0 .roller")) }
+      scroll_to(tab, target)
+      expect_still_from(tab, target, F64(height))
+    }
+  }
 }

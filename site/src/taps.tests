@@ -3,7 +3,7 @@
 
 import random
 import test_tabs { BrowserTab, css, role, wait }
-import ./playing { cart, dry, open_device, rollers, scroll, scroll_to_lock, tap_at }
+import ./playing { cart, dry, open_device, rollers, scroll, scroll_to, tap_at }
 import ./rules/customers { customers }
 import ./rules/roller { Roller }
 
@@ -17,7 +17,7 @@ fn tap_along(tab: BrowserTab, lock: Int, length: Int, cm: F64) {
 // Scrolls to a size on the cart and taps it, and then does the same for a place on a lock.
 fn tap_in(tab: BrowserTab, size: Str, lock: Int, length: Int, cm: F64) {
   tab.tap(css(".tray", showing: size))
-  scroll_to_lock(tab, lock)
+  scroll_to(tab, css("#lock-{lock}"))
   tap_along(tab, lock, length, cm)
 }
 
