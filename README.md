@@ -37,9 +37,13 @@ and the bench says what to change. **How to play** lists the keys.
 A tap goes by the point that's touched. On a lock, no button beside it takes the tap, and nor does a
 tool that comes up under the finger.
 
-This must always hold:
+During a drag, the notes and the customer's words wait for it to end, so that the bench keeps still.
+The mirror, the pins, the cart and the tools follow the roller.
+
+These must always hold:
 
 - A tap on a lock adds, changes or selects no roller but as a mouse press there would.
+- No lock moves on the screen while a roller is being dragged.
 
 ### A close look
 
@@ -96,7 +100,6 @@ cart as they are now, and a lock that loses a roller is treated as if you'd take
 - So a note drops the rest of step 3 once you've taken out one roller by hand, since the cart then
   has one. And taking a roller out between the root and the mark hides the note, until that hair is
   right again or has been dried.
-- During a drag, the notes on the other locks wait for it to end, so that the bench keeps still.
 - If a note says to use another size with fewer turns, and the roller's own turns wouldn't fit at
   that size, then choosing the size gives it the note's turns too.
 

@@ -227,7 +227,7 @@ test "dragging the cart's last jumbo to a lock doesn't push the lock from under 
   tab.pointer_down()
   before = tab.bounding_box(css("#lock-2"))
   point_along(tab, c, 16, 8.0)
-  expect tab.bounding_box(css("#lock-2")).y.is_near(before.y, 10.0)
+  expect tab.bounding_box(css("#lock-2")) == before
 
   tab.pointer_up()
   expect rollers(tab, c) == ["Jumbo roller on lock C, 6 to 10 cm, 1 quarter turn clockwise"]

@@ -9,7 +9,7 @@ import ./salon
 
 // `index` is none for a roller that has just come off the cart, and `grip` is how many centimeters
 // along the roller it's held. Each move starts over from `before`, so a drag can be called off.
-data Drag { pointer: Int, before: Setting, index: Size?, roller: Roller, grip: F64 }
+data Drag { pointer: Int, before: Setting, index: Size?, roller: Roller, grip: F64, tools_height: F64 }
 
 var drag: Drag? = none
 
@@ -39,6 +39,9 @@ fn is_stocked(size: RollerSize) -> Bool { salon.setting.cart.stock(size) > 0 }
 pub var carried_at: (F64, F64)? = none
 
 pub live is_dragging = @drag is not none
+
+// During a drag, the tools keep the room that they had when it began, so that no lock moves.
+pub live room_for_tools: F64? = @drag?.tools_height
 
 // Nothing else may change the rollers during a drag, under the dryer or once the style is made.
 pub live is_busy = @is_dragging or not salon.can_edit
@@ -111,7 +114,8 @@ fn can_start(event: PointerEvent) -> Bool {
 }
 
 fn start(event: PointerEvent, index: Size?, roller: Roller, grip: F64) {
-  @drag = Drag { pointer: event.id, before: salon.setting, index, roller, grip }
+  tools = page.rect(".tools") else panic("the tools are always on the page")
+  @drag = Drag { pointer: event.id, before: salon.setting, index, roller, grip, tools_height: tools.height }
 }
 
 // A press on a roller takes hold of it, and a press on bare hair puts a new one there.

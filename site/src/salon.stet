@@ -6,7 +6,7 @@ import ./progress
 import ./rules/customers { Customer, customers }
 import ./rules/setting { Setting }
 import ./rules/studio { customer_with_id }
-import ./rules/visit { Card, Visit }
+import ./rules/visit { Card, Verdict, Visit }
 import ./sound
 
 const drying_time = 1700ms
@@ -39,23 +39,20 @@ pub live can_undo = @can_edit and @history.can_undo()
 pub live can_redo = @can_edit and @history.can_redo()
 pub live can_dry = @can_edit and not @is_in_studio and not @visit.is_all_dry()
 
-// A note depends on the cart, so a drag could lengthen one, and push a lock from under the pointer.
-// The locks that a drag leaves alone therefore keep their notes until it ends.
-pub live verdicts = {
-  before = without_preview()
-  List.filled_by(@visit.lock_count(), lock => {
-    if @kept.shape(lock) == @setting.shape(lock) {
-      before.verdict(lock)
-    } else {
-      @visit.verdict(lock)
-    }
-  })
-}
+pub live verdicts = verdicts_on(@visit)
 
-fn without_preview() -> Visit {
+// The visit without any change that's being previewed. Words go by this, since a line more or less
+// during a drag would push a lock from under the pointer.
+pub live settled = {
   var before = copy @visit
   before.set(@kept)
   before
+}
+
+pub live settled_verdicts = verdicts_on(@settled)
+
+fn verdicts_on(visit: Visit) -> List<Verdict> {
+  List.filled_by(visit.lock_count(), lock => visit.verdict(lock))
 }
 
 pub live next_customer = if @customer.origin is :walk_in(walk_in) {
@@ -112,7 +109,7 @@ task follow_other_tabs {
 
   if progress.card(@customer.id()) is none { return }
   saved = resumed(@customer)
-  if saved != without_preview() { begin(copy @customer, saved) }
+  if saved != @settled { begin(copy @customer, saved) }
 }
 
 fn begin(customer: Customer, visit: Visit) {

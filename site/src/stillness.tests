@@ -1,6 +1,6 @@
 // The locks keep still while a roller is dragged.
 import test_tabs { BoundingBox, BrowserTab, css }
-import ./playing { dry, open_device, rollers, scroll_to }
+import ./playing { dry, notes, open_device, open_salon, point_along, rollers, scroll_to }
 import ./rules/roller { Roller }
 
 with test_tabs
@@ -47,6 +47,19 @@ test "after a drying, a roller from the cart can be dropped on a ruler's numbers
 
   hand.let_go()
   expect rollers(tab, 0) == ["Jumbo roller on lock A, 3 to 7 cm, 1 quarter turn clockwise"]
+}
+
+test "the words wait for a drag to end, and the pin and the tools don't" {
+  tab = open_salon()
+  dry(tab)
+  said = notes(tab)
+  point_along(tab, 0, 14, 0.5)
+  tab.pointer_down()
+  point_along(tab, 0, 14, 2.5)
+  expect notes(tab) == said and tab.texts(css(".tally")) == ["0 of 3 locks right."]
+  expect tab.count(css("#lock-0 .pin")) == 0 and tab.is_visible("Lock A, 2 to 5 cm")
+  tab.pointer_up()
+  expect notes(tab)[0] == "Changed. Dry it again to see." and tab.count(css(".tally")) == 0
 }
 
 // Drags the target along every lock that's in the window and off them all, and calls the drag off.

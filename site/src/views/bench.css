@@ -139,6 +139,8 @@ button.letter[aria-pressed="true"] { box-shadow: 0 0 0 3px #ffd95a, 0 0 0 5px va
 }
 
 .note p { margin: 0; }
+.note b { color: var(--alarm); }
+.note .praise { color: var(--leaf); }
 
 .note button {
   flex: none;
@@ -151,9 +153,7 @@ button.letter[aria-pressed="true"] { box-shadow: 0 0 0 3px #ffd95a, 0 0 0 5px va
 }
 
 .right .letter { color: white; background: var(--leaf); }
-.right b { color: var(--leaf); }
 .strays .letter { color: white; background: var(--alarm); }
-.strays b { color: var(--alarm); }
 
 .pin {
   position: absolute;

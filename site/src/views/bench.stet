@@ -68,13 +68,7 @@ view Lock(lock: Size, length: Int, verdict: Verdict) {
       </button>
       if opposite_lock(salon.setting, lock) is some(other) { <CopyAcross from={lock} to={other}/> }
     </div>
-    <div
-      class="note"
-      class.long={verdict is :strays(plan) and not plan.is_change_alone()}
-      aria-live="polite"
-    >
-      <Note lock={lock} verdict={verdict}/>
-    </div>
+    <Note lock={lock} verdict={salon.settled_verdicts[lock]}/>
   </div>
 }
 
@@ -108,21 +102,27 @@ view CopyAcross(from: Size, to: Size) {
 }
 
 view Note(lock: Size, verdict: Verdict) {
-  match verdict {
-    :wet => if salon.visit.dried is not none { <p>"Changed. Dry it again to see."</p> }
-    :right => <p><b>"Just like the picture."</b></p>
-    :strays(plan) => {
-      <p><b>{diagnose(plan.correction)}</b> " {prescribe(plan)}"</p>
-      <button
-        class="small"
-        aria-label="Fix it on lock {letter(lock)}"
-        disabled={not salon.can_edit}
-        on.click={adjust.correct(lock)}
-      >
-        "Fix it"
-      </button>
+  <div
+    class="note"
+    class.long={verdict is :strays(plan) and not plan.is_change_alone()}
+    aria-live="polite"
+  >
+    match verdict {
+      :wet => if salon.visit.dried is not none { <p>"Changed. Dry it again to see."</p> }
+      :right => <p><b class="praise">"Just like the picture."</b></p>
+      :strays(plan) => {
+        <p><b>{diagnose(plan.correction)}</b> " {prescribe(plan)}"</p>
+        <button
+          class="small"
+          aria-label="Fix it on lock {letter(lock)}"
+          disabled={not salon.can_edit}
+          on.click={adjust.correct(lock)}
+        >
+          "Fix it"
+        </button>
+      }
     }
-  }
+  </div>
 }
 
 // The tip has a number too, unless that would crowd the one before it.

@@ -4,8 +4,8 @@ import ../links
 import ../rules/visit { max_stars }
 import ../salon
 
-live right_count = salon.verdicts.count(it => it == :right)
-live is_judged = salon.visit.is_all_dry() and not salon.is_finished
+live right_count = salon.settled_verdicts.count(it => it == :right)
+live is_judged = salon.settled.is_all_dry() and not salon.is_finished
 
 live remark = if salon.is_finished {
   salon.customer.thanks

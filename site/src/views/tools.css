@@ -1,7 +1,14 @@
-.tools {
+/* When its height is held, tools that need more spill upward, over the bench. */
+.foot {
   position: sticky;
   bottom: 6px;
   z-index: 4;
+  display: grid;
+  grid-template: max-content / minmax(0, 1fr);
+  align-content: end;
+}
+
+.tools {
   display: grid;
   align-content: center;
   min-height: 80px;

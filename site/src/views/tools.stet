@@ -1,24 +1,27 @@
 // The controls for the selected roller.
 import icons { Icon }
 import ../adjust
+import ../hands
 import ../rules/roller { Roller, RollerSize, Winding, max_quarters }
 import ../rules/wording { letter, turns }
 import ../salon
 
 pub view Tools() {
-  <section class="tools" aria-label="Selected roller" tabindex="-1">
-    if adjust.roller is some(roller) {
-      <div class="controls">
-        <Sizes roller={roller}/>
-        <Windings roller={roller}/>
-        <Turns roller={roller}/>
-        <Position roller={roller}/>
-      </div>
-    } else {
-      <p class="hint">{hint()}</p>
-    }
-    <p class="refusal" role="alert">{salon.notice}</p>
-  </section>
+  <div class="foot" style.height={if hands.room_for_tools is some(room) { "{room}px" } else { "auto" }}>
+    <section class="tools" aria-label="Selected roller" tabindex="-1">
+      if adjust.roller is some(roller) {
+        <div class="controls">
+          <Sizes roller={roller}/>
+          <Windings roller={roller}/>
+          <Turns roller={roller}/>
+          <Position roller={roller}/>
+        </div>
+      } else {
+        <p class="hint">{hint()}</p>
+      }
+      <p class="refusal" role="alert">{salon.notice}</p>
+    </section>
+  </div>
 }
 
 fn hint() -> Text {
