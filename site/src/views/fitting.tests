@@ -1,6 +1,7 @@
 // The page on small screens.
-import test_tabs { BrowserTab, css }
-import ../playing { open_device, rollers, scroll_to }
+import test_tabs { BoundingBox, BrowserTab, css, wait }
+import ../playing { dry, open_device, rollers, scroll_to }
+import ../rules/customers { customers }
 
 with test_tabs
 
@@ -29,4 +30,91 @@ test "on a small phone, the tools, the cart and the letters take their own taps"
   }
 
   expect not tab.overflows_horizontally(css("html"))
+}
+
+// Phones and tablets, and both sides of each width where the styles change.
+const screens: List<(Int, Int)> = [
+  (320, 568), (344, 882), (359, 640), (360, 640), (568, 568), (860, 1180), (861, 1180),
+  (568, 320), (569, 568), (640, 360), (667, 375), (740, 360), (779, 320), (780, 320), (860, 320),
+  (861, 320), (932, 430), (1000, 600), (1001, 600), (1101, 320),
+]
+
+fn is_within(inner: BoundingBox, outer: BoundingBox) -> Bool {
+  outer.x <= inner.x
+    and inner.x + inner.width <= outer.x + outer.width + 0.1
+    and outer.y <= inner.y
+    and inner.y + inner.height <= outer.y + outer.height + 0.1
+}
+
+// A panel is no wider than the window. Its buttons are inside it and clear of each other, and each
+// holds its own words.
+fn expect_whole(tab: BrowserTab, panel: Str, width: Int) {
+  box = tab.bounding_box(css(panel))
+  expect box.x >= 0.0 and box.x + box.width <= F64(width)
+  buttons = tab.bounding_boxes(css("{panel} button:not(.roller)"))
+  for index, button in buttons {
+    expect is_within(button, box) and not buttons[..index].any(it => it.overlaps(button))
+    expect button.width >= 24.0 and button.height >= 22.0
+  }
+
+  // A letter takes taps beyond its edge, on purpose.
+  expect not tab.overflows_horizontally(css("{panel} button:not(.roller, .letter)"))
+}
+
+fn expect_to_fit(tab: BrowserTab, panels: [Text]) {
+  for (width, height) in screens {
+    tab.resize(width, height)
+    expect not tab.overflows_horizontally(css("html"))
+    for panel in [".marquee", ".counter", ".cart", ".bench"] + panels {
+      expect_whole(tab, panel, width)
+    }
+
+    // Whatever is under the mirror or the tools can be scrolled out to the room that they leave.
+    (chair, station) = (tab.bounding_box(css(".chair")), tab.bounding_box(css(".station")))
+    expect is_within(tab.bounding_box(css(".counter")), chair) and chair.height < F64(height)
+    pinned_above = if chair.x + chair.width <= station.x { 0.0 } else { chair.height }
+    room = F64(height) - pinned_above - tab.bounding_box(css(".tools")).height
+    expect room >= tab.bounding_box(css(".cart")).height + 10.0
+  }
+}
+
+test "every button is whole and clear of the others, on any screen from 320 by 568 up" {
+  set_time_limit(3m)
+  has_touch = each(true, false)
+  tab = open_device(1280, 800, "walk-in outrageous-38", has_touch: has_touch)
+  tab.click("Dry it")
+  expect_to_fit(tab, [".speech"])
+  wait(2s)
+  tab.click("Add a roller to lock C")
+  tab.click("Jumbo")
+  tab.click("4 quarter turns")
+  expect tab.is_visible(css(".refusal:not(:empty)"))
+  expect_to_fit(tab, [".speech", ".tools"])
+}
+
+test "so are the buttons in the studio, and those after a win" {
+  set_time_limit(3m)
+  studio = open_device(1280, 800, "Kiki", browser: "studio")
+  studio.click("Add a roller to lock A")
+  expect_to_fit(studio, [".tools"])
+
+  // The Countess, who's next, has the longest name.
+  tab = open_device(1280, 800, "Lulu", set: customers[6].style.make().rollers)
+  dry(tab)
+  expect tab.is_visible("Next: The Countess")
+  expect_to_fit(tab, [])
+}
+
+test "the book and the help fit the smallest phone" {
+  (width, height) = each((320, 568), (568, 320))
+  tab = open_device(width, height, "Dot")
+  for (opener, dialog) in [("Customers", ".book"), ("How to play", ".help")] {
+    tab.tap(opener)
+    wait(1s)
+    box = tab.bounding_box(css(dialog))
+    expect is_within(box, BoundingBox { x: 0.0, y: 0.0, width: F64(width), height: F64(height) })
+    expect not tab.overflows_horizontally(css("{dialog}, {dialog} button"))
+    tab.tap("Close")
+    wait(1s)
+  }
 }
