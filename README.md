@@ -158,6 +158,9 @@ These must always hold:
   at all, the book starts empty, and the old text is kept under "set-the-curls.unread".
 - Every walk-in's rollers are kept. With all 2,997 served, the save is about 4 MB, which Chromium
   holds, and each change then takes about a tenth of a second to save.
+- The page fits screens from 320 by 568 up, either way round: every button is whole and takes its
+  own tap, and nothing scrolls sideways. The mirror and the tools are pinned, so they may lie over
+  what can be scrolled out from under them.
 - The page ships no font. The tests' reader, in views/reading.tests, is known to work where the
   system's bold font is DejaVu Sans. With Liberation Sans it took a small 5 for a 9, so on another
   machine, look at the mirror before you believe a misread sign.

@@ -44,7 +44,7 @@ body {
   top: 12px;
   z-index: 5;
   display: grid;
-  grid-template-rows: minmax(0, 1fr) auto;
+  grid-template: minmax(0, 1fr) auto / minmax(0, 1fr);
   gap: 14px;
   height: var(--stage-height);
 }
@@ -86,5 +86,13 @@ dialog header h2 { margin-right: auto; font-size: 1.45rem; font-style: italic; }
     margin: 0 -10px;
     padding: 8px 10px;
     background: #fde4e6;
+  }
+}
+
+@media (max-width: 779px) and (orientation: landscape) {
+  .salon > main {
+    grid-template-columns: repeat(2, minmax(0, 1fr));
+    gap: 14px;
+    padding-inline: 8px;
   }
 }

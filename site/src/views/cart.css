@@ -27,6 +27,7 @@
 }
 
 .tray[aria-pressed="true"] { border-color: var(--ink); background: white; }
+.tray b { letter-spacing: -0.03em; }
 .tray small { display: block; color: inherit; font-size: 11px; }
 .tray.bare .barrel { opacity: 0.3; }
 
@@ -53,4 +54,10 @@
   .tray { flex-direction: column; justify-content: end; gap: 2px; text-align: center; font-size: 13px; }
   .tray small { font-size: 10px; }
   .barrel { width: calc(8px + var(--girth) * 5px); }
+}
+
+@media (max-width: 359px), (max-width: 779px) and (orientation: landscape) {
+  .cart { gap: 0; padding: 4px; }
+  .tray { padding-inline: 0; font-size: 11px; }
+  .tray small { white-space: normal; }
 }

@@ -1,5 +1,6 @@
 .counter {
   display: flex;
+  flex-wrap: wrap;
   align-items: center;
   gap: 8px;
   outline: none;
@@ -33,10 +34,19 @@
 .peek small { display: block; min-width: 5.4em; color: inherit; font-size: 11px; font-weight: 400; }
 .peek[aria-pressed="true"] { background: #ffd95a; }
 
-@media (max-width: 860px) {
+@media (max-width: 1000px) {
   .counter { gap: 5px; }
   .big, .quiet { min-height: 40px; font-size: 1rem; }
   .round { width: 38px; }
   .big, .peek { padding-inline: 10px; }
   .peek :global(svg) { display: none; }
+}
+
+/* One row leaves more of a small phone for the mirror. */
+@media (max-width: 359px), (max-width: 779px) and (orientation: landscape) {
+  .counter { gap: 4px; }
+  .big, .quiet { font-size: 0.9rem; }
+  .round { width: 34px; min-width: 0; }
+  .big, .peek { padding-inline: 5px; }
+  .big :global(svg) { display: none; }
 }

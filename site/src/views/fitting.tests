@@ -81,7 +81,9 @@ fn expect_to_fit(tab: BrowserTab, panels: [Text]) {
 test "every button is whole and clear of the others, on any screen from 320 by 568 up" {
   set_time_limit(3m)
   has_touch = each(true, false)
-  tab = open_device(1280, 800, "walk-in outrageous-38", has_touch: has_touch)
+
+  // Her cart has the widest label, "Medium ×10".
+  tab = open_device(1280, 800, "walk-in outrageous-274", has_touch: has_touch)
   tab.click("Dry it")
   expect_to_fit(tab, [".speech"])
   wait(2s)
