@@ -9,7 +9,14 @@ import ./salon
 
 // `index` is none for a roller that has just come off the cart, and `grip` is how many centimeters
 // along the roller it's held. Each move starts over from `before`, so a drag can be called off.
-data Drag { pointer: Int, before: Setting, index: Size?, roller: Roller, grip: F64, tools_height: F64 }
+data Drag {
+  pointer: Int,
+  before: Setting,
+  index: Size?,
+  roller: Roller,
+  grip: F64,
+  tools_height: F64,
+}
 
 var drag: Drag? = none
 
@@ -115,7 +122,14 @@ fn can_start(event: PointerEvent) -> Bool {
 
 fn start(event: PointerEvent, index: Size?, roller: Roller, grip: F64) {
   tools = page.rect(".tools") else panic("the tools are always on the page")
-  @drag = Drag { pointer: event.id, before: salon.setting, index, roller, grip, tools_height: tools.height }
+  @drag = Drag {
+    pointer: event.id,
+    before: salon.setting,
+    index,
+    roller,
+    grip,
+    tools_height: tools.height,
+  }
 }
 
 // A press on a roller takes hold of it, and a press on bare hair puts a new one there.

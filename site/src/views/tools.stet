@@ -7,7 +7,10 @@ import ../rules/wording { letter, turns }
 import ../salon
 
 pub view Tools() {
-  <div class="foot" style.height={if hands.room_for_tools is some(room) { "{room}px" } else { "auto" }}>
+  <div
+    class="foot"
+    style.height={if hands.room_for_tools is some(room) { "{room}px" } else { "auto" }}
+  >
     <section class="tools" aria-label="Selected roller" tabindex="-1">
       if adjust.roller is some(roller) {
         <div class="controls">
