@@ -93,9 +93,11 @@ fn Glass.around(tab: BrowserTab, points: [Point], margin: F64) -> Glass {
   Glass { tab, size, origin: size / 2.0 - middle * pixels_per_cm, pixels_per_cm }
 }
 
+pub fn Glass.pixel(self, point: Point) -> Point { @origin + point * @pixels_per_cm }
+
 // Past the frame there's no color at all.
 pub fn Glass.color(self, point: Point) -> TestColor {
-  pixel = @origin + point * @pixels_per_cm
+  pixel = @pixel(point)
   if not (0.0 <= pixel.x < @size.x and 0.0 <= pixel.y < @size.y) { return TestColor {} }
   @tab.color_at(css("#mirror"), pixel.x, pixel.y)
 }

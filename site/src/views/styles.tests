@@ -172,7 +172,7 @@ test "each style can be made by hand, and dries into its picture" {
   }
 }
 
-const red = TestColor { r: 200, g: 32, b: 47, a: 255 }
+pub const red = TestColor { r: 200, g: 32, b: 47, a: 255 }
 
 // Each lock's last roller is a quarter turn short, so it strays after all its other bends.
 fn short_of_a_turn(lock: Sketch) -> Sketch {
@@ -206,10 +206,17 @@ pub fn red_round(glass: Glass, center: Point) -> Int {
 pub fn tags_of(glass: Glass, ring: Point) -> List<Text> {
   pixel = 1.0 / glass.pixels_per_cm
   spots = List.filled_by(12, hour => ring + step(tau * F64(hour) / 12.0, 0.9 + 28.0 * pixel))
+  spots.filter(it => is_tag_at(glass, it)).map(it => read_tag(glass, it))
+}
+
+pub fn is_tag_at(glass: Glass, middle: Point) -> Bool {
   rim = [(-12.0, -8.0), (12.0, -8.0), (-12.0, 8.0), (12.0, 8.0), (-20.0, 0.0), (20.0, 0.0)]
-  tags = spots.filter(it => rim.all(((x, y)) => glass.color(it + Point { x, y } * pixel) == red))
-  lettering = Lettering { height: 11.0 * pixel, half_width: 1.7, alphabet: "0123456789cm" }
-  tags.map(it => read(glass, it, lettering, is_pale))
+  rim.all(((x, y)) => glass.color(middle + Point { x, y } / glass.pixels_per_cm) == red)
+}
+
+pub fn read_tag(glass: Glass, middle: Point) -> Text {
+  height = 11.0 / glass.pixels_per_cm
+  read(glass, middle, Lettering { height, half_width: 1.7, alphabet: "0123456789cm" }, is_pale)
 }
 
 test "the ring, its tag, the pin and the note all say where each lock first strays" {

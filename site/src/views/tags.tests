@@ -1,0 +1,56 @@
+// The rings' tags on crowded heads, as they're seen in the mirror.
+import test_tabs
+import ../paint/legible { Seen, expect_legible }
+import ../playing { dry }
+import ../rules/curve { Point }
+import ../rules/strangers { stranger }
+import ../rules/walk_in { Level, WalkIn }
+import ./sketch { Glass, Sketch, step }
+import ./styles { is_tag_at, open_for, picture_of, read_tag, red }
+
+with test_tabs
+
+// Follows each red line that leaves a ring, to the middle of the tag at its end.
+fn tags_joined_to(glass: Glass, ring: Point) -> List<Point> {
+  var found = List<Point>()
+  for degrees in 0..360 by 10 {
+    ray = List.filled_by(
+      100,
+      it => ring + step(F64(degrees).to_radians(), 0.9 + F64(it) / glass.pixels_per_cm),
+    )
+
+    // The line ends at the tag's white edge, which is at most 23 pixels from its middle.
+    end = ray.find_where(it => glass.color(it) != red) else continue
+    if end < 4 { continue }
+    fits = ray[end..min(end + 25, ray.size)].filter(it => is_tag_at(glass, it))
+    if not fits.is_empty() { found.push(fits[fits.size / 2]) }
+  }
+
+  found
+}
+
+test "on a crowded head, each ring's line leads to its own distance" {
+  set_time_limit(3m)
+  (level, number, width, height, distances) = each(
+    (Level.outrageous, 38, 1280, 800, "34646"),
+    (Level.tricky, 5, 390, 844, "4554"),
+    (Level.outrageous, 6, 390, 844, "42324"),
+    (Level.tricky, 7, 390, 844, "6336"),
+  )
+  customer = stranger(WalkIn { level, number })
+  (pictured, tab) = (picture_of(customer), open_for(customer))
+  tab.set_reduced_motion(true)
+  tab.resize(width, height, pixel_ratio: 3.0)
+  dry(tab)
+  glass = Glass.showing(tab, pictured + pictured.map(it => Sketch { ..it, rollers: [] }))
+  var marks = List<Seen>()
+  for index, lock in pictured {
+    cm = Int(distances[index] - '0')
+    ring = lock.at(F64(cm))
+    tags = tags_joined_to(glass, ring)
+    expect tags.map(it => read_tag(glass, it)) == ["{cm}cm"]
+    marks.push(Seen { ring: glass.pixel(ring), tag: glass.pixel(tags[0]) })
+  }
+
+  expect_legible(marks, 0.9 * glass.pixels_per_cm, glass.size)
+}
