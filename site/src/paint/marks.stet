@@ -13,15 +13,26 @@ const ring_radius = 0.9
 const tag_half_width = 22.0
 const tag_distance = 28.0
 
-pub fn paint_strays(pen: Pen, scene: Scene, camera: Camera) {
-  var taken = scene.traces().flat_map(poses => poses.map(it => it.at))
+pub data Mark { place: Size, ring: Point, tag: Point? }
+
+pub fn marks_of(scene: Scene, camera: Camera) -> List<Mark> {
+  var taken = scene.traces().flat_map(poses => poses.map(it => it.at)), marks = List<Mark>()
   for index, lock in scene.locks {
     if not scene.shows(index) { continue }
     place = lock.stray else continue
     ring = scene.picture[index][place * steps_per_cm].at
     tag = clearest_spot(ring, taken, camera)
     taken.push(tag)
-    paint_mark(pen, ring, tag, "{place} cm", 1.0 / camera.scale)
+    marks.push(Mark { place, ring, tag })
+  }
+
+  marks
+}
+
+pub fn paint_strays(pen: Pen, scene: Scene, camera: Camera) {
+  for mark in marks_of(scene, camera) {
+    tag = mark.tag else continue
+    paint_mark(pen, mark.ring, tag, "{mark.place} cm", 1.0 / camera.scale)
   }
 }
 
