@@ -45,6 +45,15 @@ These must always hold:
 - A tap on a lock adds, changes or selects no roller but as a mouse press there would.
 - No lock moves on the screen while a roller is being dragged.
 
+### The rings' tags
+
+A ring's tag gives its distance. It's whole, clear of other tags and rings, and joined to its own
+ring by a line that crosses no other mark. Where there's no room for that, it's left out.
+
+This must always hold:
+
+- A distance in the mirror can be taken only for its own lock's.
+
 ### A close look
 
 Pressing a lock's letter on the bench shows that lock alone in the mirror, with its picture as large
@@ -158,6 +167,9 @@ These must always hold:
   at all, the book starts empty, and the old text is kept under "set-the-curls.unread".
 - Every walk-in's rollers are kept. With all 2,997 served, the save is about 4 MB, which Chromium
   holds, and each change then takes about a tenth of a second to save.
+- A ring has no tag if none of 144 spots round it, up to 76 pixels away, has room. That happens when
+  two of a dare's locks stray just where they cross. The ring stays, and the bench's note and a
+  close look give the distance. The nine customers keep all their tags.
 - The page fits screens from 320 by 568 up, either way round: every button is whole and takes its
   own tap, and nothing scrolls sideways. The mirror and the tools are pinned, so they may lie over
   what can be scrolled out from under them.

@@ -43,9 +43,4 @@ pub fn Camera.fitting(bounds: Bounds, width: F64, height: F64) -> Camera {
 }
 
 pub fn Camera.pixel(self, point: Point) -> Point { @origin + point * @scale }
-
-// Whether a point is on the canvas, with this many pixels to spare.
-pub fn Camera.shows(self, point: Point, spare: F64) -> Bool {
-  at = @pixel(point)
-  spare <= at.x <= @size.x - spare and spare <= at.y <= @size.y - spare
-}
+pub fn Camera.point(self, pixel: Point) -> Point { (pixel - @origin) / @scale }

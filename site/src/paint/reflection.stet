@@ -4,7 +4,7 @@ import ../rules/curve { Pose, toward, trace }
 import ../rules/wording { letter }
 import ./camera { Camera }
 import ./hair { paint_lock, paint_measure, paint_silhouette, paint_stretch }
-import ./marks { paint_strays }
+import ./marks { Mark, marks_of, paint_ring, paint_tag }
 import ./motion { Motion }
 import ./pen { Pen, begin, circle, cream, fill, ink, stroke, write }
 import ./portrait { paint_portrait }
@@ -50,17 +50,20 @@ fn paint_picture(pen: Pen, scene: Scene) {
 }
 
 // What goes over the hair. In a close look the notches do, and over the ring too, since it passes
-// just where the notches on either side of it are.
+// just where the notches on either side of it are. Nothing goes over a tag.
 fn paint_signs(pen: Pen, scene: Scene, camera: Camera) {
   if scene.close_look is none {
     for index, lock in scene.locks { paint_letter(pen, index, lock.root.pose()) }
   }
 
-  if scene.mood != :dozing { paint_strays(pen, scene, camera) }
+  marks = if scene.mood == :dozing { List<Mark>() } else { marks_of(scene, camera) }
+  for mark in marks { paint_ring(pen, mark, 1.0 / camera.scale) }
   if scene.close_look is some(lock) {
     paint_measure(pen, scene.shown_picture(), is_bold: true)
     paint_letter(pen, lock, scene.locks[lock].root.pose())
   }
+
+  for mark in marks { paint_tag(pen, mark, 1.0 / camera.scale) }
 }
 
 // A lock springs out by growing from its root.

@@ -1,12 +1,14 @@
 // The rings' tags on crowded heads, as they're seen in the mirror.
-import test_tabs
+import test_tabs { wait }
 import ../paint/legible { Seen, expect_legible }
 import ../playing { dry }
 import ../rules/curve { Point }
+import ../rules/roller { Roller }
 import ../rules/strangers { stranger }
+import ../rules/studio { guest }
 import ../rules/walk_in { Level, WalkIn }
 import ./sketch { Glass, Sketch, step }
-import ./styles { is_tag_at, open_for, picture_of, read_tag, red }
+import ./styles { is_tag_at, open_dried, open_for, picture_of, read_tag, red, red_round, tags_of }
 
 with test_tabs
 
@@ -53,4 +55,29 @@ test "on a crowded head, each ring's line leads to its own distance" {
   }
 
   expect_legible(marks, 0.9 * glass.pixels_per_cm, glass.size)
+}
+
+test "rings that lie on each other stay but have no tags, until a close look parts them" {
+  set_time_limit(2m)
+
+  // Lock C bends across lock D, with its 15 half a centimeter from that one's 10.
+  dare = guest("0834") else panic("that code is damaged")
+  pictured = picture_of(dare)
+  var dried = copy pictured
+  for (lock, start) in [(2, 15), (3, 10)] {
+    dried[lock].rollers.push(Roller { ..Roller.fresh(lock, :small), start })
+  }
+
+  tab = open_dried(dare, dried)
+  tab.set_reduced_motion(true)
+  tab.resize(320, 568, pixel_ratio: 3.0)
+  wait(1s)
+  glass = Glass.showing(tab, pictured + dried)
+  (on_c, on_d) = (pictured[2].at(15.0), pictured[3].at(10.0))
+  expect red_round(glass, on_c) > 0 and red_round(glass, on_d) == 12
+  expect [on_c, on_d].all(it => tags_joined_to(glass, it).is_empty())
+
+  tab.click("Close look at lock D")
+  wait(1s)
+  expect tags_of(Glass.close_on(tab, pictured[3]), on_d) == ["10cm"]
 }
