@@ -5,7 +5,8 @@ her straight locks so that they spring into it when the dryer lifts. There are n
 levels of walk-ins whose styles the salon invents, and a studio where you can invent a style and
 send it to a friend as a link.
 
-It's a web page written in Stet, whose pages are experimental. It has been tried only in Chromium.
+It's a web page written in Stet, whose pages are experimental. It has been tried only in Chromium,
+with emulated touch, and on no real phone.
 
     stet run --watch    # serves it at http://127.0.0.1:8080, and needs Node 22.15 or later
     stet test           # the page tests need Chromium
@@ -79,10 +80,10 @@ is made, and does nothing during a drag.
   do a change by hand, and a close look stays where it is.
 - If the opposite lock already has just those rollers, in whatever order they went in, it adds no
   step and leaves Redo alone.
-- **A copy that won't fit is refused whole.** The ticket left this open. If a roller would hang off
-  the opposite lock, or the cart is short of a size even with that lock's rollers back, the bench
-  says which, and that's all that changes. No roller is trimmed, left out or taken from a third
-  lock. If both are so, it names the short lock.
+- A copy that won't fit is refused whole. If a roller would hang off the opposite lock, or the cart
+  is short of a size even with that lock's rollers back, the bench says which, and that's all that
+  changes. No roller is trimmed, left out or taken from a third lock. If both are so, it names the
+  short lock.
 
 These must always hold:
 
@@ -173,6 +174,8 @@ These must always hold:
 - The page fits screens from 320 by 568 up, either way round: every button is whole and takes its
   own tap, and nothing scrolls sideways. The mirror and the tools are pinned, so they may lie over
   what can be scrolled out from under them.
+- The game is hard to play in a dark high-contrast theme. The picture is dark on black, the rulers
+  lose their notches, the pins vanish, and a roller that isn't selected doesn't show its winding.
 - The page ships no font. The tests' reader, in views/reading.tests, is known to work where the
   system's bold font is DejaVu Sans. With Liberation Sans it took a small 5 for a 9, so on another
   machine, look at the mirror before you believe a misread sign.
@@ -207,7 +210,7 @@ panic or hang. That isn't proved of placing or changing a roller, or of inventin
 The proofs leave these gaps:
 
 - **The page.** Nothing is proved about what a press or a key does, what's drawn, or how a note is
-  worded. So a rule above can hold while the page does the wrong thing. REVIEWS.md has such cases.
+  worded. So a rule above can hold while the page does the wrong thing.
 - **Finding a walk-in's stars.** The last two rules rely on matching her to the name that her stars
   are saved under. That's only tested, and so is counting those served.
 - **A few short definitions** are shared by the claims and the code, so they're only tested: the
@@ -241,6 +244,11 @@ These are only tested:
   the numbers, the letters and the rings' tags from the pixels too.
 - That each of those styles can be made on the page, and that the bench's notes, pins, rulers and
   rollers are in the right places.
+- That tags are legible and that none is left out, for the nine customers and 150 walk-ins, with
+  locks that stray at random places, in five sizes of mirror. Random heaps of rings are tried too.
+- That a tap on a lock does what a mouse press does, at random places on three sizes of phone, and
+  that no lock moves during a drag, on four sizes of screen.
+- That every button is whole and clear of the others, on twenty sizes of screen.
 - That a correction picks the roller or the curl that the four steps above give. Fix it is compared
   with a slow model of them, over thousands of games on carts with nothing to spare.
 - That a note's words give the steps that Fix it takes, and that a note which takes out fifteen
@@ -259,7 +267,7 @@ The sounds are run by the tests, but nobody has listened to them.
 | rules/ | The game, with no vars or views. The nine styles are in customers.stet, and inventing.stet makes the walk-ins'. |
 | salon, hands, adjust, commands | The page's state, and what the pointer, the buttons and the keys do to it. |
 | progress, links, sound | The browser's storage, address and speaker. |
-| paint/ | The mirror's canvas, and the springs that move it. |
+| paint/ | The mirror's canvas, the springs that move it, and where its tags go. |
 | views/ | The markup, each with its styles. |
 
 It uses Stet's look, icons, dialogs, toasts, tooltips, shortcuts and undo. It leaves out

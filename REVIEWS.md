@@ -1,5 +1,7 @@
 # Reviews
 
+The five bugs below have been fixed, and the owner has settled the questions.
+
 ## 2027-01-09, of 9349cc8
 
 I drove the built site in Chromium, by mouse, keys and emulated touch, and on no real phone.
