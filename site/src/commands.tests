@@ -75,3 +75,18 @@ test "the help lists the keys, which leave the rollers alone while it's open" {
   tab.press("escape")
   expect not tab.is_visible("Wind the other way") and rollers(tab, 0).size == 1
 }
+
+test "Undo and Redo keep the selection only while the same rollers are in" {
+  selected = css(".roller[aria-pressed=true]")
+  tab = open_salon()
+  click_along(tab, 0, 14, 5.5)
+  tab.click("2 quarter turns")
+  tab.click("Undo")
+  expect tab.name_of(selected) == "Large roller on lock A, 5 to 8 cm, 1 quarter turn clockwise"
+  click_along(tab, 1, 10, 4.5)
+  tab.click("Undo")
+  expect tab.count(selected) == 0
+  tab.click("Redo")
+  expect rollers(tab, 1) == ["Large roller on lock B, 4 to 7 cm, 1 quarter turn clockwise"]
+  expect tab.count(selected) == 0
+}

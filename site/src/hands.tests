@@ -132,3 +132,16 @@ test "a double press beside the help closes it, and leaves the lock there alone"
   press_at(tab, "main", x, y, false)
   expect tab.count(css(".help")) == 0 and tab.count(css(".roller")) == 0
 }
+
+test "a press with the right button or with Ctrl adds no roller" {
+  tab = open_salon()
+  tab.right_click(css("#lock-0"))
+  expect rollers(tab, 0).is_empty()
+  tab.key_down("ctrl")
+  click_along(tab, 0, 14, 2.5)
+  tab.key_up("ctrl")
+  expect rollers(tab, 0).is_empty()
+  wait(1s)
+  click_along(tab, 0, 14, 2.5)
+  expect rollers(tab, 0) == ["Large roller on lock A, 2 to 5 cm, 1 quarter turn clockwise"]
+}

@@ -228,3 +228,31 @@ test "the next customer is the next one without stars, and then Tricky's walk-in
   tab.click("Next: Mei")
   expect tab.texts(css("h2")) == ["Tricky No. 1"]
 }
+
+test "after the last customer, Next goes round to the first one without stars" {
+  tab = playing.open_device(1280, 800, "Medusa", set: customers[8].style.make().rollers)
+  tab.store(:local, "set-the-curls", `{"stars":{"Dot":3}}`)
+  dry(tab)
+  expect tab.is_visible("Next: Valentina")
+}
+
+test "Set it again gives back the star that a peek cost" {
+  tab = open_salon()
+  for _ in 0..2 { tab.click("Peek") }
+  set_dots_hair(tab)
+  dry(tab)
+  expect tab.is_visible("Made in 1 drying") and tab.is_visible(role(:img, "2 of 3 stars"))
+  tab.click("Set it again")
+  expect tab.is_visible(role(:img, "3 of 3 stars")) and tab.is_visible("costs a star")
+}
+
+test "a save that can't be read is put aside, and the book starts empty" {
+  tab = test_tabs.open_blank_tab()
+  tab.store(:local, "set-the-curls", "not a save")
+  tab.visit("/")
+  tab.click("Add a roller to lock A")
+  expect rollers(tab, 0) == ["Large roller on lock A, 0 to 3 cm, 1 quarter turn clockwise"]
+  tab.click("Customers")
+  expect tab.is_visible("0 of 27 stars")
+  expect tab.stored(:local, "set-the-curls.unread") == some("not a save")
+}

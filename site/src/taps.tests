@@ -52,6 +52,17 @@ test "a tap that adds a roller just before another selects the new one too" {
   expect rollers(tab, 0) == both and selected(tab) == both[0]
 }
 
+test "a tap on a lock's first or last centimeter presses neither its letter nor its plus sign" {
+  tab = open_device(360, 640, "Lulu")
+  tap_in(tab, "Small", 0, 24, 0.4)
+  tap_along(tab, 0, 24, 23.6)
+  expect rollers(tab, 0) == [
+    "Small roller on lock A, 0 to 1 cm, 1 quarter turn clockwise",
+    "Small roller on lock A, 23 to 24 cm, 1 quarter turn clockwise",
+  ]
+  expect tab.count(css(".letter[aria-pressed=false]")) == 3
+}
+
 // On Dot's first screen the tools open over her lock B.
 fn tap_b_above_the_tools(tab: BrowserTab, cm: F64, held_for: Duration) {
   hair = tab.bounding_box(css("#lock-1"))

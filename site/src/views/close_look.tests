@@ -159,3 +159,27 @@ test "a letter can be pressed by keyboard, as How to play says, but not in the s
   tab.click("How to play")
   expect tab.has_text(css(".help"), "Press a lock's letter")
 }
+
+test "a close look outlasts Set it again, which starts everything else afresh" {
+  tab = open_salon()
+  playing.set_dots_hair(tab)
+  dry(tab)
+  press_letter(tab, "B")
+  tab.click("Set it again")
+  expect tab.is_visible(role(:img, "A close look at lock B of The Big Flip"))
+  expect playing.cart(tab) == ["Small ×1", "Medium ×2", "Large ×3"]
+  expect tab.is_visible("Drying 1 can earn") and tab.is_disabled("Undo")
+}
+
+test "a close look outlasts a drying and a win in another tab" {
+  set_time_limit(2m)
+  tab = open_salon()
+  playing.set_dots_left(tab)
+  dry(tab)
+  press_letter(tab, "B")
+  other = open_salon()
+  for lock in ["B", "C"] { other.click("Fix it on lock {lock}") }
+  dry(other)
+  expect tab.is_visible("Made in 2 dryings")
+  expect tab.is_visible(role(:img, "A close look at lock B of The Big Flip"))
+}
