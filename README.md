@@ -176,7 +176,7 @@ These must always hold:
   what can be scrolled out from under them.
 - The game is hard to play in a dark high-contrast theme. The picture is dark on black, the rulers
   lose their notches, the pins vanish, and a roller that isn't selected doesn't show its winding.
-- The page ships no font. The tests' reader, in views/reading.tests, is known to work where the
+- The page ships no font. The tests' reader, in helpers/reading.tests, is known to work where the
   system's bold font is DejaVu Sans. With Liberation Sans it took a small 5 for a 9, so on another
   machine, look at the mirror before you believe a misread sign.
 

@@ -1,5 +1,5 @@
 import test_tabs { BrowserTab, css, role, wait }
-import ./playing { open_salon, cart, click_along, rollers }
+import ./helpers/playing { cart, click_along, open_salon, rollers }
 import ./rules/roller { RollerSize }
 
 with test_tabs

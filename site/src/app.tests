@@ -1,6 +1,6 @@
 import test_tabs { css, role, wait }
-import ./playing {
-  open_salon, cart, click_along, dry, notes, rollers, set_dots_hair, set_dots_left,
+import ./helpers/playing {
+  cart, click_along, dry, notes, open_salon, rollers, set_dots_hair, set_dots_left,
 }
 
 with test_tabs

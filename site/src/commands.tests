@@ -1,5 +1,5 @@
 import test_tabs { css, wait }
-import ./playing { cart, click_along, notes, open_salon, point_along, rollers, seat }
+import ./helpers/playing { cart, click_along, notes, open_salon, point_along, rollers, seat }
 
 with test_tabs
 

@@ -1,12 +1,13 @@
 // Copying a lock's rollers to the opposite lock, as it works on the page.
 import test_tabs { BrowserTab, css, open_blank_tab, role, wait }
-import ./playing {
+import ./helpers/everyone { bringing, picture_of }
+import ./helpers/playing {
   cart, dry, notes, open_salon, point_along, put_in, rollers, seat, set_dots_left, set_dots_top,
 }
+import ./helpers/seeing { expect_nothing_else, is_hair, is_picture }
+import ./helpers/sketch { Glass }
 import ./rules/roller { Place, Quarters, Roller, RollerSize }
 import ./rules/studio { guest }
-import ./views/sketch { Glass }
-import ./views/styles { bringing, expect_nothing_else, is_hair, is_picture, picture_of }
 
 with test_tabs
 

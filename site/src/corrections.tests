@@ -1,7 +1,7 @@
 // Corrections that need something done first, as they read and work on the page.
 import json
 import test_tabs { BrowserTab, css, wait }
-import ./playing { dry, notes, open_salon, point_along, put_in, rollers }
+import ./helpers/playing { dry, notes, open_salon, point_along, put_in, rollers }
 import ./rules/roller { Place, Quarters, Roller, RollerSize }
 import ./rules/studio { encode }
 import ./rules/visit { Card }

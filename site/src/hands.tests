@@ -1,5 +1,5 @@
 import test_tabs { BoundingBox, BrowserTab, css, role, wait }
-import ./playing { open_salon, cart, click_along, point_along, rollers }
+import ./helpers/playing { cart, click_along, open_salon, point_along, rollers }
 
 with test_tabs
 

@@ -1,5 +1,5 @@
 import test_tabs { BrowserTab, css, open_tab, wait }
-import ./playing { click_along, dry, notes, open_salon, rollers, seat, set_dots_hair }
+import ./helpers/playing { click_along, dry, notes, open_salon, rollers, seat, set_dots_hair }
 import ./rules/customers { customers }
 
 with test_tabs

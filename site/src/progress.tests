@@ -1,7 +1,7 @@
 import json
 import random
 import test_tabs { BrowserTab, css, open_tab, role, wait }
-import ./playing {
+import ./helpers/playing {
   cart, click_along, dry, notes, open_salon, point_along, rollers, seat, set_dots_hair,
   set_dots_left,
 }

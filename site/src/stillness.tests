@@ -1,6 +1,6 @@
 // The locks keep still while a roller is dragged.
 import test_tabs { BoundingBox, BrowserTab, css }
-import ./playing { dry, notes, open_device, open_salon, point_along, rollers, scroll_to }
+import ./helpers/playing { dry, notes, open_device, open_salon, point_along, rollers, scroll_to }
 import ./rules/roller { Roller }
 
 with test_tabs

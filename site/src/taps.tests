@@ -3,7 +3,7 @@
 
 import random
 import test_tabs { BrowserTab, css, role, wait }
-import ./playing { cart, dry, open_device, rollers, scroll, scroll_to, tap_at }
+import ./helpers/playing { cart, dry, open_device, rollers, scroll, scroll_to, tap_at }
 import ./rules/customers { customers }
 import ./rules/roller { Roller }
 

@@ -1,6 +1,6 @@
 // Walk-ins on the page: their links, their cards in the book and their runs.
 import test_tabs { BrowserTab, css, open_tab, role }
-import ./playing { cart, dry, open_salon, put_in, rollers, seat }
+import ./helpers/playing { cart, dry, open_salon, put_in, rollers, seat }
 import ./rules/inventing { invent }
 import ./rules/walk_in { Level, WalkIn }
 import ./rules/wording { describe }

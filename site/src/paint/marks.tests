@@ -1,9 +1,9 @@
 import random
+import ../helpers/legible { Seen, expect_legible }
 import ../rules/customers { Customer, customers }
 import ../rules/roller { Bend }
 import ../rules/strangers { stranger }
 import ../rules/walk_in { Level, WalkIn }
-import ./legible { Seen, expect_legible }
 import ./motion { Motion }
 import ./scene { LockScene }
 

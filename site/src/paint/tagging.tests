@@ -1,4 +1,4 @@
-import ./legible { Seen, expect_legible }
+import ../helpers/legible { Seen, expect_legible }
 
 const phone = Point { x: 314.0, y: 198.0 }
 

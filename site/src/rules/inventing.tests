@@ -1,8 +1,8 @@
 // Each of these goes through all of a level's walk-ins, and judges them by their pictures alone.
 import codec
 import sha256
+import ../helpers/sketch { Sketch, sketch }
 import ../paint/camera { Bounds, Camera, bounds_around, bounds_of_lock }
-import ../views/sketch { Sketch, sketch }
 import ./curve { Point }
 import ./mending { follow }
 import ./roller { Bend }

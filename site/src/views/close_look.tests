@@ -1,14 +1,14 @@
 // A close look at one lock, as it's seen in the mirror.
 import test_tabs { BrowserTab, css, role, wait }
-import ../playing { dry, open_salon, put_in, seat }
+import ../helpers/everyone { bringing, open_dried, open_for, picture_of }
+import ../helpers/playing { dry, open_salon, put_in, seat }
+import ../helpers/reading { read }
+import ../helpers/seeing {
+  expect_nothing_else, is_hair, is_pale, is_picture, notch, numbers, red_round, tags_of,
+}
+import ../helpers/sketch { Glass, Sketch }
 import ../rules/roller { Roller }
 import ../rules/studio { guest }
-import ./reading { read }
-import ./sketch { Glass, Sketch }
-import ./styles {
-  bringing, expect_nothing_else, is_hair, is_pale, is_picture, notch, numbers, open_dried, open_for,
-  picture_of, red_round, tags_of,
-}
 
 with test_tabs
 

@@ -1,6 +1,6 @@
 // The page on small screens.
 import test_tabs { BoundingBox, BrowserTab, css, wait }
-import ../playing { dry, open_device, rollers, scroll_to }
+import ../helpers/playing { dry, open_device, rollers, scroll_to }
 import ../rules/customers { customers }
 
 with test_tabs

@@ -1,8 +1,8 @@
 import test_tabs { BrowserTab, css, role, wait }
-import ../paint/camera { Bounds, Camera, bounds_around }
-import ../playing {
-  open_salon, click_along, dry, rollers, set_dots_hair, set_dots_left, set_dots_right, set_dots_top,
+import ../helpers/playing {
+  click_along, dry, open_salon, rollers, set_dots_hair, set_dots_left, set_dots_right, set_dots_top,
 }
+import ../paint/camera { Bounds, Camera, bounds_around }
 import ../rules/curve { Point, steps_per_cm }
 import ../rules/inventing { invent }
 import ../rules/walk_in { Level, WalkIn }

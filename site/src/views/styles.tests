@@ -1,53 +1,17 @@
 // Every style, as it's seen in the mirror and made at the bench.
-import json
-import math { tau }
-import test_tabs { BrowserTab, TestColor, css, role, wait }
-import ../playing { dry, notes, open_salon, put_in, seat }
+import test_tabs { BrowserTab, css, role, wait }
+import ../helpers/everyone { bringing, open_dried, open_for, picture_of, titles }
+import ../helpers/playing { dry, notes, put_in }
+import ../helpers/reading { Lettering, read }
+import ../helpers/seeing {
+  expect_nothing_else, is_hair, is_pale, is_picture, notch, numbers, red_round, tags_of,
+}
+import ../helpers/sketch { Glass, Sketch }
 import ../rules/curve { Point }
-import ../rules/customers { Customer, customers }
 import ../rules/roller { Roller }
-import ../rules/strangers { stranger }
 import ../rules/studio { guest }
-import ../rules/visit { Card }
-import ../rules/walk_in { WalkIn }
-import ./reading { Lettering, read }
-import ./sketch { Glass, Sketch, sketch, step }
 
 with test_tabs
-
-// This has a curl at a root, one at a tip, one that takes two rollers, and a lock with none.
-const dare = "000c0151048804c805850c3d108d"
-
-const passer_by = stranger(WalkIn { level: :outrageous, number: 4 })
-
-const everyone = customers + [guest(dare) else panic("the dare's code is damaged"), passer_by]
-const titles = everyone.map(it => it.title)
-
-pub fn bringing(title: Str) -> Customer {
-  everyone.first_where(it => it.title == title) else panic("nobody brings that style")
-}
-
-pub fn open_for(customer: Customer) -> BrowserTab {
-  if customer.origin is :link(code) { return open_salon(address: "/?style={code}") }
-  if customer.origin is :walk_in(it) { return open_salon(address: "/?walkin={it.code()}") }
-  tab = open_salon()
-  seat(tab, customer.title)
-  tab
-}
-
-pub fn picture_of(customer: Customer) -> List<Sketch> {
-  sketch(customer.style.roots, customer.style.make())
-}
-
-pub fn is_picture(color: TestColor) -> Bool { color == TestColor { r: 58, g: 31, b: 71, a: 255 } }
-
-// Hair has lighter and darker streaks, which all have its hue.
-pub fn is_hair(color: TestColor, customer: Customer) -> Bool {
-  (r, g, b) = (F64(color.r), F64(color.g), F64(color.b))
-  hue = (1.732 * (g - b)).atan2(2.0 * r - g - b).to_degrees()
-  color.a == 255
-    and ((hue - F64(customer.looks.hair.0) + 180.0).floor_mod(360.0) - 180.0).abs() < 5.0
-}
 
 // Whether another lock, or a distant part of this one, comes within `reach` of a point on it.
 fn is_crossed(locks: [Sketch], lock: Int, cm: F64, reach: F64) -> Bool {
@@ -60,21 +24,6 @@ fn is_crossed(locks: [Sketch], lock: Int, cm: F64, reach: F64) -> Bool {
   }
 
   false
-}
-
-// Expects bare glass on both sides of each lock and just past its tip, away from the customer.
-pub fn expect_nothing_else(glass: Glass, locks: [Sketch]) {
-  hair = locks.flat_map(it => it.points())
-  for lock in locks {
-    beside = [-0.9, 0.9].flat_map(
-      aside => List.filled_by(lock.length, cm => lock.at(F64(cm), aside: aside))
-    )
-    for point in beside + [lock.at(F64(lock.length) + 0.85)] {
-      is_on_customer = point.distance_to(Point {}) < 4.0 or point.y > 3.0
-      if is_on_customer or hair.any(it => it.distance_to(point) < 0.8) { continue }
-      expect glass.color(point).a == 0
-    }
-  }
 }
 
 // At three pixels to one, the middle of a thin line is clear of its blurred edges.
@@ -99,11 +48,7 @@ test "each picture follows its style from root to tip" {
   }
 }
 
-pub const notch = TestColor { r: 185, g: 155, b: 199, a: 255 }
-pub const numbers = Lettering { height: 0.62, half_width: 0.7, alphabet: "0123456789" }
 const letters = Lettering { height: 0.68, half_width: 0.45, alphabet: "ABCDE" }
-
-pub fn is_pale(color: TestColor) -> Bool { color.g > 170 }
 
 test "each picture has a notch at every centimeter, and the right number at every fifth" {
   set_time_limit(5m)
@@ -172,51 +117,12 @@ test "each style can be made by hand, and dries into its picture" {
   }
 }
 
-pub const red = TestColor { r: 200, g: 32, b: 47, a: 255 }
-
 // Each lock's last roller is a quarter turn short, so it strays after all its other bends.
 fn short_of_a_turn(lock: Sketch) -> Sketch {
   var rollers = copy lock.rollers
   last = rollers.pop() else return lock
   if last.quarters > 1 { rollers.push(Roller { ..last, quarters: last.quarters - 1 }) }
   Sketch { ..lock, rollers }
-}
-
-pub fn open_dried(customer: Customer, locks: [Sketch]) -> BrowserTab {
-  tab = open_for(customer)
-  rollers = locks.flat_map(it => it.rollers)
-  card = json.encode(Card { rollers, dried: rollers, dryings: 1 })
-  tab.store(
-    :local,
-    "set-the-curls",
-    "\{\"seated\":\"{customer.name}\",\"cards\":\{\"{customer.id()}\":{card}}}",
-  )
-  tab.reload()
-  tab
-}
-
-// How much of a circle 0.9 cm round the point is red, in twelfths.
-pub fn red_round(glass: Glass, center: Point) -> Int {
-  List
-    .filled_by(12, hour => glass.color(center + step(tau * F64(hour) / 12.0, 0.9)))
-    .count(it => it == red)
-}
-
-// What's written on the tags that hang 28 pixels outside a ring, at any hour of the clock.
-pub fn tags_of(glass: Glass, ring: Point) -> List<Text> {
-  pixel = 1.0 / glass.pixels_per_cm
-  spots = List.filled_by(12, hour => ring + step(tau * F64(hour) / 12.0, 0.9 + 28.0 * pixel))
-  spots.filter(it => is_tag_at(glass, it)).map(it => read_tag(glass, it))
-}
-
-pub fn is_tag_at(glass: Glass, middle: Point) -> Bool {
-  rim = [(-12.0, -8.0), (12.0, -8.0), (-12.0, 8.0), (12.0, 8.0), (-20.0, 0.0), (20.0, 0.0)]
-  rim.all(((x, y)) => glass.color(middle + Point { x, y } / glass.pixels_per_cm) == red)
-}
-
-pub fn read_tag(glass: Glass, middle: Point) -> Text {
-  height = 11.0 / glass.pixels_per_cm
-  read(glass, middle, Lettering { height, half_width: 1.7, alphabet: "0123456789cm" }, is_pale)
 }
 
 test "the ring, its tag, the pin and the note all say where each lock first strays" {

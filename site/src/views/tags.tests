@@ -1,14 +1,15 @@
 // The rings' tags on crowded heads, as they're seen in the mirror.
 import test_tabs { wait }
-import ../paint/legible { Seen, expect_legible }
-import ../playing { dry }
+import ../helpers/everyone { open_dried, open_for, picture_of }
+import ../helpers/legible { Seen, expect_legible }
+import ../helpers/playing { dry }
+import ../helpers/seeing { is_tag_at, read_tag, red, red_round, tags_of }
+import ../helpers/sketch { Glass, Sketch, step }
 import ../rules/curve { Point }
 import ../rules/roller { Roller }
 import ../rules/strangers { stranger }
 import ../rules/studio { guest }
 import ../rules/walk_in { Level, WalkIn }
-import ./sketch { Glass, Sketch, step }
-import ./styles { is_tag_at, open_dried, open_for, picture_of, read_tag, red, red_round, tags_of }
 
 with test_tabs
 

@@ -1,8 +1,8 @@
 // Steps that the page tests share.
 import json
 import test_tabs { BrowserTab, css, open_blank_tab, open_tab, wait }
-import ./rules/roller { Roller }
-import ./rules/visit { Card }
+import ../rules/roller { Roller }
+import ../rules/visit { Card }
 
 // Few frames make for quick tests, and the springs end up in the same place.
 pub fn open_salon(address: Str = "/") -> BrowserTab {
