@@ -7,7 +7,7 @@ import ./reading { Lettering, read }
 import ./sketch { Glass, Sketch, step }
 
 pub const notch = TestColor { r: 185, g: 155, b: 199, a: 255 }
-pub const red = TestColor { r: 200, g: 32, b: 47, a: 255 }
+const red = TestColor { r: 200, g: 32, b: 47, a: 255 }
 pub const numbers = Lettering { height: 0.62, half_width: 0.7, alphabet: "0123456789" }
 
 pub fn is_picture(color: TestColor) -> Bool { color == TestColor { r: 58, g: 31, b: 71, a: 255 } }
@@ -44,19 +44,33 @@ pub fn red_round(glass: Glass, center: Point) -> Int {
     .count(it => it == red)
 }
 
-// What's written on the tags that hang 28 pixels outside a ring, at any hour of the clock.
-pub fn tags_of(glass: Glass, ring: Point) -> List<Text> {
-  pixel = 1.0 / glass.pixels_per_cm
-  spots = List.filled_by(12, hour => ring + step(tau * F64(hour) / 12.0, 0.9 + 28.0 * pixel))
-  spots.filter(it => is_tag_at(glass, it)).map(it => read_tag(glass, it))
+pub data Tag { middle: Point, text: Text }
+
+// Follows each red line that leaves a ring, and reads the tag at its end.
+pub fn tags_of(glass: Glass, ring: Point) -> List<Tag> {
+  var found = List<Point>()
+  for degrees in 0..360 by 10 {
+    pixel = step(F64(degrees).to_radians(), 1.0 / glass.pixels_per_cm)
+    ray = List.filled_by(100, it => ring + pixel * (0.9 * glass.pixels_per_cm + F64(it)))
+
+    // The line ends at the tag's white edge, which is at most 23 pixels from its middle. That's
+    // sought in quarter pixels, since a reading that's off center takes the edge for a sign.
+    end = ray.find_where(it => glass.color(it) != red) else continue
+    if end < 4 { continue }
+    beyond = List.filled_by(25 * 4, it => ray[end] + pixel * (F64(it) / 4.0))
+    fits = beyond.filter(it => is_tag_at(glass, it))
+    if not fits.is_empty() { found.push(fits[fits.size / 2]) }
+  }
+
+  found.map(middle => Tag { middle, text: read_tag(glass, middle) })
 }
 
-pub fn is_tag_at(glass: Glass, middle: Point) -> Bool {
+fn is_tag_at(glass: Glass, middle: Point) -> Bool {
   rim = [(-12.0, -8.0), (12.0, -8.0), (-12.0, 8.0), (12.0, 8.0), (-20.0, 0.0), (20.0, 0.0)]
   rim.all(((x, y)) => glass.color(middle + Point { x, y } / glass.pixels_per_cm) == red)
 }
 
-pub fn read_tag(glass: Glass, middle: Point) -> Text {
+fn read_tag(glass: Glass, middle: Point) -> Text {
   height = 11.0 / glass.pixels_per_cm
   read(glass, middle, Lettering { height, half_width: 1.7, alphabet: "0123456789cm" }, is_pale)
 }

@@ -28,3 +28,14 @@ test "two rings in one place get no tags, since each could be taken for the othe
   tags = tags_for([middle, middle + Point { x: 1.0 }, middle + Point { x: 40.0 }], 6.0)
   expect tags.map(it => it is none) == [true, true, false]
 }
+
+test "with room all round, a tag takes the shortest line, at an hour of the clock" {
+  // The clearest way is 10 degrees past three o'clock, and far out.
+  ring = phone / 2.0
+  clearest = ring + Point { x: 98.5, y: 17.4 }
+  [some(tag)] = place_tags([ring], 6.0, phone, it => -it.distance_to(clearest)) else {
+    panic("the ring has no tag")
+  }
+
+  expect tag.distance_to(ring + Point { x: 6.0 + 28.0 }) < 0.001
+}

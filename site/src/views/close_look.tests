@@ -68,7 +68,7 @@ test "on a phone, Medusa's C is shown alone and large, and can be counted throug
 
   // The notch at 3 cm covers one twelfth of the ring, and the number 5 covers two.
   ring = locks[2].at(4.0)
-  expect red_round(glass, ring) == 9 and tags_of(glass, ring) == ["4cm"]
+  expect red_round(glass, ring) == 9 and tags_of(glass, ring).map(it => it.text) == ["4cm"]
 
   // B and D would be in view, with their rings.
   for (lock, cm) in [(1, 3.0), (3, 4.0)] {

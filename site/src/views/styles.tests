@@ -142,7 +142,7 @@ test "the ring, its tag, the pin and the note all say where each lock first stra
     cm = last.end() - last.size.cm_per_quarter
     ring = lock.at(F64(cm))
     expect red_round(glass, ring) == 12
-    expect tags_of(glass, ring) == ["{cm}cm"]
+    expect tags_of(glass, ring).map(it => it.text) == ["{cm}cm"]
     expect notes(tab)[index].starts_with("At {cm} cm ")
     expect along_bench(tab, index, lock.length, ".pin")[0].is_near(F64(cm), 0.05)
   }
@@ -166,7 +166,7 @@ test "the ring shows just while its bend is the lock's first stray" {
   // In the picture, her right lock's curl ends at 11 cm.
   ring = pictured[2].at(11.0)
   glass = look_closely(tab, pictured + dried)
-  expect red_round(glass, ring) == 12 and tags_of(glass, ring) == ["11cm"]
+  expect red_round(glass, ring) == 12 and tags_of(glass, ring).map(it => it.text) == ["11cm"]
 
   // A changed lock is rolled up, so the ring is then on the bare picture.
   tab.click("Fix it on lock C")
@@ -175,7 +175,7 @@ test "the ring shows just while its bend is the lock's first stray" {
   expect red_round(bare, ring) == 0
   put_in(tab, Roller { ..Roller.fresh(2, :small), start: 11 }, 14)
   wait(1s)
-  expect red_round(bare, ring) == 12 and tags_of(bare, ring) == ["11cm"]
+  expect red_round(bare, ring) == 12 and tags_of(bare, ring).map(it => it.text) == ["11cm"]
 }
 
 test "the bench's rulers and rollers are where their numbers say, on locks of any length" {

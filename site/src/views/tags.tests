@@ -3,34 +3,14 @@ import test_tabs { wait }
 import ../helpers/everyone { open_dried, open_for, picture_of }
 import ../helpers/legible { Seen, expect_legible }
 import ../helpers/playing { dry }
-import ../helpers/seeing { is_tag_at, read_tag, red, red_round, tags_of }
-import ../helpers/sketch { Glass, Sketch, step }
-import ../rules/curve { Point }
+import ../helpers/seeing { red_round, tags_of }
+import ../helpers/sketch { Glass, Sketch }
 import ../rules/roller { Roller }
 import ../rules/strangers { stranger }
 import ../rules/studio { guest }
 import ../rules/walk_in { Level, WalkIn }
 
 with test_tabs
-
-// Follows each red line that leaves a ring, to the middle of the tag at its end.
-fn tags_joined_to(glass: Glass, ring: Point) -> List<Point> {
-  var found = List<Point>()
-  for degrees in 0..360 by 10 {
-    ray = List.filled_by(
-      100,
-      it => ring + step(F64(degrees).to_radians(), 0.9 + F64(it) / glass.pixels_per_cm),
-    )
-
-    // The line ends at the tag's white edge, which is at most 23 pixels from its middle.
-    end = ray.find_where(it => glass.color(it) != red) else continue
-    if end < 4 { continue }
-    fits = ray[end..min(end + 25, ray.size)].filter(it => is_tag_at(glass, it))
-    if not fits.is_empty() { found.push(fits[fits.size / 2]) }
-  }
-
-  found
-}
 
 test "on a crowded head, each ring's line leads to its own distance" {
   set_time_limit(3m)
@@ -50,9 +30,9 @@ test "on a crowded head, each ring's line leads to its own distance" {
   for index, lock in pictured {
     cm = Int(distances[index] - '0')
     ring = lock.at(F64(cm))
-    tags = tags_joined_to(glass, ring)
-    expect tags.map(it => read_tag(glass, it)) == ["{cm}cm"]
-    marks.push(Seen { ring: glass.pixel(ring), tag: glass.pixel(tags[0]) })
+    tags = tags_of(glass, ring)
+    expect tags.map(it => it.text) == ["{cm}cm"]
+    marks.push(Seen { ring: glass.pixel(ring), tag: glass.pixel(tags[0].middle) })
   }
 
   expect_legible(marks, 0.9 * glass.pixels_per_cm, glass.size)
@@ -76,9 +56,9 @@ test "rings that lie on each other stay but have no tags, until a close look par
   glass = Glass.showing(tab, pictured + dried)
   (on_c, on_d) = (pictured[2].at(15.0), pictured[3].at(10.0))
   expect red_round(glass, on_c) > 0 and red_round(glass, on_d) == 12
-  expect [on_c, on_d].all(it => tags_joined_to(glass, it).is_empty())
+  expect [on_c, on_d].all(it => tags_of(glass, it).is_empty())
 
   tab.click("Close look at lock D")
   wait(1s)
-  expect tags_of(Glass.close_on(tab, pictured[3]), on_d) == ["10cm"]
+  expect tags_of(Glass.close_on(tab, pictured[3]), on_d).map(it => it.text) == ["10cm"]
 }
