@@ -1,5 +1,6 @@
 import test_tabs { BrowserTab, css, role, wait }
-import ./helpers/playing { cart, click_along, open_salon, rollers }
+import ./helpers/opening { open_salon }
+import ./helpers/playing { cart, click_along, rollers }
 import ./rules/roller { RollerSize }
 
 with test_tabs

@@ -1,7 +1,6 @@
 import test_tabs { css, role, wait }
-import ./helpers/playing {
-  cart, click_along, dry, notes, open_salon, rollers, set_dots_hair, set_dots_left,
-}
+import ./helpers/opening { open_salon }
+import ./helpers/playing { cart, click_along, dry, notes, rollers, set_dots_hair, set_dots_left }
 
 with test_tabs
 

@@ -1,5 +1,6 @@
 import test_tabs { css, wait }
-import ./helpers/playing { cart, click_along, notes, open_salon, point_along, rollers, seat }
+import ./helpers/opening { open_salon }
+import ./helpers/playing { cart, click_along, notes, point_along, rollers, seat }
 
 with test_tabs
 

@@ -1,8 +1,9 @@
 // Copying a lock's rollers to the opposite lock, as it works on the page.
-import test_tabs { BrowserTab, css, open_blank_tab, role, wait }
+import test_tabs { BrowserTab, css, role, wait }
 import ./helpers/everyone { bringing, picture_of }
+import ./helpers/opening { Screen, open_salon, read_save }
 import ./helpers/playing {
-  cart, dry, notes, open_salon, point_along, put_in, rollers, seat, set_dots_left, set_dots_top,
+  cart, dry, notes, point_along, put_in, rollers, seat, set_dots_left, set_dots_top,
 }
 import ./helpers/seeing { expect_nothing_else, is_hair, is_picture }
 import ./helpers/sketch { Glass }
@@ -30,7 +31,6 @@ fn left(lock: Size, size: RollerSize, start: Place, quarters: Quarters) -> Rolle
 }
 
 fn has_selection(tab: BrowserTab) -> Bool { tab.count(css(".roller[aria-pressed=true]")) > 0 }
-fn saved(tab: BrowserTab) -> Text? { tab.stored(:local, "set-the-curls") }
 
 test "a copy sets Dot's other side, and costs her no star" {
   tab = open_salon()
@@ -54,7 +54,7 @@ test "copying twice is one step, and Undo brings back the rollers that it replac
   set_dots_left(tab)
   put_in(tab, right(c, :small, 0, 1), 14)
   put_in(tab, right(c, :medium, 6, 2), 14)
-  before = saved(tab)
+  before = read_save(tab)
   for _ in 0..2 { tab.click(copy_a) }
   expect rollers(tab, c) == [dots_right] and cart(tab) == ["Small ×1", "Medium ×2", "Large ×1"]
 
@@ -63,7 +63,7 @@ test "copying twice is one step, and Undo brings back the rollers that it replac
     "Small roller on lock C, 0 to 1 cm, 1 quarter turn clockwise",
     "Medium roller on lock C, 6 to 10 cm, 2 quarter turns clockwise",
   ]
-  expect cart(tab) == ["Small ×0", "Medium ×1", "Large ×2"] and saved(tab) == before
+  expect cart(tab) == ["Small ×0", "Medium ×1", "Large ×2"] and read_save(tab) == before
   tab.click("Redo")
   expect rollers(tab, c) == [dots_right] and cart(tab) == ["Small ×1", "Medium ×2", "Large ×1"]
 }
@@ -74,10 +74,10 @@ test "a copy of what was already set by hand adds no step, and leaves Redo alone
   set_dots_left(tab)
   tab.click("Slide toward the tip")
   tab.click("Undo")
-  before = saved(tab)
+  before = read_save(tab)
   expect has_selection(tab)
   tab.click(copy_a)
-  expect saved(tab) == before and tab.is_enabled("Redo") and not has_selection(tab)
+  expect read_save(tab) == before and tab.is_enabled("Redo") and not has_selection(tab)
   tab.click("Undo")
   expect rollers(tab, a) == ["Large roller on lock A, 5 to 8 cm, 1 quarter turn clockwise"]
 }
@@ -107,11 +107,11 @@ test "a copy onto a lock that's too short is refused whole, and the page says wh
   put_in(tab, right(a, :medium, 0, 1), 23)
   put_in(tab, right(a, :medium, 10, 2), 23)
   put_in(tab, left(c, :small, 2, 4), 6)
-  before = saved(tab)
+  before = read_save(tab)
   tab.click(copy_a)
   expect tab.texts(css(".refusal"))
     == ["Nothing was copied. Lock C is too short for lock A's rollers."]
-  expect saved(tab) == before and tab.count(css(".roller")) == 3 and has_selection(tab)
+  expect read_save(tab) == before and tab.count(css(".roller")) == 3 and has_selection(tab)
 }
 
 test "a copy takes no roller from a third lock, and works once the cart has enough" {
@@ -120,11 +120,11 @@ test "a copy takes no roller from a third lock, and works once the cart has enou
   put_in(tab, right(a, :medium, 0, 1), 14)
   put_in(tab, right(c, :small, 0, 1), 14)
   set_dots_top(tab)
-  before = saved(tab)
+  before = read_save(tab)
   tab.click(copy_a)
   expect tab.texts(css(".refusal"))
     == ["Nothing was copied. The cart doesn't have enough medium rollers for lock C."]
-  expect saved(tab) == before and cart(tab) == ["Small ×0", "Medium ×0", "Large ×2"]
+  expect read_save(tab) == before and cart(tab) == ["Small ×0", "Medium ×0", "Large ×2"]
 
   tab.click("Take it out")
   tab.click(copy_a)
@@ -252,11 +252,8 @@ test "on a phone, the buttons take nothing from the rulers, and cover no note, l
 
   // These are the longest ruler's widths from before there was a button.
   (is_touch, width) = each((false, 250.0), (true, 240.0))
-  tab = open_blank_tab()
-  if is_touch { tab.add_touch_screen() }
-  tab.resize(360, 640)
-  tab.visit("/?walkin=outrageous-37")
-  tab.set_frame_rate(4)
+  phone = Screen { width: 360, height: 640, has_touch: is_touch }
+  tab = open_salon(address: "/?walkin=outrageous-37", screen: phone)
 
   // With both mediums on B, the notes on A and E have to say where to get one.
   playing.choose(tab, "Medium")

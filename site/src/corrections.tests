@@ -1,10 +1,9 @@
 // Corrections that need something done first, as they read and work on the page.
-import json
 import test_tabs { BrowserTab, css, wait }
-import ./helpers/playing { dry, notes, open_salon, point_along, put_in, rollers }
+import ./helpers/opening { open_salon, seating }
+import ./helpers/playing { dry, notes, point_along, put_in, rollers }
 import ./rules/roller { Place, Quarters, Roller, RollerSize }
 import ./rules/studio { encode }
-import ./rules/visit { Card }
 
 with test_tabs
 
@@ -22,12 +21,9 @@ fn left(lock: Size, size: RollerSize, start: Place, quarters: Quarters) -> Rolle
   Roller { lock, start, size, winding: :counterclockwise, quarters }
 }
 
-// Opens the page with these rollers in a customer's hair, and dries them.
-fn dried(id: Str, set: [Roller], address: Str = "/") -> BrowserTab {
-  tab = open_salon(address: address)
-  card = json.encode(Card { rollers: set })
-  tab.store(:local, "set-the-curls", "\{\"seated\":\"{id}\",\"cards\":\{\"{id}\":{card}}}")
-  tab.reload()
+// Most of these tests begin by drying some rollers, all of which have to go in.
+fn after_drying(id: Str, set: [Roller], address: Str = "/") -> BrowserTab {
+  tab = open_salon(address: address, save: seating(id, set: set))
   expect tab.count(css(".roller")) == set.size
   dry(tab)
   tab
@@ -43,7 +39,7 @@ fn take_out(tab: BrowserTab, size: Str, lock: Str, start: Int) {
 }
 
 test "a note names the roller that's in the way, until it has been taken out" {
-  tab = dried("Medusa", [left(e, :large, 3, 1), right(e, :small, 7, 3)])
+  tab = after_drying("Medusa", [left(e, :large, 3, 1), right(e, :small, 7, 3)])
   expect notes(tab)[e]
     == "At 6 cm it should start to curl. Take out the small roller at 7 cm. "
       + "Then add a medium roller, 2 quarter turns clockwise, at 6 cm on this lock."
@@ -66,7 +62,7 @@ const swapped: List<Roller> = [
 ]
 
 test "Fix it takes a wrong roller from another lock, and one Undo brings back both" {
-  tab = dried("The Countess", swapped)
+  tab = after_drying("The Countess", swapped)
   expect notes(tab)[a]
     == "At 5 cm it curls too tightly. The cart has no jumbo rollers left, so take out the jumbo "
       + "roller at 1 cm on lock D. Then use a jumbo roller, 1 quarter turn clockwise, in place of "
@@ -91,7 +87,7 @@ test "Fix it takes a wrong roller from another lock, and one Undo brings back bo
 }
 
 test "of two rollers that are as wrong as each other, the first by letter comes out" {
-  tab = dried("Valentina", [left(d, :jumbo, 4, 1), left(a, :jumbo, 4, 1)])
+  tab = after_drying("Valentina", [left(d, :jumbo, 4, 1), left(a, :jumbo, 4, 1)])
   for lock in [b, c] {
     expect notes(tab)[lock].contains("the jumbo roller at 4 cm on lock A.")
   }
@@ -102,7 +98,7 @@ test "of two rollers that are as wrong as each other, the first by letter comes 
 }
 
 test "the roller with the least hair right comes out, though its letter is later" {
-  tab = dried("Valentina", [right(b, :jumbo, 5, 2), left(d, :jumbo, 4, 1)])
+  tab = after_drying("Valentina", [right(b, :jumbo, 5, 2), left(d, :jumbo, 4, 1)])
   expect notes(tab)[c]
     == "At 6 cm it should start to curl. The cart has no jumbo rollers left, so take out the jumbo "
       + "roller at 4 cm on lock D. Then add a jumbo roller, 2 quarter turns counterclockwise, at "
@@ -110,7 +106,7 @@ test "the roller with the least hair right comes out, though its letter is later
 }
 
 test "a curl that's spread over two rollers gives one up, and is still like the picture" {
-  tab = dried("Valentina", [
+  tab = after_drying("Valentina", [
     right(a, :medium, 4, 3),
     right(b, :jumbo, 6, 1),
     right(b, :jumbo, 10, 1),
@@ -129,7 +125,7 @@ test "a curl that's spread over two rollers gives one up, and is still like the 
 }
 
 test "a note that sets another curl again can be followed by hand" {
-  tab = dried("Valentina", [right(b, :jumbo, 6, 1), right(b, :jumbo, 10, 1)])
+  tab = after_drying("Valentina", [right(b, :jumbo, 6, 1), right(b, :jumbo, 10, 1)])
   for start in [6, 10] { take_out(tab, "Jumbo", "B", start) }
   expect notes(tab)[b] == "Changed. Dry it again to see."
   put_in(tab, right(b, :jumbo, 6, 2), 16)
@@ -145,7 +141,7 @@ test "if no other curl can spare a roller, the one that's being mended is set ag
   code = "00070087040407c40b840f44"
   others = [b, c, d, e].map(lock => right(lock, :small, 2, 1))
   set = others + [right(a, :small, 0, 3), right(a, :small, 3, 4)]
-  tab = dried("link {code}", set, address: "/?style={code}")
+  tab = after_drying("link {code}", set, address: "/?style={code}")
   expect notes(tab)[a]
     == "At 7 cm it should start to curl. The cart has no small rollers left, so make the curl at "
       + "0 cm with 2 small rollers. Take out the small roller at 0 cm and the small roller at 3 cm. "
@@ -163,7 +159,7 @@ test "if no other curl can spare a roller, the one that's being mended is set ag
 
 test "a swap can be followed in the order of its words, though the old turns wouldn't fit" {
   // As jumbos, A's would run into the small roller, and E's would hang off the tip.
-  tab = dried("The Countess", [
+  tab = after_drying("The Countess", [
     right(a, :small, 5, 2),
     left(a, :small, 12, 1),
     left(e, :medium, 5, 4),
@@ -183,7 +179,7 @@ test "a swap can be followed in the order of its words, though the old turns wou
 }
 
 test "a roller keeps its turns if they fit the new size, or if no note asks for that size" {
-  tab = dried("The Countess", [right(a, :small, 5, 2), left(e, :small, 5, 4)])
+  tab = after_drying("The Countess", [right(a, :small, 5, 2), left(e, :small, 5, 4)])
   select(tab, "Small", "A", 5)
   tab.click("Jumbo")
   expect rollers(tab, a) == ["Jumbo roller on lock A, 5 to 13 cm, 2 quarter turns clockwise"]
@@ -203,7 +199,7 @@ test "a note that takes out fifteen rollers can be read in full on a phone" {
     + [8, 9, 10, 11, 12, 13].map(cm => right(c, :small, cm, 1))
     + [14, 17].map(cm => right(c, :large, cm, 1))
     + [0, 8].map(cm => right(d, :medium, cm, 4))
-  tab = dried("link {code}", set, address: "/?style={code}")
+  tab = after_drying("link {code}", set, address: "/?style={code}")
   expect notes(tab)[b].split_text(" roller at ").list().size == 16
   expect notes(tab)[b].ends_with("at 0 cm on this lock.")
 
@@ -220,7 +216,7 @@ test "a note that takes out fifteen rollers can be read in full on a phone" {
 }
 
 test "dragging the cart's last jumbo to a lock doesn't push the lock from under the pointer" {
-  tab = dried("Valentina", [left(a, :jumbo, 4, 1)])
+  tab = after_drying("Valentina", [left(a, :jumbo, 4, 1)])
   tab.resize(360, 1400)
   wait(1s)
   tab.hover(css(".tray", showing: "Jumbo"))

@@ -1,5 +1,6 @@
 import test_tabs { BoundingBox, BrowserTab, css, role, wait }
-import ./helpers/playing { cart, click_along, open_salon, point_along, rollers }
+import ./helpers/opening { open_salon }
+import ./helpers/playing { cart, click_along, point_along, rollers }
 
 with test_tabs
 

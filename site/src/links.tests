@@ -1,5 +1,6 @@
-import test_tabs { BrowserTab, css, open_tab, wait }
-import ./helpers/playing { click_along, dry, notes, open_salon, rollers, seat, set_dots_hair }
+import test_tabs { BrowserTab, css, wait }
+import ./helpers/opening { open_salon, read_save, write_save }
+import ./helpers/playing { click_along, dry, notes, rollers, seat, set_dots_hair }
 import ./rules/customers { customers }
 
 with test_tabs
@@ -16,8 +17,7 @@ test "a style that's invented in the studio is a puzzle for the friend who opens
   tab.click("Copy a link")
   expect (tab.copied() else "").ends_with("/?style=0836")
 
-  friend = open_tab("/?style=0836", browser: "friend")
-  friend.set_frame_rate(4)
+  friend = open_salon(address: "/?style=0836", browser: "friend")
   expect friend.texts(css("h2")) == ["A Friend's Dare"] and rollers(friend, 2).is_empty()
   click_along(friend, 2, 20, 5.5)
   friend.click("3 quarter turns")
@@ -87,9 +87,9 @@ test "a good link replaces the book's dare, a damaged one doesn't, and an old on
   set_time_limit(2m)
   tab = win_simple_dare()
   tab.visit("/?style={crowded}")
-  saved = tab.stored(:local, "set-the-curls")
+  saved = read_save(tab)
   tab.visit("/?style=zzzz")
-  expect tab.stored(:local, "set-the-curls") == saved
+  expect read_save(tab) == saved
   expect tab.texts(css("h2")) == ["A Friend's Dare"]
   expect_dare_in_book(tab, 0)
   expect is_crowded_in_book(tab)
@@ -112,7 +112,7 @@ test "Next goes on to Tricky's walk-in, and never to a dare that has no stars" {
   set_dots_hair(tab)
   dry(tab)
   everyone = customers.map(it => "\"{it.name}\":2").join(",")
-  tab.store(:local, "set-the-curls", `{"dare":"link 0815","stars":{` + everyone + "}}")
+  write_save(tab, `{"dare":"link 0815","stars":{` + everyone + "}}")
   tab.click("Next: Mei")
   expect tab.texts(css("h2")) == ["Tricky No. 1"]
 }
@@ -121,7 +121,7 @@ test "once all nine have stars, Next after a dare seats the walk-in on Tricky's 
   (served, next) = each(("", "Tricky No. 1"), (`,"walk-in tricky-1":1`, "Tricky No. 2"))
   tab = win_simple_dare()
   everyone = customers.map(it => "\"{it.name}\":2").join(",")
-  tab.store(:local, "set-the-curls", `{"stars":{` + everyone + served + "}}")
+  write_save(tab, `{"stars":{` + everyone + served + "}}")
   tab.click(css(".counter .primary"))
   expect tab.texts(css("h2")) == [next]
 }
@@ -139,7 +139,7 @@ test "a save from before the book had a dare gives it the one that was seated, o
   (seated, is_crowded) = each(("link {simple}", false), ("Dot", true))
   tab = open_salon()
   cards = "\"link {simple}\":\{},\"link {crowded}\":\{},\"Dot\":\{}"
-  tab.store(:local, "set-the-curls", "\{\"seated\":\"{seated}\",\"cards\":\{{cards}}}")
+  write_save(tab, "\{\"seated\":\"{seated}\",\"cards\":\{{cards}}}")
   tab.reload()
   seat(tab, "The Sweetheart")
   expect is_crowded_in_book(tab) == is_crowded

@@ -1,9 +1,8 @@
-import json
 import random
-import test_tabs { BrowserTab, css, open_tab, role, wait }
+import test_tabs { BrowserTab, css, role, wait }
+import ./helpers/opening { open_salon, seating, write_save }
 import ./helpers/playing {
-  cart, click_along, dry, notes, open_salon, point_along, rollers, seat, set_dots_hair,
-  set_dots_left,
+  cart, click_along, dry, notes, point_along, rollers, seat, set_dots_hair, set_dots_left,
 }
 import ./rules/customers { customers }
 import ./rules/roller { Roller }
@@ -116,7 +115,7 @@ test "a game that's played from two tabs goes just as it would in one" {
   set_time_limit(5m)
   var rng = random.new(each(1, 2))
   tabs = [open_salon(), open_salon()]
-  alone = open_tab("/", browser: "alone")
+  alone = open_salon(browser: "alone")
   for tab in tabs[..] + [alone] { tab.set_frame_rate(1) }
   for _ in 0..16 {
     offered = buttons.filter(it => alone.is_visible(it) and alone.is_enabled(it))
@@ -152,9 +151,7 @@ test "another tab's change ends a drag, the dryer and Undo, but only for the sam
 test "a tab that slept through another's change catches up when it's shown" {
   tab = open_salon()
   tab.hide()
-  card = Card { rollers: [Roller.fresh(0, :large)] }
-  saved = Saved { cards: Map.of([card], it => (Text("Dot"), it)) }
-  tab.store(:local, "set-the-curls", json.encode(saved), is_heard: false)
+  write_save(tab, seating("Dot", set: [Roller.fresh(0, :large)]), is_heard: false)
   tab.show()
   tab.click("Peek")
   tab.reload()
@@ -164,7 +161,7 @@ test "a tab that slept through another's change catches up when it's shown" {
 test "the rollers stay in if the storage is cleared, or is full" {
   tab = open_salon()
   tab.click("Add a roller to lock A")
-  tab.store(:local, "set-the-curls", none)
+  write_save(tab, none)
   tab.click("Add a roller to lock B")
   tab.set_storage_full(true)
   tab.click("Add a roller to lock C")
@@ -181,23 +178,18 @@ test "saved rollers that break the rules are left out" {
       + `,"size":"large","winding":"clockwise","quarters":1}`
   })
 
-  tab.store(:local, "set-the-curls", `{"cards":{"Dot":{"rollers":[` + saved.join(",") + "]}}}")
+  write_save(tab, `{"cards":{"Dot":{"rollers":[` + saved.join(",") + "]}}}")
   tab.reload()
   expect rollers(tab, 0) == ["Large roller on lock A, 2 to 5 cm, 1 quarter turn clockwise"]
   expect cart(tab)[2] == "Large ×2"
 }
 
-fn reload_with(tab: BrowserTab, name: Str, card: Card) {
-  saved = Saved { seated: name, cards: Map.of([card], it => (Text(name), it)) }
-  tab.store(:local, "set-the-curls", json.encode(saved))
-  tab.reload()
-  wait(500ms)
-}
-
 test "a save that says the model was dried doesn't break the studio" {
   tab = open_salon()
   invented = [Roller.fresh(0, :large)]
-  reload_with(tab, "Kiki", Card { rollers: invented, dried: invented })
+  write_save(tab, seating("Kiki", set: invented, dried: invented))
+  tab.reload()
+  wait(500ms)
   expect rollers(tab, 0).size == 1 and notes(tab).is_empty()
 }
 
@@ -209,7 +201,9 @@ test "whatever a save says was dried, the hair can still be worked on" {
   settings: List<List<Roller>> = [[], [Roller.fresh(0, :large)], [on_no_lock]]
   for set in settings {
     for dried in settings {
-      reload_with(tab, name, Card { rollers: set, dried, dryings: u32.max_value() })
+      write_save(tab, seating(name, set: set, dried: dried, dryings: u32.max_value()))
+      tab.reload()
+      wait(500ms)
       tab.click("Add a roller to lock B")
       expect rollers(tab, 1).size == 1
     }
@@ -220,18 +214,18 @@ test "the next customer is the next one without stars, and then Tricky's walk-in
   tab = open_salon()
   set_dots_hair(tab)
   dry(tab)
-  tab.store(:local, "set-the-curls", `{"stars":{"Dot":3,"Valentina":1}}`)
+  write_save(tab, `{"stars":{"Dot":3,"Valentina":1}}`)
   expect tab.is_visible("Next: Beatrix")
 
   everyone = customers.map(it => "\"{it.name}\":2").join(",")
-  tab.store(:local, "set-the-curls", `{"stars":{` + everyone + "}}")
+  write_save(tab, `{"stars":{` + everyone + "}}")
   tab.click("Next: Mei")
   expect tab.texts(css("h2")) == ["Tricky No. 1"]
 }
 
 test "after the last customer, Next goes round to the first one without stars" {
-  tab = playing.open_device(1280, 800, "Medusa", set: customers[8].style.make().rollers)
-  tab.store(:local, "set-the-curls", `{"stars":{"Dot":3}}`)
+  tab = open_salon(save: seating("Medusa", set: customers[8].style.make().rollers))
+  write_save(tab, `{"stars":{"Dot":3}}`)
   dry(tab)
   expect tab.is_visible("Next: Valentina")
 }
@@ -247,12 +241,10 @@ test "Set it again gives back the star that a peek cost" {
 }
 
 test "a save that can't be read is put aside, and the book starts empty" {
-  tab = test_tabs.open_blank_tab()
-  tab.store(:local, "set-the-curls", "not a save")
-  tab.visit("/")
+  tab = open_salon(save: "not a save")
   tab.click("Add a roller to lock A")
   expect rollers(tab, 0) == ["Large roller on lock A, 0 to 3 cm, 1 quarter turn clockwise"]
   tab.click("Customers")
   expect tab.is_visible("0 of 27 stars")
-  expect tab.stored(:local, "set-the-curls.unread") == some("not a save")
+  expect tab.stored(:local, "{opening.save_key}.unread") == some("not a save")
 }

@@ -1,5 +1,5 @@
 import test_tabs
-import ./helpers/playing { open_salon }
+import ./helpers/opening { open_salon }
 
 test "the sound is on at first, and stays off once it's turned off" with test_tabs {
   tab = open_salon()

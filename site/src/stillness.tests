@@ -1,6 +1,7 @@
 // The locks keep still while a roller is dragged.
 import test_tabs { BoundingBox, BrowserTab, css }
-import ./helpers/playing { dry, notes, open_device, open_salon, point_along, rollers, scroll_to }
+import ./helpers/opening { Screen, open_salon, seating }
+import ./helpers/playing { dry, notes, point_along, rollers, scroll_to }
 import ./rules/roller { Roller }
 
 with test_tabs
@@ -35,7 +36,7 @@ test "after a drying, a roller from the cart can be dropped on a ruler's numbers
   (id, width, height, is_finger) =
     each(("Mrs. Pekoe", 1024, 768, false), ("Ramona", 820, 1180, true))
   moves = each(1..=4)
-  tab = open_device(width, height, id, has_touch: is_finger)
+  tab = open_salon(screen: Screen { width, height, has_touch: is_finger }, save: seating(id))
   dry(tab)
   (hand, before) = (Hand { tab, is_finger }, locks(tab))
   five = tab.bounding_box(css("#lock-0 .ruler span", text: "5"))
@@ -93,7 +94,8 @@ test "no lock moves during any drag, whatever it does to the words and the tools
     Roller.fresh(1, :large),
     Roller { ..Roller.fresh(1, :jumbo), start: 6 },
   ]
-  tab = open_device(width, height, "Valentina", set: set, has_touch: false)
+  screen = Screen { width, height, has_touch: false }
+  tab = open_salon(screen: screen, save: seating("Valentina", set: set))
   if is_dried { dry(tab) }
 
   // The last lock comes last, when the page is at its foot and would scroll if it got shorter.

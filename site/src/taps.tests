@@ -3,7 +3,8 @@
 
 import random
 import test_tabs { BrowserTab, css, role, wait }
-import ./helpers/playing { cart, dry, open_device, rollers, scroll, scroll_to, tap_at }
+import ./helpers/opening { open_salon, read_save, seating, touch_screen }
+import ./helpers/playing { cart, dry, rollers, scroll, scroll_to, tap_at }
 import ./rules/customers { customers }
 import ./rules/roller { Roller }
 
@@ -24,7 +25,7 @@ fn tap_in(tab: BrowserTab, size: Str, lock: Int, length: Int, cm: F64) {
 fn selected(tab: BrowserTab) -> Text { tab.name_of(css(".roller[aria-pressed=true]")) }
 
 test "a tap that adds a roller just past another selects the new one" {
-  tab = open_device(390, 844, "Mrs. Pekoe")
+  tab = open_salon(screen: touch_screen(390, 844), save: seating("Mrs. Pekoe"))
   tap_in(tab, "Small", 1, 12, 2.5)
   tap_in(tab, "Medium", 1, 12, 3.5)
   for tool in ["2 quarter turns", "Counterclockwise"] {
@@ -40,7 +41,8 @@ test "a tap that adds a roller just past another selects the new one" {
 }
 
 test "a tap that adds a roller just before another selects the new one too" {
-  tab = open_device(360, 640, "Ramona", set: [Roller { ..Roller.fresh(0, :large), start: 12 }])
+  large = Roller { ..Roller.fresh(0, :large), start: 12 }
+  tab = open_salon(screen: touch_screen(360, 640), save: seating("Ramona", set: [large]))
   tap_in(tab, "Small", 0, 24, 11.5)
   tab.tap("Counterclockwise")
   both: List<Text> = [
@@ -53,7 +55,7 @@ test "a tap that adds a roller just before another selects the new one too" {
 }
 
 test "a tap on a lock's first or last centimeter presses neither its letter nor its plus sign" {
-  tab = open_device(360, 640, "Lulu")
+  tab = open_salon(screen: touch_screen(360, 640), save: seating("Lulu"))
   tap_in(tab, "Small", 0, 24, 0.4)
   tap_along(tab, 0, 24, 23.6)
   expect rollers(tab, 0) == [
@@ -72,7 +74,7 @@ fn tap_b_above_the_tools(tab: BrowserTab, cm: F64, held_for: Duration) {
 }
 
 test "a tap that adds a roller doesn't press the size that comes up under it" {
-  tab = open_device(390, 844, "Dot")
+  tab = open_salon(screen: touch_screen(390, 844), save: seating("Dot"))
   tab.tap(css(".tray", showing: "Medium"))
   tap_b_above_the_tools(tab, 4.5, each(0ms, 100ms, 2s))
   expect rollers(tab, 1) == ["Medium roller on lock B, 4 to 6 cm, 1 quarter turn clockwise"]
@@ -82,7 +84,10 @@ test "a tap that adds a roller doesn't press the size that comes up under it" {
 }
 
 test "a tap that selects a roller doesn't press the winding that comes up under it" {
-  tab = open_device(390, 844, "Dot", set: customers[0].style.make().rollers)
+  tab = open_salon(
+    screen: touch_screen(390, 844),
+    save: seating("Dot", set: customers[0].style.make().rollers),
+  )
   tap_b_above_the_tools(tab, 9.5, each(0ms, 100ms, 2s))
   expect selected(tab) == "Medium roller on lock B, 4 to 10 cm, 3 quarter turns clockwise"
   dry(tab)
@@ -91,7 +96,8 @@ test "a tap that selects a roller doesn't press the winding that comes up under 
 
 test "a tap just above Fix it presses no tool, though it takes that button away" {
   flip = Roller { ..Roller.fresh(0, :large), start: 5, quarters: 2 }
-  tab = open_device(390, 700, "Dot", set: [flip, Roller { ..Roller.fresh(0, :small), start: 13 }])
+  set: List<Roller> = [flip, Roller { ..Roller.fresh(0, :small), start: 13 }]
+  tab = open_salon(screen: touch_screen(390, 700), save: seating("Dot", set: set))
   dry(tab)
   tab.tap(css(".tray", showing: "Medium"))
   lock = css("#lock-0")
@@ -104,7 +110,9 @@ test "a tap just above Fix it presses no tool, though it takes that button away"
 }
 
 test "a long press keeps its own roller selected, though a phone gives the next one the focus" {
-  tab = open_device(390, 844, "Dot", set: [Roller.fresh(0, :small)])
+  tab = open_salon(screen: touch_screen(390, 844), save: seating("Dot", set: [
+    Roller.fresh(0, :small),
+  ]))
   tab.finger_down(css("#lock-0"), 25.0, 22.0)
   tab.focus(rollers(tab, 0)[0])
   tab.finger_up()
@@ -122,8 +130,9 @@ test "a tap anywhere on a lock does just what a mouse press there does" {
     start,
   })
 
-  finger = open_device(width, height, "Lulu", set: set, browser: "finger")
-  mouse = open_device(width, height, "Lulu", set: set, browser: "mouse")
+  (screen, save) = (touch_screen(width, height), seating("Lulu", set: set))
+  finger = open_salon(screen: screen, save: save, browser: "finger")
+  mouse = open_salon(screen: screen, save: save, browser: "mouse")
   for tab in [finger, mouse] { tab.set_reduced_motion(true) }
   if is_dried {
     for tab in [finger, mouse] { dry(tab) }
@@ -143,7 +152,7 @@ test "a tap anywhere on a lock does just what a mouse press there does" {
       scroll(tab, tab.bounding_box(lock).y + y, tab.bounding_box(css(".tools")).y - above_tools)
     }
 
-    before = mouse.stored(:local, "set-the-curls")
+    before = read_save(mouse)
     mouse.point_at(lock, x, y)
     mouse.pointer_down()
     mouse.pointer_up()
@@ -153,7 +162,7 @@ test "a tap anywhere on a lock does just what a mouse press there does" {
     wait(1s)
     expect finger.screen() == mouse.screen()
 
-    has_changed = mouse.stored(:local, "set-the-curls") != before
+    has_changed = read_save(mouse) != before
     for tab in [finger, mouse] {
       if has_changed { tab.press("ctrl+z") }
       tab.press("escape")

@@ -1,6 +1,7 @@
 // Walk-ins on the page: their links, their cards in the book and their runs.
-import test_tabs { BrowserTab, css, open_tab, role }
-import ./helpers/playing { cart, dry, open_salon, put_in, rollers, seat }
+import test_tabs { BrowserTab, css, role }
+import ./helpers/opening { open_salon, read_save, write_save }
+import ./helpers/playing { cart, dry, put_in, rollers, seat }
 import ./rules/inventing { invent }
 import ./rules/walk_in { Level, WalkIn }
 import ./rules/wording { describe }
@@ -36,8 +37,7 @@ test "a walk-in offers her link, which gives another browser the same locks and 
   tab = open_salon(address: "/?walkin=tricky-12")
   tab.click("Copy a link")
   expect (tab.copied() else "").ends_with("/?walkin=tricky-12")
-  friend = open_tab("/?walkin=tricky-12", browser: "friend")
-  friend.set_frame_rate(4)
+  friend = open_salon(address: "/?walkin=tricky-12", browser: "friend")
   for it in [tab, friend] { dry(it) }
   expect (seated(friend), cart(friend)) == ("Tricky No. 12", cart(tab))
   expect playing.notes(friend) == playing.notes(tab)
@@ -64,11 +64,11 @@ test "a damaged link says so, and changes nothing" {
   set_time_limit(2m)
   tab = open_salon()
   seat(tab, "The Stone-Cold Classic")
-  saved = tab.stored(:local, "set-the-curls")
+  saved = read_save(tab)
   for code in ["easy-0", "easy-1000", "easy-07", "Easy-7", "hard-7", ""] {
     tab.visit("/?walkin={code}")
     expect tab.has_text(css(".toast"), "That link is damaged.")
-    expect seated(tab) == "The Stone-Cold Classic" and tab.stored(:local, "set-the-curls") == saved
+    expect seated(tab) == "The Stone-Cold Classic" and read_save(tab) == saved
   }
 }
 
@@ -83,7 +83,7 @@ test "an address that has a style ignores its walk-in, whichever of them is dama
 
 test "a walk-in's link leaves the dare's card alone, even in a save that only had the dare seated" {
   tab = open_salon()
-  tab.store(:local, "set-the-curls", `{"seated":"link 0815"}`)
+  write_save(tab, `{"seated":"link 0815"}`)
   tab.visit("/?walkin=easy-7")
   seat(tab, "A Friend's Dare")
   expect seated(tab) == "A Friend's Dare"
@@ -137,7 +137,7 @@ test "a run goes by first wins alone, and Next follows the level's card" {
   tab.visit("/?walkin=easy-3")
   tab.click("Set it again")
   win(tab, :easy, 3)
-  expect (tab.stored(:local, "set-the-curls") else "").contains(`"walk-in easy-3":3`)
+  expect (read_save(tab) else "").contains(`"walk-in easy-3":3`)
   expect card(tab, :easy) == "Easy No. 4 / 3 served / Run 0, best 2"
   go_on(tab)
   expect seated(tab) == "Easy No. 4"
@@ -189,7 +189,7 @@ test "a save from before there were walk-ins loses nothing when one is served" {
   tab = open_salon()
   roller = `{"lock":0,"start":2,"size":"large","winding":"clockwise","quarters":1}`
   cards = `"cards":{"Dot":{"rollers":[` + roller + `],"dried":[],"dryings":1}}`
-  tab.store(:local, "set-the-curls", `{"dare":"link 0815","stars":{"Dot":2},` + cards + "}")
+  write_save(tab, `{"dare":"link 0815","stars":{"Dot":2},` + cards + "}")
   tab.visit("/?walkin=easy-1")
   win(tab, :easy, 1)
   seat(tab, "The Big Flip")

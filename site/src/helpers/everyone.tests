@@ -1,12 +1,11 @@
 // The styles that the mirror is tested on: the nine customers', a dare's and a walk-in's.
-import json
 import test_tabs { BrowserTab }
 import ../rules/customers { Customer, customers }
 import ../rules/strangers { stranger }
 import ../rules/studio { guest }
-import ../rules/visit { Card }
 import ../rules/walk_in { WalkIn }
-import ./playing { open_salon, seat }
+import ./opening { open_salon, seating }
+import ./playing { seat }
 import ./sketch { Sketch, sketch }
 
 // This has a curl at a root, one at a tip, one that takes two rollers, and a lock with none.
@@ -33,15 +32,8 @@ pub fn picture_of(customer: Customer) -> List<Sketch> {
   sketch(customer.style.roots, customer.style.make())
 }
 
-pub fn open_dried(customer: Customer, locks: [Sketch]) -> BrowserTab {
-  tab = open_for(customer)
+// A save in which she's in the chair, and has been dried once with her locks like these.
+pub fn dried_as(customer: Customer, locks: [Sketch]) -> Text {
   rollers = locks.flat_map(it => it.rollers)
-  card = json.encode(Card { rollers, dried: rollers, dryings: 1 })
-  tab.store(
-    :local,
-    "set-the-curls",
-    "\{\"seated\":\"{customer.name}\",\"cards\":\{\"{customer.id()}\":{card}}}",
-  )
-  tab.reload()
-  tab
+  seating(customer.id(), set: rollers, dried: rollers, dryings: 1)
 }

@@ -1,34 +1,6 @@
 // Steps that the page tests share.
-import json
-import test_tabs { BrowserTab, css, open_blank_tab, open_tab, wait }
+import test_tabs { BrowserTab, css, wait }
 import ../rules/roller { Roller }
-import ../rules/visit { Card }
-
-// Few frames make for quick tests, and the springs end up in the same place.
-pub fn open_salon(address: Str = "/") -> BrowserTab {
-  tab = open_tab(address)
-  tab.set_frame_rate(4)
-  tab
-}
-
-// Opens the page at this size, with these rollers in the hair of the customer who has this id.
-pub fn open_device(
-  width: Int,
-  height: Int,
-  id: Str,
-  set: [Roller] = [],
-  has_touch: Bool = true,
-  browser: Str = "tab",
-) -> BrowserTab {
-  tab = open_blank_tab(browser: browser)
-  if has_touch { tab.add_touch_screen() }
-  tab.resize(width, height)
-  card = json.encode(Card { rollers: set })
-  tab.store(:local, "set-the-curls", "\{\"seated\":\"{id}\",\"cards\":\{\"{id}\":{card}}}")
-  tab.visit("/")
-  tab.set_frame_rate(4)
-  tab
-}
 
 // Scrolls the page, as far as it goes, to bring what's at one height in the window to another.
 pub fn scroll(tab: BrowserTab, from: F64, to: F64) {

@@ -1,7 +1,8 @@
 // A close look at one lock, as it's seen in the mirror.
 import test_tabs { BrowserTab, css, role, wait }
-import ../helpers/everyone { bringing, open_dried, open_for, picture_of }
-import ../helpers/playing { dry, open_salon, put_in, seat }
+import ../helpers/everyone { bringing, dried_as, open_for, picture_of }
+import ../helpers/opening { open_salon, read_save }
+import ../helpers/playing { dry, put_in, seat }
 import ../helpers/reading { read }
 import ../helpers/seeing {
   expect_nothing_else, is_hair, is_pale, is_picture, notch, numbers, red_round, tags_of,
@@ -107,7 +108,7 @@ test "the notches and numbers go over a finished lock too" {
   set_time_limit(2m)
   ramona = bringing("The Battering Ram")
   locks = picture_of(ramona)
-  tab = open_dried(ramona, locks)
+  tab = open_salon(save: dried_as(ramona, locks))
   tab.set_reduced_motion(true)
   press_letter(tab, "B")
   glass = Glass.close_on(tab, locks[1])
@@ -123,13 +124,13 @@ test "the notches and numbers go over a finished lock too" {
 test "a close look saves nothing, isn't a step for Undo, and is gone after a reload" {
   tab = open_salon()
   tab.click("Add a roller to lock A")
-  saved = tab.stored(:local, "set-the-curls")
+  saved = read_save(tab)
   for letter in ["A", "B", "B", "C"] { press_letter(tab, letter) }
-  expect tab.stored(:local, "set-the-curls") == saved
+  expect read_save(tab) == saved
   tab.click("Undo")
   expect tab.is_disabled("Undo") and pressed(tab) == ["C"]
   tab.click("Redo")
-  expect tab.stored(:local, "set-the-curls") == saved
+  expect read_save(tab) == saved
   tab.reload()
   expect pressed(tab).is_empty()
 }

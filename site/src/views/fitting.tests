@@ -1,6 +1,7 @@
 // The page on small screens.
 import test_tabs { BoundingBox, BrowserTab, css, wait }
-import ../helpers/playing { dry, open_device, rollers, scroll_to }
+import ../helpers/opening { Screen, open_salon, seating, touch_screen }
+import ../helpers/playing { dry, rollers, scroll_to }
 import ../rules/customers { customers }
 
 with test_tabs
@@ -15,7 +16,7 @@ fn tap_middle(tab: BrowserTab, target: Str) {
 test "on a small phone, the tools, the cart and the letters take their own taps" {
   set_time_limit(2m)
   (width, height) = each((640, 360), (568, 320), (320, 568))
-  tab = open_device(width, height, "Valentina")
+  tab = open_salon(screen: touch_screen(width, height), save: seating("Valentina"))
   tab.tap("Add a roller to lock A")
   for tool in ["Jumbo", "Slide toward the tip"] { tap_middle(tab, tool) }
   expect rollers(tab, 0) == ["Jumbo roller on lock A, 1 to 5 cm, 1 quarter turn clockwise"]
@@ -83,7 +84,8 @@ test "every button is whole and clear of the others, on any screen from 320 by 5
   has_touch = each(true, false)
 
   // Her cart has the widest label, "Medium ×10".
-  tab = open_device(1280, 800, "walk-in outrageous-274", has_touch: has_touch)
+  screen = Screen { width: 1280, height: 800, has_touch }
+  tab = open_salon(screen: screen, save: seating("walk-in outrageous-274"))
   tab.click("Dry it")
   expect_to_fit(tab, [".speech"])
   wait(2s)
@@ -96,12 +98,15 @@ test "every button is whole and clear of the others, on any screen from 320 by 5
 
 test "so are the buttons in the studio, and those after a win" {
   set_time_limit(3m)
-  studio = open_device(1280, 800, "Kiki", browser: "studio")
+  studio = open_salon(screen: touch_screen(1280, 800), save: seating("Kiki"), browser: "studio")
   studio.click("Add a roller to lock A")
   expect_to_fit(studio, [".tools"])
 
   // The Countess, who's next, has the longest name.
-  tab = open_device(1280, 800, "Lulu", set: customers[6].style.make().rollers)
+  tab = open_salon(
+    screen: touch_screen(1280, 800),
+    save: seating("Lulu", set: customers[6].style.make().rollers),
+  )
   dry(tab)
   expect tab.is_visible("Next: The Countess")
   expect_to_fit(tab, [])
@@ -109,7 +114,7 @@ test "so are the buttons in the studio, and those after a win" {
 
 test "the book and the help fit the smallest phone" {
   (width, height) = each((320, 568), (568, 320))
-  tab = open_device(width, height, "Dot")
+  tab = open_salon(screen: touch_screen(width, height), save: seating("Dot"))
   for (opener, dialog) in [("Customers", ".book"), ("How to play", ".help")] {
     tab.tap(opener)
     wait(1s)

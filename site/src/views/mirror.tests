@@ -1,6 +1,7 @@
 import test_tabs { BrowserTab, css, role, wait }
+import ../helpers/opening { open_salon, write_save }
 import ../helpers/playing {
-  click_along, dry, open_salon, rollers, set_dots_hair, set_dots_left, set_dots_right, set_dots_top,
+  click_along, dry, rollers, set_dots_hair, set_dots_left, set_dots_right, set_dots_top,
 }
 import ../paint/camera { Bounds, Camera, bounds_around }
 import ../rules/curve { Point, steps_per_cm }
@@ -148,7 +149,7 @@ test "a level's card has its walk-in's picture, and the next one's once another 
   tab.click("Customers")
   wait(1s)
   expect Level.all.all(level => has_silhouette(tab, WalkIn { level, number: 1 }))
-  tab.store(:local, "set-the-curls", `{"stars":{"walk-in easy-1":3}}`)
+  write_save(tab, `{"stars":{"walk-in easy-1":3}}`)
   wait(1s)
   expect has_silhouette(tab, WalkIn { level: :easy, number: 2 })
   expect not has_silhouette(tab, WalkIn { level: :easy, number: 1 })

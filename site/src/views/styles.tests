@@ -1,6 +1,7 @@
 // Every style, as it's seen in the mirror and made at the bench.
 import test_tabs { BrowserTab, css, role, wait }
-import ../helpers/everyone { bringing, open_dried, open_for, picture_of, titles }
+import ../helpers/everyone { bringing, dried_as, open_for, picture_of, titles }
+import ../helpers/opening { open_salon }
 import ../helpers/playing { dry, notes, put_in }
 import ../helpers/reading { Lettering, read }
 import ../helpers/seeing {
@@ -130,7 +131,7 @@ test "the ring, its tag, the pin and the note all say where each lock first stra
   customer = bringing(each(titles))
   pictured = picture_of(customer)
   dried = pictured.map(short_of_a_turn)
-  tab = open_dried(customer, dried)
+  tab = open_salon(save: dried_as(customer, dried))
   glass = look_closely(tab, pictured + dried)
   for index, lock in pictured {
     last = lock.rollers.last() else {
@@ -161,7 +162,7 @@ test "the ring shows just while its bend is the lock's first stray" {
   pictured = picture_of(dot)
   overwound = Sketch { ..pictured[2], rollers: [Roller { ..pictured[2].rollers[0], quarters: 3 }] }
   dried = pictured[..2] + [overwound]
-  tab = open_dried(dot, dried)
+  tab = open_salon(save: dried_as(dot, dried))
 
   // In the picture, her right lock's curl ends at 11 cm.
   ring = pictured[2].at(11.0)
@@ -181,7 +182,7 @@ test "the ring shows just while its bend is the lock's first stray" {
 test "the bench's rulers and rollers are where their numbers say, on locks of any length" {
   customer = bringing("The Loop-the-Loop")
   locks = picture_of(customer)
-  tab = open_dried(customer, locks)
+  tab = open_salon(save: dried_as(customer, locks))
   wait(1s)
   for index, lock in locks {
     numbered = tab.texts(css("#lock-{index} .ruler span")).filter_map(it => it.to_float())

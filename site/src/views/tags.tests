@@ -1,7 +1,8 @@
 // The rings' tags on crowded heads, as they're seen in the mirror.
 import test_tabs { wait }
-import ../helpers/everyone { open_dried, open_for, picture_of }
+import ../helpers/everyone { dried_as, open_for, picture_of }
 import ../helpers/legible { Seen, expect_legible }
+import ../helpers/opening { open_salon }
 import ../helpers/playing { dry }
 import ../helpers/seeing { red_round, tags_of }
 import ../helpers/sketch { Glass, Sketch }
@@ -49,7 +50,7 @@ test "rings that lie on each other stay but have no tags, until a close look par
     dried[lock].rollers.push(Roller { ..Roller.fresh(lock, :small), start })
   }
 
-  tab = open_dried(dare, dried)
+  tab = open_salon(save: dried_as(dare, dried))
   tab.set_reduced_motion(true)
   tab.resize(320, 568, pixel_ratio: 3.0)
   wait(1s)
