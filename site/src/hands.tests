@@ -1,4 +1,5 @@
-import test_tabs { BoundingBox, BrowserTab, css, role, wait }
+import test_tabs { BoundingBox, css, role, wait }
+import ./helpers/hand { Hand, mouse_on }
 import ./helpers/opening { open_salon }
 import ./helpers/playing { cart, click_along, point_along, rollers }
 
@@ -85,38 +86,26 @@ test "a double click in the book puts no roller in the hair that's behind it" {
   expect tab.texts(css("h2")) == ["Your Own Creation"] and tab.count(css(".roller")) == 0
 }
 
-// Presses a point in the window, on whatever part of `layer` is there.
-fn press_at(tab: BrowserTab, layer: Str, x: F64, y: F64, is_touch: Bool) {
-  box = tab.bounding_box(css(layer))
-  if is_touch {
-    tab.finger_down(css(layer), x - box.x, y - box.y)
-    tab.finger_up()
-  } else {
-    tab.point_at(css(layer), x - box.x, y - box.y)
-    tab.pointer_down()
-    tab.pointer_up()
-  }
-}
-
 test "a double press that uncovers a lock leaves it alone, and a later press doesn't" {
   set_time_limit(3m)
-  is_touch = each(false, true)
+  is_finger = each(false, true)
   tab = open_salon()
+  hand = Hand { tab, is_finger }
   var uncovered = 0
   for number in 1..=10 {
     tab.click("Customers")
     card = tab.bounding_box(css(".book li:nth-child({number}) button"))
     (x, y) = (card.x + card.width / 2.0, card.y + card.height / 2.0)
-    press_at(tab, ".book", x, y, is_touch)
+    hand.press(x, y, layer: ".book")
     wait(250ms)
-    press_at(tab, "main", x + 2.0, y, is_touch)
+    hand.press(x + 2.0, y, layer: "main")
     expect tab.count(css(".book")) == 0 and tab.count(css(".roller")) == 0
 
     wait(750ms)
     spot = BoundingBox { x, y, width: 1.0, height: 1.0 }
     if tab.bounding_boxes(css(".hair")).any(it => it.overlaps(spot)) {
       uncovered += 1
-      press_at(tab, "main", x, y, is_touch)
+      hand.press(x, y, layer: "main")
       expect tab.count(css(".roller")) == 1
     }
   }
@@ -129,8 +118,8 @@ test "a double press beside the help closes it, and leaves the lock there alone"
   hair = tab.bounding_box(css("#lock-0"))
   (x, y) = (hair.x + hair.width - 40.0, hair.y + 22.0)
   tab.click("How to play")
-  press_at(tab, ".help", x, y, false)
-  press_at(tab, "main", x, y, false)
+  mouse_on(tab).press(x, y, layer: ".help")
+  mouse_on(tab).press(x, y, layer: "main")
   expect tab.count(css(".help")) == 0 and tab.count(css(".roller")) == 0
 }
 

@@ -1,5 +1,6 @@
 // The locks keep still while a roller is dragged.
 import test_tabs { BoundingBox, BrowserTab, css }
+import ./helpers/hand { Hand, mouse_on }
 import ./helpers/opening { Screen, open_salon, seating }
 import ./helpers/playing { dry, notes, point_along, rollers, scroll_to }
 import ./rules/roller { Roller }
@@ -7,29 +8,6 @@ import ./rules/roller { Roller }
 with test_tabs
 
 fn locks(tab: BrowserTab) -> List<BoundingBox> { tab.bounding_boxes(css(".hair")) }
-
-// A mouse or a finger.
-data Hand { tab: BrowserTab, is_finger: Bool }
-
-fn Hand.press(self, target: Str, x: F64, y: F64) {
-  if @is_finger { return @tab.finger_down(target, x, y) }
-  @tab.point_at(target, x, y)
-  @tab.pointer_down()
-}
-
-// The point is in the window, so it stays put if the page moves.
-fn Hand.move_to(self, x: F64, y: F64) {
-  page = @tab.bounding_box(css(".salon"))
-  if @is_finger {
-    @tab.finger_move(css(".salon"), x - page.x, y - page.y)
-  } else {
-    @tab.point_at(css(".salon"), x - page.x, y - page.y)
-  }
-}
-
-fn Hand.let_go(self) {
-  if @is_finger { @tab.finger_up() } else { @tab.pointer_up() }
-}
 
 test "after a drying, a roller from the cart can be dropped on a ruler's numbers" {
   set_time_limit(2m)
@@ -40,7 +18,8 @@ test "after a drying, a roller from the cart can be dropped on a ruler's numbers
   dry(tab)
   (hand, before) = (Hand { tab, is_finger }, locks(tab))
   five = tab.bounding_box(css("#lock-0 .ruler span", text: "5"))
-  hand.press(css(".tray", showing: "Jumbo"), 20.0, 20.0)
+  tray = tab.bounding_box(css(".tray", showing: "Jumbo"))
+  hand.hold(tray.x + 20.0, tray.y + 20.0, layer: ".cart")
   for pixels in 0..=moves {
     hand.move_to(five.x + five.width / 2.0 + F64(pixels), five.y + five.height / 2.0)
     expect locks(tab) == before
@@ -67,7 +46,7 @@ test "the words wait for a drag to end, and the pin and the tools don't" {
 fn expect_still_from(tab: BrowserTab, target: Str, window_height: F64) {
   // Pointing at a target may scroll to it.
   tab.point_at(target, 5.0, 20.0)
-  (hand, before) = (Hand { tab, is_finger: false }, locks(tab))
+  (hand, before) = (mouse_on(tab), locks(tab))
   tab.pointer_down()
   expect locks(tab) == before
   for lock in before.filter(it => 0.0 < it.y + 22.0 < window_height) {

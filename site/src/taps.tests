@@ -3,8 +3,9 @@
 
 import random
 import test_tabs { BrowserTab, css, role, wait }
+import ./helpers/hand { finger_on }
 import ./helpers/opening { open_salon, read_save, seating, touch_screen }
-import ./helpers/playing { cart, dry, rollers, scroll, scroll_to, tap_at }
+import ./helpers/playing { cart, dry, rollers, scroll, scroll_to }
 import ./rules/customers { customers }
 import ./rules/roller { Roller }
 
@@ -12,7 +13,8 @@ with test_tabs
 
 fn tap_along(tab: BrowserTab, lock: Int, length: Int, cm: F64) {
   hair = tab.bounding_box(css("#lock-{lock}"))
-  tap_at(tab, hair.x + hair.width * cm / F64(length), hair.y + 22.0)
+  finger_on(tab).press(hair.x + hair.width * cm / F64(length), hair.y + 22.0)
+  wait(1s)
 }
 
 // Scrolls to a size on the cart and taps it, and then does the same for a place on a lock.
@@ -70,7 +72,8 @@ fn tap_b_above_the_tools(tab: BrowserTab, cm: F64, held_for: Duration) {
   hair = tab.bounding_box(css("#lock-1"))
   (x, y) = (hair.x + hair.width * cm / 10.0, hair.y + 22.0)
   expect (tab.bounding_box(css(".tools")).y - y).is_near(20.0, 5.0)
-  tap_at(tab, x, y, held_for: held_for)
+  finger_on(tab).press(x, y, held_for: held_for)
+  wait(1s)
 }
 
 test "a tap that adds a roller doesn't press the size that comes up under it" {
@@ -103,7 +106,8 @@ test "a tap just above Fix it presses no tool, though it takes that button away"
   lock = css("#lock-0")
   scroll(tab, tab.bounding_box(lock).y + 56.0, tab.bounding_box(css(".tools")).y - 30.0)
   hair = tab.bounding_box(lock)
-  tap_at(tab, hair.x + hair.width * 12.2 / 14.0, hair.y + 56.0)
+  finger_on(tab).press(hair.x + hair.width * 12.2 / 14.0, hair.y + 56.0)
+  wait(1s)
   expect not tab.is_visible("Fix it on lock A")
   expect selected(tab) == "Medium roller on lock A, 11 to 13 cm, 1 quarter turn clockwise"
   expect tab.count(css(".tools:focus-within")) == 0

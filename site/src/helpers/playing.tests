@@ -14,15 +14,6 @@ pub fn scroll_to(tab: BrowserTab, target: Str) {
   scroll(tab, box.y + box.height, tab.bounding_box(css(".tools")).y - 60.0)
 }
 
-// Taps a point in the window, on whatever is there.
-pub fn tap_at(tab: BrowserTab, x: F64, y: F64, held_for: Duration = 0ms) {
-  page = tab.bounding_box(css(".salon"))
-  tab.finger_down(css(".salon"), x - page.x, y - page.y)
-  wait(held_for)
-  tab.finger_up()
-  wait(1s)
-}
-
 pub fn seat(tab: BrowserTab, title: Str) {
   tab.click("Customers")
   tab.click(css(".appointment", showing: title))
