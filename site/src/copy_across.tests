@@ -6,29 +6,15 @@ import ./helpers/playing {
   cart, dry, notes, point_along, put_in, rollers, seat, set_dots_left, set_dots_top,
 }
 import ./helpers/seeing { expect_nothing_else, is_hair, is_picture }
+import ./helpers/shorthand { a, b, c, d, e, left, right }
 import ./helpers/sketch { Glass }
-import ./rules/roller { Place, Quarters, Roller, RollerSize }
 import ./rules/studio { guest }
 
 with test_tabs
 
-const a = 0
-const b = 1
-const c = 2
-const d = 3
-const e = 4
-
 const copy_a = "Copy lock A across to lock C"
 const copy_c = "Copy lock C across to lock A"
 const dots_right = "Large roller on lock C, 5 to 11 cm, 2 quarter turns counterclockwise"
-
-fn right(lock: Size, size: RollerSize, start: Place, quarters: Quarters) -> Roller {
-  Roller { lock, start, size, winding: :clockwise, quarters }
-}
-
-fn left(lock: Size, size: RollerSize, start: Place, quarters: Quarters) -> Roller {
-  Roller { lock, start, size, winding: :counterclockwise, quarters }
-}
 
 fn has_selection(tab: BrowserTab) -> Bool { tab.count(css(".roller[aria-pressed=true]")) > 0 }
 

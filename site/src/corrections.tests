@@ -2,24 +2,11 @@
 import test_tabs { BrowserTab, css, wait }
 import ./helpers/opening { open_salon, seating }
 import ./helpers/playing { dry, notes, point_along, put_in, rollers }
-import ./rules/roller { Place, Quarters, Roller, RollerSize }
+import ./helpers/shorthand { a, b, c, d, e, left, right }
+import ./rules/roller { Roller }
 import ./rules/studio { encode }
 
 with test_tabs
-
-const a = 0
-const b = 1
-const c = 2
-const d = 3
-const e = 4
-
-fn right(lock: Size, size: RollerSize, start: Place, quarters: Quarters) -> Roller {
-  Roller { lock, start, size, winding: :clockwise, quarters }
-}
-
-fn left(lock: Size, size: RollerSize, start: Place, quarters: Quarters) -> Roller {
-  Roller { lock, start, size, winding: :counterclockwise, quarters }
-}
 
 // Most of these tests begin by drying some rollers, all of which have to go in.
 fn after_drying(id: Str, set: [Roller], address: Str = "/") -> BrowserTab {

@@ -3,7 +3,7 @@ import ./roller { RollerSize }
 
 fn straight(length: Int) -> List<Bend> { List.filled(length, Bend.straight) }
 
-fn right(size: RollerSize, quarters: Int) -> List<Bend> {
+fn clockwise(size: RollerSize, quarters: Int) -> List<Bend> {
   List.filled(size.cm_per_quarter * quarters, Bend.curl(size, :clockwise))
 }
 
@@ -25,15 +25,15 @@ test "the middle line is where the mirror draws the lock" (around: i8, heading: 
 }
 
 test "a lock doesn't hang free if it comes back to itself" {
-  expect hangs_free(line_from(0, 0, straight(5) + right(:large, 3)))
-  expect not hangs_free(line_from(0, 0, straight(5) + right(:large, 4)))
-  expect hangs_free(line_from(0, 0, straight(5) + right(:small, 2)))
-  expect not hangs_free(line_from(0, 0, straight(5) + right(:small, 2) + straight(1)))
+  expect hangs_free(line_from(0, 0, straight(5) + clockwise(:large, 3)))
+  expect not hangs_free(line_from(0, 0, straight(5) + clockwise(:large, 4)))
+  expect hangs_free(line_from(0, 0, straight(5) + clockwise(:small, 2)))
+  expect not hangs_free(line_from(0, 0, straight(5) + clockwise(:small, 2) + straight(1)))
 }
 
 test "nor if it reaches the head, the cape or the frame" {
-  expect hangs_free(line_from(0, 0, straight(3) + right(:medium, 2) + straight(2)))
-  expect not hangs_free(line_from(0, 0, straight(3) + right(:medium, 2) + straight(3)))
+  expect hangs_free(line_from(0, 0, straight(3) + clockwise(:medium, 2) + straight(2)))
+  expect not hangs_free(line_from(0, 0, straight(3) + clockwise(:medium, 2) + straight(3)))
   expect hangs_free(line_from(80, 135, straight(6)))
     and not hangs_free(line_from(80, 135, straight(8)))
   expect hangs_free(line_from(0, 0, straight(9))) and not hangs_free(line_from(0, 0, straight(10)))
@@ -43,7 +43,10 @@ test "two locks keep apart unless they cross or come close, even at the roots" {
   upright = line_from(0, 0, straight(9))
   expect keep_apart(upright, line_from(40, 0, straight(9)))
   expect not keep_apart(upright, line_from(25, 25, straight(9)))
-  expect not keep_apart(upright, line_from(-40, 0, straight(2) + right(:large, 1) + straight(4)))
+  expect not keep_apart(
+    upright,
+    line_from(-40, 0, straight(2) + clockwise(:large, 1) + straight(4)),
+  )
 }
 
 test "skipping far-off hair misses none that's near" (heading: i8, shape: Shape, other: Shape) {

@@ -1,13 +1,6 @@
-import ./roller { Place, Quarters, Winding }
+import ../helpers/shorthand { left, right }
+import ./roller { Winding }
 import ./setting { Cart }
-
-fn right(lock: Size, size: RollerSize, start: Place, quarters: Quarters) -> Roller {
-  Roller { lock, start, size, winding: :clockwise, quarters }
-}
-
-fn left(lock: Size, size: RollerSize, start: Place, quarters: Quarters) -> Roller {
-  Roller { lock, start, size, winding: :counterclockwise, quarters }
-}
 
 fn head_with(rollers: [Roller]) -> Setting {
   Setting([14, 10, 8], Cart { small: 4, medium: 2, large: 1 }).exchanged([], rollers)

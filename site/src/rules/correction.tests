@@ -1,3 +1,4 @@
+import ../helpers/shorthand { a, right }
 import ./curve { Root }
 import ./customers { customers }
 import ./plan { plan_for }
@@ -6,10 +7,6 @@ import ./setting { Cart }
 import ./style { Style }
 
 const plenty = Cart { small: 40, medium: 40, large: 40, jumbo: 40 }
-
-fn roller(start: Place, size: RollerSize, quarters: Quarters) -> Roller {
-  Roller { lock: 0, start, size, winding: :clockwise, quarters }
-}
 
 // One lock of 20 cm, with as many of the rollers as will go in.
 fn lock_with(rollers: [Roller]) -> Setting {
@@ -27,42 +24,43 @@ fn advice(rollers: [Roller], pictured: [Roller]) -> (Int, Fix)? {
 }
 
 test "each kind of mistake gets its own fix" {
-  wanted = roller(4, :medium, 2)
+  wanted = right(a, :medium, 4, 2)
   expect advice([wanted], [wanted]) is none
   expect advice([], [wanted]) == some((4, :add(wanted)))
-  expect advice([roller(7, :medium, 2)], [wanted]) == some((4, :slide(0, wanted)))
-  expect advice([roller(1, :medium, 2)], [wanted]) == some((1, :slide(0, wanted)))
-  expect advice([roller(4, :medium, 1)], [wanted]) == some((6, :wind(0, wanted)))
-  expect advice([roller(4, :medium, 4)], [wanted]) == some((8, :wind(0, wanted)))
-  expect advice([roller(4, :large, 2)], [wanted]) == some((4, :swap(0, wanted)))
+  expect advice([right(a, :medium, 7, 2)], [wanted]) == some((4, :slide(0, wanted)))
+  expect advice([right(a, :medium, 1, 2)], [wanted]) == some((1, :slide(0, wanted)))
+  expect advice([right(a, :medium, 4, 1)], [wanted]) == some((6, :wind(0, wanted)))
+  expect advice([right(a, :medium, 4, 4)], [wanted]) == some((8, :wind(0, wanted)))
+  expect advice([right(a, :large, 4, 2)], [wanted]) == some((4, :swap(0, wanted)))
   expect advice([Roller { ..wanted, winding: :counterclockwise }], [wanted])
     == some((4, :swap(0, wanted)))
-  expect advice([roller(0, :small, 1), wanted], [wanted]) == some((0, :remove(0)))
-  expect advice([wanted, roller(19, :small, 1)], [wanted]) == some((19, :remove(1)))
+  expect advice([right(a, :small, 0, 1), wanted], [wanted]) == some((0, :remove(0)))
+  expect advice([wanted, right(a, :small, 19, 1)], [wanted]) == some((19, :remove(1)))
 }
 
 test "the mistake nearest the root comes first, whichever roller went in first" {
-  expect advice([roller(15, :small, 1), roller(2, :small, 1)], []) == some((2, :remove(1)))
+  expect advice([right(a, :small, 15, 1), right(a, :small, 2, 1)], []) == some((2, :remove(1)))
 }
 
 test "a curl that overruns the next one is unwound, and then the next one is added" {
-  (first, second) = (roller(4, :medium, 1), roller(6, :small, 1))
-  expect advice([roller(4, :medium, 2)], [first, second]) == some((6, :wind(0, first)))
+  (first, second) = (right(a, :medium, 4, 1), right(a, :small, 6, 1))
+  expect advice([right(a, :medium, 4, 2)], [first, second]) == some((6, :wind(0, first)))
   expect advice([first], [first, second]) == some((6, :add(second)))
 }
 
 test "a spare roller is taken out, and isn't slid onto one that's right" {
-  (spare, right) = (roller(0, :large, 1), roller(5, :large, 2))
-  expect advice([spare, right], [right]) == some((0, :remove(0)))
+  (spare, wanted) = (right(a, :large, 0, 1), right(a, :large, 5, 2))
+  expect advice([spare, wanted], [wanted]) == some((0, :remove(0)))
 }
 
 test "a missing curl gets a roller of its own, and not the one that makes a later curl" {
-  (missing, right) = (roller(2, :medium, 1), roller(12, :medium, 3))
-  expect advice([right], [missing, right]) == some((2, :add(missing)))
+  (missing, later) = (right(a, :medium, 2, 1), right(a, :medium, 12, 3))
+  expect advice([later], [missing, later]) == some((2, :add(missing)))
 }
 
 test "two rollers that do the work of one are right" {
-  expect advice([roller(4, :medium, 1), roller(6, :medium, 2)], [roller(4, :medium, 3)]) is none
+  expect advice([right(a, :medium, 4, 1), right(a, :medium, 6, 2)], [right(a, :medium, 4, 3)])
+    is none
 }
 
 fn style_of(pictured: Setting) -> Style {
@@ -77,17 +75,17 @@ fn fixed_toward(pictured: [Roller], setting: Setting) -> List<Roller> {
 }
 
 test "a fix clears its way" {
-  wanted = roller(4, :medium, 3)
-  crowded = lock_with([roller(6, :small, 1), roller(12, :small, 1), roller(9, :large, 1)])
-  expect fixed_toward([wanted], crowded) == [roller(12, :small, 1), wanted]
+  wanted = right(a, :medium, 4, 3)
+  crowded = lock_with([right(a, :small, 6, 1), right(a, :small, 12, 1), right(a, :large, 9, 1)])
+  expect fixed_toward([wanted], crowded) == [right(a, :small, 12, 1), wanted]
 }
 
 test "a fix leaves in the rollers that touch its own, are far beyond it, or are on another lock" {
-  wanted = roller(4, :medium, 1)
+  wanted = right(a, :medium, 4, 1)
   bystanders = [
-    roller(3, :small, 1),
-    roller(6, :small, 1),
-    roller(19, :small, 1),
+    right(a, :small, 3, 1),
+    right(a, :small, 6, 1),
+    right(a, :small, 19, 1),
     Roller { ..wanted, lock: 1 },
   ]
   var setting = Setting([20, 20], plenty)
@@ -120,12 +118,12 @@ test "corrections lead from any lock to any picture" (
 
 // Rollers that are all alike run together into long curls, which random ones seldom do.
 test "corrections lead through curls that span several rollers" (
-  spots: List<(Place, Quarters)>,
+  wound: List<(Place, Quarters)>,
   pictured: List<(Place, Quarters)>,
   size: RollerSize,
 ) {
-  var setting = lock_with(spots.map(it => roller(it.0, size, it.1)))
-  follow_all(edit setting, 0, style_of(lock_with(pictured.map(it => roller(it.0, size, it.1)))))
+  var setting = lock_with(wound.map(it => right(a, size, it.0, it.1)))
+  follow_all(edit setting, 0, style_of(lock_with(pictured.map(it => right(a, size, it.0, it.1)))))
 }
 
 test "corrections lead from straight hair to each customer's style, with just that cart" {

@@ -1,8 +1,7 @@
+import ../helpers/shorthand { right }
 import ./setting { Cart }
 
-fn large(start: Place) -> Roller {
-  Roller { lock: 0, start, size: :large, winding: :clockwise, quarters: 1 }
-}
+fn large(start: Place) -> Roller { right(0, :large, start, 1) }
 
 // A lock of 12 cm, with rollers on 0 to 3 and on 5 to 8.
 fn crowded() -> Setting {

@@ -1,10 +1,9 @@
+import ../helpers/shorthand { right }
+import ./curve { Root }
 import ./roller { Place }
 import ./setting { Cart }
-import ./curve { Root }
 
-fn curl(lock: Size, start: Place) -> Roller {
-  Roller { lock, start, size: :small, winding: :clockwise, quarters: 2 }
-}
+fn curl(lock: Size, start: Place) -> Roller { right(lock, :small, start, 2) }
 
 fn with_rollers(rollers: [Roller]) -> Setting {
   var setting = Setting([12, 12], Cart { small: 5 })
