@@ -1,4 +1,4 @@
-import test_tabs { css, role, wait }
+import test_tabs { css, role }
 import ./helpers/opening { open_salon }
 import ./helpers/playing { cart, click_along, dry, notes, rollers, set_dots_hair, set_dots_left }
 
@@ -117,20 +117,6 @@ test "a fix that needs a roller from an empty cart takes a wrong one, the first 
     "Large roller on lock A, 6 to 9 cm, 1 quarter turn clockwise",
   ]
   expect rollers(tab, 2) == ["Large roller on lock C, 5 to 11 cm, 2 quarter turns counterclockwise"]
-}
-
-test "the busiest style fits a phone, upright or on its side" {
-  tab = open_salon()
-  playing.seat(tab, "The Stone-Cold Classic")
-  for (width, height) in [(360, 700), (740, 360)] {
-    tab.resize(width, height)
-    tab.click("Add a roller to lock E")
-    wait(1s)
-    expect not tab.overflows_horizontally(css("html"))
-    lock = tab.bounding_box(css("#lock-4"))
-    expect not lock.overlaps(tab.bounding_box(css(".tools")))
-    expect not lock.overlaps(tab.bounding_box(css(".chair")))
-  }
 }
 
 test "clicking and typing at random never breaks the page" {

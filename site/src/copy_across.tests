@@ -236,7 +236,7 @@ test "a walk-in's copy on a phone reaches another tab, and outlasts a reload" {
 test "on a phone, the buttons take nothing from the rulers, and cover no note, long or short" {
   set_time_limit(2m)
 
-  // These are the longest ruler's widths from before there was a button.
+  // The longest ruler gets all the width that's left between the letter and the plus sign.
   (is_touch, width) = each((false, 250.0), (true, 240.0))
   phone = Screen { width: 360, height: 640, has_touch: is_touch }
   tab = open_salon(address: "/?walkin=outrageous-37", screen: phone)

@@ -1,20 +1,10 @@
 // Corrections that need something done first, as they read and work on the page.
-import test_tabs { BrowserTab, css, wait }
-import ./helpers/opening { open_salon, seating }
-import ./helpers/playing { dry, notes, point_along, put_in, rollers }
+import test_tabs { BrowserTab, css }
+import ./helpers/playing { after_drying, dry, notes, put_in, rollers }
 import ./helpers/shorthand { a, b, c, d, e, left, right }
 import ./rules/roller { Roller }
-import ./rules/studio { encode }
 
 with test_tabs
-
-// Most of these tests begin by drying some rollers, all of which have to go in.
-fn after_drying(id: Str, set: [Roller], address: Str = "/") -> BrowserTab {
-  tab = open_salon(address: address, save: seating(id, set: set))
-  expect tab.count(css(".roller")) == set.size
-  dry(tab)
-  tab
-}
 
 fn select(tab: BrowserTab, size: Str, lock: Str, start: Int) {
   tab.click(css(".roller[aria-label^='{size} roller on lock {lock}, {start} to']"))
@@ -173,46 +163,4 @@ test "a roller keeps its turns if they fit the new size, or if no note asks for 
   select(tab, "Small", "E", 5)
   tab.click("Large")
   expect tab.has_text(css(".refusal"), "There isn't enough hair for that.")
-}
-
-test "a note that takes out fifteen rollers can be read in full on a phone" {
-  code = encode([
-    right(b, :medium, 0, 4),
-    right(c, :medium, 0, 4), right(c, :medium, 8, 4), right(c, :medium, 16, 2),
-    right(d, :medium, 0, 4), right(d, :medium, 8, 4),
-  ])
-  set = [1, 4, 7].map(cm => right(b, :large, cm, 1))
-    + [0, 2, 4, 6].map(cm => right(c, :medium, cm, 1))
-    + [8, 9, 10, 11, 12, 13].map(cm => right(c, :small, cm, 1))
-    + [14, 17].map(cm => right(c, :large, cm, 1))
-    + [0, 8].map(cm => right(d, :medium, cm, 4))
-  tab = after_drying("link {code}", set, address: "/?style={code}")
-  expect notes(tab)[b].split_text(" roller at ").list().size == 16
-  expect notes(tab)[b].ends_with("at 0 cm on this lock.")
-
-  // The mirror and the tools stay put, so the note is scrolled to the gap between them.
-  tab.resize(360, 700)
-  wait(1s)
-  (note, chair) = (css(".lock:nth-child(2) .note"), tab.bounding_box(css(".chair")))
-  tab.scroll_by(css(".chair"), 0.0, tab.bounding_box(note).y - chair.height - 2.0)
-  wait(1s)
-  box = tab.bounding_box(note)
-  expect box.x >= 0.0 and box.x + box.width <= 360.0 and box.y >= chair.height
-  expect box.y + box.height <= tab.bounding_box(css(".tools")).y
-  expect not tab.overflows_horizontally(css("html")) and not tab.overflows_horizontally(note)
-}
-
-test "dragging the cart's last jumbo to a lock doesn't push the lock from under the pointer" {
-  tab = after_drying("Valentina", [left(a, :jumbo, 4, 1)])
-  tab.resize(360, 1400)
-  wait(1s)
-  tab.hover(css(".tray", showing: "Jumbo"))
-  tab.pointer_down()
-  before = tab.bounding_box(css("#lock-2"))
-  point_along(tab, c, 16, 8.0)
-  expect tab.bounding_box(css("#lock-2")) == before
-
-  tab.pointer_up()
-  expect rollers(tab, c) == ["Jumbo roller on lock C, 6 to 10 cm, 1 quarter turn clockwise"]
-  expect notes(tab)[b].contains("so take out the jumbo roller at 4 cm on lock A.")
 }

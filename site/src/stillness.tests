@@ -1,8 +1,9 @@
 // The locks keep still while a roller is dragged.
-import test_tabs { BoundingBox, BrowserTab, css }
+import test_tabs { BoundingBox, BrowserTab, css, wait }
 import ./helpers/hand { Hand, mouse_on }
 import ./helpers/opening { Screen, open_salon, seating }
-import ./helpers/playing { dry, notes, point_along, rollers, scroll_to }
+import ./helpers/playing { after_drying, dry, notes, point_along, rollers, scroll_to }
+import ./helpers/shorthand { a, b, c, left }
 import ./rules/roller { Roller }
 
 with test_tabs
@@ -87,4 +88,19 @@ test "no lock moves during any drag, whatever it does to the words and the tools
       expect_still_from(tab, target, F64(height))
     }
   }
+}
+
+test "dragging the cart's last jumbo to a lock doesn't push the lock from under the pointer" {
+  tab = after_drying("Valentina", [left(a, :jumbo, 4, 1)])
+  tab.resize(360, 1400)
+  wait(1s)
+  tab.hover(css(".tray", showing: "Jumbo"))
+  tab.pointer_down()
+  before = tab.bounding_box(css("#lock-2"))
+  point_along(tab, c, 16, 8.0)
+  expect tab.bounding_box(css("#lock-2")) == before
+
+  tab.pointer_up()
+  expect rollers(tab, c) == ["Jumbo roller on lock C, 6 to 10 cm, 1 quarter turn clockwise"]
+  expect notes(tab)[b].contains("so take out the jumbo roller at 4 cm on lock A.")
 }

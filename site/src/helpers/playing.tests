@@ -1,6 +1,7 @@
 // Steps that the page tests share.
 import test_tabs { BrowserTab, css, wait }
 import ../rules/roller { Roller }
+import ./opening { open_salon, seating }
 
 // Scrolls the page, as far as it goes, to bring what's at one height in the window to another.
 pub fn scroll(tab: BrowserTab, from: F64, to: F64) {
@@ -83,3 +84,11 @@ pub fn dry(tab: BrowserTab) {
 }
 
 pub fn notes(tab: BrowserTab) -> List<Text> { tab.texts(css(".note p")) }
+
+// Opens the page, and dries these rollers, all of which have to go in.
+pub fn after_drying(id: Str, set: [Roller], address: Str = "/") -> BrowserTab {
+  tab = open_salon(address: address, save: seating(id, set: set))
+  expect tab.count(css(".roller")) == set.size
+  dry(tab)
+  tab
+}

@@ -44,7 +44,7 @@ test "rollers that are already there keep their order, but the same shape isn't 
     == pair + [left(2, :small, 0, 1), left(2, :small, 1, 1)]
 }
 
-// The ticket's steps, one roller at a time. It gives none if any roller won't go in.
+// A slow model of a copy, made one roller at a time. It gives none if any roller won't go in.
 fn copied_by_hand(setting: Setting, from: Size, to: Size) -> Setting? {
   var copied = copy setting
   while copied.rollers.find_where(it => it.lock == to) is some(index) { copied.remove(index) }

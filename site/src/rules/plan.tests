@@ -88,9 +88,13 @@ fn tidy_curls(style: Style) -> List<List<Roller>> {
   curls
 }
 
-// The ticket's four steps, a centimeter at a time. It gives the last step that was needed, and the
-// rollers that Fix it leaves.
-fn by_the_ticket(style: Style, setting: Setting, correction: Correction) -> (Int, List<Roller>) {
+// A slow model of the four steps that README.md gives for a correction, a centimeter at a time. It
+// gives the last step that was needed, and the rollers that Fix it leaves.
+fn by_the_four_steps(
+  style: Style,
+  setting: Setting,
+  correction: Correction,
+) -> (Int, List<Roller>) {
   var rollers = copy setting.rollers
   if correction.fix.index() is some(index) { _ = rollers.remove(index) }
   needed = correction.fix.roller() else return (1, rollers)
@@ -132,7 +136,7 @@ fn play(seed: u32) -> List<Int> {
 
     plan = plans[rng.below(plans.size)]
     (correction, fixed) = (plan.correction, plan.applied_to(setting))
-    (step, expected) = by_the_ticket(style, setting, correction)
+    (step, expected) = by_the_four_steps(style, setting, correction)
     expect in_order(fixed.rollers) == in_order(expected)
 
     (lock, mark) = (correction.lock, correction.place)
@@ -147,12 +151,12 @@ fn play(seed: u32) -> List<Int> {
   }
 }
 
-test "Fix it does as the ticket says, and reaches the picture in any order of locks" (seed: u32) {
+test "Fix it takes the four steps, and reaches the picture in any order of locks" (seed: u32) {
   _ = play(seed)
 }
 
 // The fourth is needed in only about one game in a hundred.
-test "those games need each of the ticket's four steps" {
+test "those games need each of the four steps" {
   set_time_limit(2m)
   steps = List.filled_by(4000, seed => play(u32(seed))).flat_map(it => it)
   for step in 1..=4 { expect steps.count(it => it == step) >= 10 }

@@ -1,8 +1,10 @@
 // The page on small screens.
 import test_tabs { BoundingBox, BrowserTab, css, wait }
 import ../helpers/opening { Screen, open_salon, seating, touch_screen }
-import ../helpers/playing { dry, rollers, scroll_to }
+import ../helpers/playing { after_drying, dry, notes, rollers, scroll_to }
+import ../helpers/shorthand { b, c, d, right }
 import ../rules/customers { customers }
+import ../rules/studio { encode }
 
 with test_tabs
 
@@ -124,4 +126,45 @@ test "the book and the help fit the smallest phone" {
     tab.tap("Close")
     wait(1s)
   }
+}
+
+test "the busiest style fits a phone, upright or on its side" {
+  tab = open_salon()
+  playing.seat(tab, "The Stone-Cold Classic")
+  for (width, height) in [(360, 700), (740, 360)] {
+    tab.resize(width, height)
+    tab.click("Add a roller to lock E")
+    wait(1s)
+    expect not tab.overflows_horizontally(css("html"))
+    lock = tab.bounding_box(css("#lock-4"))
+    expect not lock.overlaps(tab.bounding_box(css(".tools")))
+    expect not lock.overlaps(tab.bounding_box(css(".chair")))
+  }
+}
+
+test "a note that takes out fifteen rollers can be read in full on a phone" {
+  code = encode([
+    right(b, :medium, 0, 4),
+    right(c, :medium, 0, 4), right(c, :medium, 8, 4), right(c, :medium, 16, 2),
+    right(d, :medium, 0, 4), right(d, :medium, 8, 4),
+  ])
+  set = [1, 4, 7].map(cm => right(b, :large, cm, 1))
+    + [0, 2, 4, 6].map(cm => right(c, :medium, cm, 1))
+    + [8, 9, 10, 11, 12, 13].map(cm => right(c, :small, cm, 1))
+    + [14, 17].map(cm => right(c, :large, cm, 1))
+    + [0, 8].map(cm => right(d, :medium, cm, 4))
+  tab = after_drying("link {code}", set, address: "/?style={code}")
+  expect notes(tab)[b].split_text(" roller at ").list().size == 16
+  expect notes(tab)[b].ends_with("at 0 cm on this lock.")
+
+  // The mirror and the tools stay put, so the note is scrolled to the gap between them.
+  tab.resize(360, 700)
+  wait(1s)
+  (note, chair) = (css(".lock:nth-child(2) .note"), tab.bounding_box(css(".chair")))
+  tab.scroll_by(css(".chair"), 0.0, tab.bounding_box(note).y - chair.height - 2.0)
+  wait(1s)
+  box = tab.bounding_box(note)
+  expect box.x >= 0.0 and box.x + box.width <= 360.0 and box.y >= chair.height
+  expect box.y + box.height <= tab.bounding_box(css(".tools")).y
+  expect not tab.overflows_horizontally(css("html")) and not tab.overflows_horizontally(note)
 }
