@@ -1,6 +1,6 @@
 import test_tabs { BoundingBox, css, role, wait }
 import ./helpers/hand { Hand, mouse_on }
-import ./helpers/opening { open_salon }
+import ./helpers/opening { Screen, open_salon }
 import ./helpers/playing { cart, click_along, point_along, rollers }
 
 with test_tabs
@@ -134,4 +134,33 @@ test "a press with the right button or with Ctrl adds no roller" {
   wait(1s)
   click_along(tab, 0, 14, 2.5)
   expect rollers(tab, 0) == ["Large roller on lock A, 2 to 5 cm, 1 quarter turn clockwise"]
+}
+
+test "a lock that's behind the tools takes no press, but does take a roller from the cart" {
+  tab = open_salon(screen: Screen { width: 360, height: 640, has_touch: false })
+  (hand, hair) = (mouse_on(tab), tab.bounding_box(css("#lock-0")))
+  (x, y) = (hair.x + hair.width * 6.5 / 14.0, hair.y + hair.height - 2.0)
+  expect y > tab.bounding_box(css(".tools")).y
+  hand.press(x, y)
+  expect tab.count(css(".roller")) == 0 and tab.bounding_box(css("#lock-0")) == hair
+
+  tray = tab.bounding_box(css(".tray", showing: "Large"))
+  hand.hold(tray.x + 20.0, tray.y + 20.0)
+  hand.move_to(x, y)
+  hand.let_go()
+  expect rollers(tab, 0) == ["Large roller on lock A, 5 to 8 cm, 1 quarter turn clockwise"]
+}
+
+test "a number that juts past a lock's tip takes a press, but not a roller from the cart" {
+  tab = open_salon()
+  (hand, ten) = (mouse_on(tab), tab.bounding_box(css("#lock-1 .ruler span", text: "10")))
+  (x, y) = (ten.x + ten.width - 2.0, ten.y + ten.height / 2.0)
+  tab.hover(css(".tray", showing: "Large"))
+  tab.pointer_down()
+  hand.move_to(x, y)
+  hand.let_go()
+  expect rollers(tab, 1).is_empty()
+
+  hand.press(x, y)
+  expect rollers(tab, 1) == ["Large roller on lock B, 7 to 10 cm, 1 quarter turn clockwise"]
 }
