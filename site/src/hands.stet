@@ -1,22 +1,13 @@
 // Picking up rollers, and dragging them with a mouse or a finger.
 import browser
 import page
-import ./rules/placing { put_near }
+import ./pointing
 import ./rules/roller { Roller, RollerSize }
-import ./rules/setting { Refusal, Setting }
-import ./rules/wording { explain }
 import ./salon
 
 // `index` is none for a roller that has just come off the cart, and `grip` is how many centimeters
-// along the roller it's held. Each move starts over from `before`, so a drag can be called off.
-data Drag {
-  pointer: Int,
-  before: Setting,
-  index: Size?,
-  roller: Roller,
-  grip: F64,
-  tools_height: F64,
-}
+// along the roller it's held. Each move is only a preview, so a drag can be called off.
+data Drag { pointer: Int, index: Size?, roller: Roller, grip: F64, tools_height: F64 }
 
 var drag: Drag? = none
 
@@ -61,30 +52,19 @@ fn fresh_roller(lock: Size) -> Roller { Roller.fresh(lock, @chosen_size) }
 pub fn add_to(lock: Size) {
   if @is_busy { return }
   aim = salon.setting.rollers.filter(it => it.lock == lock).map(it => it.end()).max() else 0
-  place(copy salon.setting, none, fresh_roller(lock), aim)
+  salon.preview_placing(none, fresh_roller(lock), aim)
   salon.keep()
 }
 
-fn place(take before: Setting, index: Size?, roller: Roller, aim: Int) {
-  var setting = copy before
-  put_near(edit setting, index, roller, aim) catch refusal {
-    salon.preview(before, index)
-    return salon.refuse(explain(refusal))
-  }
-
-  salon.preview(setting, index else before.rollers.size)
-}
-
-// The page calls this for every press, after the cart has had it. A browser sends a finger's press
-// to any button that's near, so only its place can say whether it's on a lock.
+// The page calls this for every press, after the cart has had it.
 pub fn press_page(event: PointerEvent) {
-  pressed_hair = document.element_from_point(event.client_x, event.client_y)?.closest(".hair")
-  if pressed_hair is some(hair) {
-    hair.set_pointer_capture(event.id)
-    press_lock(event, hair.id.strip_prefix("lock-")?.to_int() else panic("a lock has a number"))
+  pressed = pointing.lock_pressed(event)
+  if pressed is some(lock) {
+    pointing.capture(lock, event)
+    press_lock(event, lock)
   }
 
-  is_spent = pressed_hair is not none or @is_dragging
+  is_spent = pressed is not none or @is_dragging
   @touched = if is_spent { browser.event_of(event.handle)?.target?.as<Element>() } else { none }
   note_press(event)
 }
@@ -122,20 +102,13 @@ fn can_start(event: PointerEvent) -> Bool {
 
 fn start(event: PointerEvent, index: Size?, roller: Roller, grip: F64) {
   tools = page.rect(".tools") else panic("the tools are always on the page")
-  @drag = Drag {
-    pointer: event.id,
-    before: salon.setting,
-    index,
-    roller,
-    grip,
-    tools_height: tools.height,
-  }
+  @drag = Drag { pointer: event.id, index, roller, grip, tools_height: tools.height }
 }
 
 // A press on a roller takes hold of it, and a press on bare hair puts a new one there.
 fn press_lock(event: PointerEvent, lock: Size) {
   if not can_start(event) { return }
-  along = distance_along(lock, event)
+  along = pointing.distance_along(lock, event)
   index = salon.setting.roller_at(lock, along.floor().to_int_clamped())
   roller = if index is some(i) { salon.setting.rollers[i] } else { fresh_roller(lock) }
   start(event, index, roller, if index is none { 0.5 } else { along - F64(roller.start) })
@@ -156,20 +129,20 @@ pub fn press_cart(event: PointerEvent, size: RollerSize) {
 
 pub fn slide(event: PointerEvent, lock: Size) {
   held = drag_by(event) else return
-  aim = (distance_along(lock, event) - held.grip).round().to_int_clamped(-99, 99)
-  place(held.before, held.index, Roller { ..held.roller, lock }, aim)
+  aim = (pointing.distance_along(lock, event) - held.grip).round().to_int_clamped(-99, 99)
+  salon.preview_placing(held.index, Roller { ..held.roller, lock }, aim)
 }
 
 // A roller from the cart snaps to whichever lock it's over.
 pub fn carry(event: PointerEvent) {
-  held = drag_by(event) else return
-  if lock_under(event) is some(lock) {
+  if drag_by(event) is none { return }
+  if pointing.lock_beneath(event) is some(lock) {
     @carried_at = none
     return slide(event, lock)
   }
 
   @carried_at = (event.client_x, event.client_y)
-  salon.preview(held.before, none)
+  salon.drop_preview(none)
 }
 
 pub fn let_go(event: PointerEvent) {
@@ -187,7 +160,7 @@ pub fn interrupt(event: PointerEvent) {
 pub fn cancel_drag() {
   held = @drag.take() else return
   @carried_at = none
-  salon.preview(held.before, held.index)
+  salon.drop_preview(held.index)
 }
 
 // A button that's let go in another window may never be reported.
@@ -202,18 +175,4 @@ task cancel_on_blur {
 fn drag_by(event: PointerEvent) -> Drag? {
   held = try @drag
   if held.pointer == event.id { held } else { none }
-}
-
-fn distance_along(lock: Size, event: PointerEvent) -> F64 {
-  box = page.rect("#lock-{lock}") else panic("every lock is on the bench")
-  (event.client_x - box.x) / box.width * F64(salon.setting.lengths[lock])
-}
-
-fn lock_under(event: PointerEvent) -> Size? {
-  pointer = page.Rect { x: event.client_x, y: event.client_y, width: 1.0, height: 1.0 }
-  for lock in 0..salon.setting.lengths.size {
-    if page.rect("#lock-{lock}") is some(box) and box.overlaps(pointer) { return lock }
-  }
-
-  none
 }

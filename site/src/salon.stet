@@ -4,14 +4,19 @@ import ./hands
 import ./links
 import ./progress
 import ./rules/customers { Customer, customers }
+import ./rules/placing { put_near }
+import ./rules/roller { Roller }
 import ./rules/setting { Setting }
 import ./rules/studio { customer_with_id }
 import ./rules/visit { Card, Verdict, Visit }
+import ./rules/wording { explain }
 import ./sound
 
 const drying_time = 1700ms
 
 pub var customer = first_customer()
+
+// This has any change that's being previewed, so during a drag it follows the roller.
 pub var visit = resumed(@customer)
 
 // The setting as it was before any change that's being previewed, and the ones before that.
@@ -129,10 +134,24 @@ pub fn select(index: Size?) {
 }
 
 // Shows a change that may yet be called off, as it may during a drag.
-pub fn preview(setting: Setting, selected: Size?) {
+fn preview(setting: Setting, selected: Size?) {
   @visit.set(setting)
   select(selected)
 }
+
+// Previews the kept rollers with this one as near to `aim` as it will go, either as a new one or in
+// place of the one at `index`.
+pub fn preview_placing(index: Size?, roller: Roller, aim: Int) {
+  var placed = copy @kept
+  put_near(edit placed, index, roller, aim) catch refusal {
+    drop_preview(index)
+    return refuse(explain(refusal))
+  }
+
+  preview(placed, index else @kept.rollers.size)
+}
+
+pub fn drop_preview(selected: Size?) { preview(copy @kept, selected) }
 
 // Keeps whatever has been previewed, as one step for Undo.
 pub fn keep() {
@@ -158,7 +177,7 @@ pub fn redo() {
 // The selection stays only if the same rollers are still in.
 fn return_to_kept() {
   has_same_rollers = @kept.rollers.map(it => it.lock) == @setting.rollers.map(it => it.lock)
-  preview(copy @kept, if has_same_rollers { @selected } else { none })
+  drop_preview(if has_same_rollers { @selected } else { none })
   save()
 }
 

@@ -31,6 +31,7 @@ pub view Bench() {
   </section>
 }
 
+// The letter's color and the pin follow a roller as it's dragged, since they take up no room.
 view Lock(lock: Size, length: Int, verdict: Verdict) {
   <div
     class="lock"
@@ -68,7 +69,7 @@ view Lock(lock: Size, length: Int, verdict: Verdict) {
       </button>
       if opposite_lock(salon.setting, lock) is some(other) { <CopyAcross from={lock} to={other}/> }
     </div>
-    <Note lock={lock} verdict={salon.settled_verdicts[lock]}/>
+    <Note lock={lock}/>
   </div>
 }
 
@@ -101,7 +102,10 @@ view CopyAcross(from: Size, to: Size) {
   </button>
 }
 
-view Note(lock: Size, verdict: Verdict) {
+// A note waits for a drag to end, since a line more or less would move the locks below it.
+view Note(lock: Size) {
+  verdict = salon.settled_verdicts[lock]
+
   <div
     class="note"
     class.long={verdict is :strays(plan) and not plan.is_change_alone()}
