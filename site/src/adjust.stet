@@ -1,5 +1,5 @@
 // The changes that are made by a button or a key, most of them to the selected roller.
-import ./hands
+import ./choice
 import ./rules/copying { copied_across }
 import ./rules/placing { next_start }
 import ./rules/roller { Quarters, Roller, RollerSize, Winding, max_quarters }
@@ -8,9 +8,17 @@ import ./salon
 
 pub live roller: Roller? = salon.selected.map(index => salon.setting.rollers[index])
 
+// Adds a roller just past the lock's last one, for those who use a keyboard.
+pub fn add_to(lock: Size) {
+  if salon.is_busy { return }
+  aim = salon.setting.rollers.filter(it => it.lock == lock).map(it => it.end()).max() else 0
+  salon.preview_placing(none, choice.fresh_roller(lock), aim)
+  salon.keep()
+}
+
 fn change(make_change: fn(edit Roller)) {
   index = salon.selected else return
-  if hands.is_busy { return }
+  if salon.is_busy { return }
   var setting = copy salon.setting, changed = copy salon.setting.rollers[index]
   make_change(edit changed)
   setting.change(index, changed) catch refusal {
@@ -57,7 +65,7 @@ pub fn nudge(is_toward_tip: Bool) {
 
 pub fn remove() {
   index = salon.selected else return
-  if hands.is_busy { return }
+  if salon.is_busy { return }
   var setting = copy salon.setting
   setting.remove(index)
   salon.set(setting, none)
@@ -66,13 +74,13 @@ pub fn remove() {
 // Makes the correction that's on offer for a lock.
 pub fn correct(lock: Size) {
   :strays(plan) = salon.verdicts[lock] else return
-  if hands.is_busy { return }
+  if salon.is_busy { return }
   fixed = plan.applied_to(salon.setting) catch _ { panic("a correction's plan is never refused") }
   salon.set(fixed, if plan.correction.fix is :remove(_) { none } else { fixed.rollers.size - 1 })
 }
 
 pub fn copy_across(from: Size, to: Size) {
-  if hands.is_busy { return }
+  if salon.is_busy { return }
   copied = copied_across(salon.setting, from, to) catch refusal {
     return salon.refuse(explain_copy(refusal, from, to))
   }
@@ -81,5 +89,5 @@ pub fn copy_across(from: Size, to: Size) {
 }
 
 pub fn remove_all() {
-  if not hands.is_busy { salon.set(salon.visit.style.blank(), none) }
+  if not salon.is_busy { salon.set(salon.visit.style.blank(), none) }
 }

@@ -1,7 +1,7 @@
 // The keyboard. The help sheet is drawn from the same list, so the two can't disagree.
 import widgets/shortcuts
 import ./adjust
-import ./hands
+import ./drag
 import ./salon
 
 pub table Action | label: Str               | keys: Str {
@@ -42,7 +42,7 @@ fn run(action: Action) {
     :next_size => adjust.cycle_size()
     :take_out => adjust.remove()
     :let_go => {
-      hands.cancel_drag()
+      drag.cancel()
       salon.select(none)
     }
     :dry => salon.dry()

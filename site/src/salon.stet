@@ -1,6 +1,6 @@
 // Who is in the chair, and what has been done to their hair.
 import extra/undo { History }
-import ./hands
+import ./drag
 import ./links
 import ./progress
 import ./rules/customers { Customer, customers }
@@ -43,6 +43,9 @@ pub live can_edit = not @is_drying and not @is_finished
 pub live can_undo = @can_edit and @history.can_undo()
 pub live can_redo = @can_edit and @history.can_redo()
 pub live can_dry = @can_edit and not @is_in_studio and not @visit.is_all_dry()
+
+// Nothing else may change the rollers during a drag, under the dryer or once the style is made.
+pub live is_busy = drag.is_under_way or not @can_edit
 
 pub live verdicts = verdicts_on(@visit)
 
@@ -118,7 +121,7 @@ task follow_other_tabs {
 }
 
 fn begin(customer: Customer, visit: Visit) {
-  hands.cancel_drag()
+  drag.cancel()
   dry.stop()
   @customer = customer
   @visit = visit
@@ -167,11 +170,11 @@ pub fn set(setting: Setting, selected: Size?) {
 }
 
 pub fn undo() {
-  if not hands.is_busy and @history.undo(edit @kept) { return_to_kept() }
+  if not @is_busy and @history.undo(edit @kept) { return_to_kept() }
 }
 
 pub fn redo() {
-  if not hands.is_busy and @history.redo(edit @kept) { return_to_kept() }
+  if not @is_busy and @history.redo(edit @kept) { return_to_kept() }
 }
 
 // The selection stays only if the same rollers are still in.
@@ -182,7 +185,7 @@ fn return_to_kept() {
 }
 
 pub fn toggle_peek() {
-  if hands.is_busy { return }
+  if @is_busy { return }
   @is_peeking = not @is_peeking
   @visit.peek()
   save()
@@ -197,7 +200,7 @@ pub fn refuse(reason: Str) { @notice = reason }
 pub action dry() {
   skip if running
 
-  if @is_in_studio or @visit.is_all_dry() or hands.is_dragging { return }
+  if @is_in_studio or @visit.is_all_dry() or drag.is_under_way { return }
   select(none)
   @close_look = none
   sound.hum(drying_time)

@@ -1,6 +1,7 @@
 // The locks, combed out straight along their rulers.
 import icons { Icon }
 import ../adjust
+import ../drag
 import ../hands
 import ../rules/copying { opposite_lock }
 import ../rules/roller { Roller }
@@ -13,7 +14,7 @@ live longest = salon.setting.lengths.max() else 1
 
 // On a small screen, the tools may open over the very lock that they're for.
 task reveal_selected_lock {
-  run while not hands.is_dragging
+  run while not drag.is_under_way
   restart on salon.selected, adjust.roller?.lock
 
   roller = adjust.roller else return
@@ -46,9 +47,9 @@ view Lock(lock: Size, length: Int, verdict: Verdict) {
       id="lock-{lock}"
       style.width="{F64(length) * 100.0 / F64(@longest)}%"
       style.--length={length}
-      on.pointermove={hands.slide(event, lock)}
-      on.pointerup={hands.let_go(event)}
-      on.pointercancel={hands.interrupt(event)}
+      on.pointermove={drag.slide(event, lock)}
+      on.pointerup={drag.let_go(event)}
+      on.pointercancel={drag.interrupt(event)}
     >
       <Ruler length={length}/>
       if verdict is :strays(plan) {
@@ -63,7 +64,7 @@ view Lock(lock: Size, length: Int, verdict: Verdict) {
         class="icon small ghost"
         aria-label="Add a roller to lock {letter(lock)}"
         disabled={not salon.can_edit}
-        on.click={hands.add_to(lock)}
+        on.click={adjust.add_to(lock)}
       >
         <Icon name={icons.plus}/>
       </button>

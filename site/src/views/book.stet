@@ -2,7 +2,7 @@
 import browser
 import icons { Icon }
 import widgets/dialog
-import ../hands
+import ../double_press
 import ../paint/cameo { paint_cameo }
 import ../progress
 import ../rules/customers { Customer, customers }
@@ -21,7 +21,7 @@ pub view Book(on.close) {
     class="book"
     aria-label="Appointment book"
     on.close={on.close()}
-    on.pointerdown={hands.note_press(event)}
+    on.pointerdown={double_press.note(event)}
   >
     <header>
       <h2>"Appointment book"</h2>

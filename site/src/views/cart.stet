@@ -1,4 +1,6 @@
 // The rollers that aren't in the hair.
+import ../choice
+import ../drag
 import ../hands
 import ../rules/roller { RollerSize }
 import ../salon
@@ -9,9 +11,9 @@ pub view Cart() {
       if salon.setting.cart.stock(size) > 0 { <Tray size={size}/> }
     }
   </section>
-  if hands.carried_at is some((x, y)) {
+  if drag.carried_at is some((x, y)) {
     <div class="carried" style.left="{x}px" style.top="{y}px">
-      <Barrel size={hands.chosen_size}/>
+      <Barrel size={choice.size}/>
     </div>
   }
 }
@@ -23,12 +25,12 @@ view Tray(size: RollerSize) {
     class="plain tray"
     class.bare={left == 0}
     aria-label="{size.label} rollers, {left} left, {size.cm_per_quarter} cm a quarter turn"
-    aria-pressed={hands.chosen_size == size}
-    on.click={hands.choose(size)}
+    aria-pressed={choice.size == size}
+    on.click={choice.choose(size)}
     on.pointerdown={hands.press_cart(event, size)}
-    on.pointermove={hands.carry(event)}
-    on.pointerup={hands.let_go(event)}
-    on.pointercancel={hands.interrupt(event)}
+    on.pointermove={drag.carry(event)}
+    on.pointerup={drag.let_go(event)}
+    on.pointercancel={drag.interrupt(event)}
   >
     <Barrel size={size}/>
     <span>

@@ -3,14 +3,14 @@ import icons { Icon }
 import widgets/dialog
 import widgets/shortcuts
 import ../commands
-import ../hands
+import ../double_press
 
 pub view Help(on.close) {
   <dialog.Dialog
     class="help"
     aria-label="How to play"
     on.close={on.close()}
-    on.pointerdown={hands.note_press(event)}
+    on.pointerdown={double_press.note(event)}
   >
     <header>
       <h2>"How to play"</h2>

@@ -1,16 +1,28 @@
 // The controls for the selected roller.
 import icons { Icon }
+import page
 import ../adjust
-import ../hands
+import ../drag
 import ../rules/roller { Roller, RollerSize, Winding, max_quarters }
 import ../rules/wording { letter, turns }
 import ../salon
 
+// During a drag, the tools keep the room that they had when it began, so that no lock moves.
+var held_height: F64? = none
+
+// A task runs before the page is drawn again, so this sees the tools as they were before the press.
+task hold_height {
+  restart on drag.is_under_way
+
+  @held_height = if drag.is_under_way {
+    (page.rect(".tools") else panic("the tools are always on the page")).height
+  } else {
+    none
+  }
+}
+
 pub view Tools() {
-  <div
-    class="foot"
-    style.height={if hands.room_for_tools is some(room) { "{room}px" } else { "auto" }}
-  >
+  <div class="foot" style.height={if @held_height is some(height) { "{height}px" } else { "auto" }}>
     <section class="tools" aria-label="Selected roller" tabindex="-1">
       if adjust.roller is some(roller) {
         <div class="controls">
