@@ -8,7 +8,7 @@ import ./helpers/playing {
 import ./helpers/seeing { expect_nothing_else, is_hair, is_picture }
 import ./helpers/shorthand { a, b, c, d, e, left, right }
 import ./helpers/sketch { Glass }
-import ./rules/studio { guest }
+import ./rules/studio { dare_with_code }
 
 with test_tabs
 
@@ -174,7 +174,7 @@ test "in a close look, a copy shows no curl without Peek, and the notes follow i
 
 test "in the studio, a copy shows its loop at once, and is in the link and the dare" {
   set_time_limit(2m)
-  dare = guest("04270ba3") else panic("that code is damaged")
+  dare = dare_with_code("04270ba3") else panic("that code is damaged")
   (locks, tab) = (picture_of(dare), open_salon())
   seat(tab, "Your Own Creation")
   put_in(tab, right(b, :small, 3, 4), 18)

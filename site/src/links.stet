@@ -1,16 +1,16 @@
-// The page's address, which may hold a friend's style or name a walk-in.
+// The page's address, which may hold a dare or name a walk-in.
 import browser
 import router
 import widgets/toasts
 import ./rules/customers { Customer }
 import ./rules/roller { Roller }
-import ./rules/strangers { stranger }
-import ./rules/studio { encode, guest }
+import ./rules/studio { dare_with_code, encode }
 import ./rules/walk_in { WalkIn }
+import ./rules/walk_in_customer { walk_in_customer }
 
 pub fn linked_customer() -> Customer? {
-  if router.query("style") is some(code) { return guest(code) }
-  stranger(try WalkIn.from_code(try router.query("walkin")))
+  if router.query("style") is some(code) { return dare_with_code(code) }
+  walk_in_customer(try WalkIn.from_code(try router.query("walkin")))
 }
 
 fn has_link() -> Bool {
@@ -29,7 +29,7 @@ pub fn forget_link() {
   if has_link() { Nav.replace("?") }
 }
 
-pub fn link_to(rollers: [Roller]) -> Text { link_with("style={encode(rollers)}") }
+pub fn link_to_dare(rollers: [Roller]) -> Text { link_with("style={encode(rollers)}") }
 pub fn link_to_walk_in(walk_in: WalkIn) -> Text { link_with("walkin={walk_in.code()}") }
 
 fn link_with(query: Str) -> Text { "{window.location.origin}{window.location.pathname}?{query}" }

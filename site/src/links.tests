@@ -25,7 +25,7 @@ test "a style that's invented in the studio is a puzzle for the friend who opens
   expect friend.is_visible("Made in 1 drying")
 }
 
-test "work on a link is kept apart from the studio, and leaving the link forgets it" {
+test "work on a dare is kept apart from the studio, and leaving her link forgets it" {
   tab = open_salon(address: "/?style=0836")
   tab.click("Add a roller to lock A")
   tab.reload()

@@ -1,12 +1,12 @@
 // What the browser remembers between visits to the page.
 import json { Json }
 import storage
-import ./rules/customers { Customer, link_prefix }
+import ./rules/customers { Customer, dare_prefix }
 import ./rules/ledger { Run }
-import ./rules/strangers { stranger }
 import ./rules/studio { customer_with_id }
 import ./rules/visit { Card, Stars, Visit }
 import ./rules/walk_in { Level }
+import ./rules/walk_in_customer { walk_in_customer }
 
 // Customers go by their ids. `dare` is the one whose link was opened last.
 data Saved {
@@ -22,7 +22,7 @@ Saved is Json
 // A save from before the book had a dare names none, but it may hold some.
 fn Saved.latest_dare(self) -> Text {
   ids = @cards.keys() + [@seated, @dare]
-  ids.last_where(it => it.starts_with(link_prefix)) else ""
+  ids.last_where(it => it.starts_with(dare_prefix)) else ""
 }
 
 live store = storage.slot("set-the-curls", Saved {})
@@ -35,7 +35,7 @@ pub fn served(level: Level) -> Int { ledger.count_served(@store.value.stars, lev
 pub fn run_of(level: Level) -> Run { ledger.run_of(@store.value.runs, level) }
 
 pub fn next_in_line(level: Level) -> Customer {
-  stranger(ledger.next_in_line(@store.value.stars, level))
+  walk_in_customer(ledger.next_in_line(@store.value.stars, level))
 }
 
 pub fn save(id: Str, visit: Visit) {
@@ -51,7 +51,7 @@ pub fn save(id: Str, visit: Visit) {
 
 pub fn save_linked(id: Str) {
   @store.change(saved => {
-    saved.dare = if id.starts_with(link_prefix) { id } else { saved.latest_dare() }
+    saved.dare = if id.starts_with(dare_prefix) { id } else { saved.latest_dare() }
     saved.seated = id
   })
 }

@@ -77,13 +77,13 @@ fn next_in_book() -> Customer? {
 }
 
 fn first_customer() -> Customer {
-  if links.linked_customer() is some(guest) { return guest }
+  if links.linked_customer() is some(linked) { return linked }
   customer_with_id(progress.last_seated()) else customers[0]
 }
 
 // A dare or a walk-in counts as seated as soon as her link is opened, even if no roller is touched.
 task remember_link {
-  if links.linked_customer() is some(guest) { progress.save_linked(guest.id()) }
+  if links.linked_customer() is some(linked) { progress.save_linked(linked.id()) }
 }
 
 // The studio has no picture to judge by, so only its rollers are taken from what's saved.

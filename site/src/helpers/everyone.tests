@@ -1,19 +1,21 @@
 // The styles that the mirror is tested on: the nine customers', a dare's and a walk-in's.
 import test_tabs { BrowserTab }
 import ../rules/customers { Customer, customers }
-import ../rules/strangers { stranger }
-import ../rules/studio { guest }
+import ../rules/studio { dare_with_code }
 import ../rules/walk_in { WalkIn }
+import ../rules/walk_in_customer { walk_in_customer }
 import ./opening { open_salon, seating }
 import ./playing { seat }
 import ./sketch { Sketch, sketch }
 
 // This has a curl at a root, one at a tip, one that takes two rollers, and a lock with none.
-const dare = "000c0151048804c805850c3d108d"
+const dares_code = "000c0151048804c805850c3d108d"
 
-const passer_by = stranger(WalkIn { level: :outrageous, number: 4 })
+const a_walk_in = walk_in_customer(WalkIn { level: :outrageous, number: 4 })
 
-const everyone = customers + [guest(dare) else panic("the dare's code is damaged"), passer_by]
+const everyone =
+  customers + [dare_with_code(dares_code) else panic("the dare's code is damaged"), a_walk_in]
+
 pub const titles = everyone.map(it => it.title)
 
 pub fn bringing(title: Str) -> Customer {
@@ -21,7 +23,7 @@ pub fn bringing(title: Str) -> Customer {
 }
 
 pub fn open_for(customer: Customer) -> BrowserTab {
-  if customer.origin is :link(code) { return open_salon(address: "/?style={code}") }
+  if customer.origin is :dare(code) { return open_salon(address: "/?style={code}") }
   if customer.origin is :walk_in(it) { return open_salon(address: "/?walkin={it.code()}") }
   tab = open_salon()
   seat(tab, customer.title)

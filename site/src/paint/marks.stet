@@ -32,10 +32,10 @@ pub fn marks_of(scene: Scene, camera: Camera) -> List<Mark> {
   marks
 }
 
-// How far a spot is from the head and all the hair.
-fn clearance(spot: Point, hair: [Point]) -> F64 {
-  var least = spot.distance_to(Point {}) - scalp_radius
-  for point in hair { least = min(least, spot.distance_to(point)) }
+// How far a tag's middle is from the head and all the hair.
+fn clearance(tag: Point, hair: [Point]) -> F64 {
+  var least = tag.distance_to(Point {}) - scalp_radius
+  for point in hair { least = min(least, tag.distance_to(point)) }
   least
 }
 

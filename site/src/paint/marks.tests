@@ -2,8 +2,8 @@ import random
 import ../helpers/legible { Seen, expect_legible }
 import ../rules/customers { Customer, customers }
 import ../rules/roller { Bend }
-import ../rules/strangers { stranger }
 import ../rules/walk_in { Level, WalkIn }
+import ../rules/walk_in_customer { walk_in_customer }
 import ./motion { Motion }
 import ./scene { LockScene }
 
@@ -84,7 +84,7 @@ test "a walk-in's tags are legible, with no rollers or wherever her locks stray"
   level = each(Level.all)
   var draws = random.new(2)
   for number in 1..=50 {
-    customer = stranger(WalkIn { level, number })
+    customer = walk_in_customer(WalkIn { level, number })
     expect left_out(straying_at(customer, first_curls(customer))) == 0
     expect left_out(straying_at(customer, any_places(customer, edit draws))) == 0
   }

@@ -52,53 +52,56 @@ fn Capsule.distance_to(self, point: Point) -> F64 {
 
 fn dot(a: Point, b: Point) -> F64 { a.x * b.x + a.y * b.y }
 
-// A place for a tag, whose middle is at the end of its line. A lower rank is better: a spot that's
+// A way to hang a tag, whose middle is at the end of its line. A lower rank is better: one that's
 // nearest to its own ring, then one with a shorter line, and then one at an hour of the clock.
-data Spot { tag: Capsule, line: Capsule, rank: (Bool, F64, Bool) }
+data Hanging { tag: Capsule, line: Capsule, rank: (Bool, F64, Bool) }
 
-fn Spot.clashes_with(self, other: Spot) -> Bool {
+fn Hanging.clashes_with(self, other: Hanging) -> Bool {
   @tag.gap_to(other.tag) < tag_spacing
     or @tag.gap_to(other.line) < 1.0
     or @line.gap_to(other.tag) < 1.0
     or @line.gap_to(other.line) < 1.0
 }
 
-// Where each ring's tag goes on a canvas of this size, or none if there's no room for it. Of spots
-// that are equally good, it takes the one with the most `clearance`.
+// Where each ring's tag goes on a canvas of this size, or none if there's no room for it. Of ways
+// to hang it that are equally good, it takes the one with the most `clearance`.
 pub fn place_tags(
   rings: [Point],
   radius: F64,
   size: Point,
   clearance: fn(Point) -> F64,
 ) -> List<Point?> {
-  var open = List.filled_by(rings.size, index => spots_round(index, rings, radius, size))
+  var open = List.filled_by(rings.size, index => hangings_round(index, rings, radius, size))
   var tags = List<Point?>()
   for index in 0..rings.size {
     // Above all, a tag leaves room for as many of the later ones as it can.
-    costs = open[index].map(spot => {
-      (open[index + 1..].count(spots => spots.all(it => it.clashes_with(spot))), spot.rank)
+    costs = open[index].map(hanging => {
+      (
+        open[index + 1..].count(hangings => hangings.all(it => it.clashes_with(hanging))),
+        hanging.rank,
+      )
     })
 
     least = costs.min()
-    var best = List<Spot>()
+    var best = List<Hanging>()
     for i, cost in costs {
       if some(cost) == least { best.push(open[index][i]) }
     }
 
     chosen = best.max_by(it => clearance(it.line.to))
     tags.push(chosen?.line.to)
-    spot = chosen else continue
-    for later in index + 1..rings.size { open[later].retain(it => not it.clashes_with(spot)) }
+    hanging = chosen else continue
+    for later in index + 1..rings.size { open[later].retain(it => not it.clashes_with(hanging)) }
   }
 
   tags
 }
 
-// The spots where a tag is in view, and where it and its line are clear of the other rings.
-fn spots_round(index: Size, rings: [Point], radius: F64, size: Point) -> List<Spot> {
+// The ways to hang a tag so that it's in view, and it and its line are clear of the other rings.
+fn hangings_round(index: Size, rings: [Point], radius: F64, size: Point) -> List<Hanging> {
   discs = rings.map(it => Capsule { from: it, to: it, radius: radius + ring_width / 2.0 })
   others = discs[..index] + discs[index + 1..]
-  var spots = List<Spot>()
+  var hangings = List<Hanging>()
   for reach in reaches {
     for degrees in 0..360 by 10 {
       outward = toward(F64(degrees).to_radians())
@@ -108,11 +111,11 @@ fn spots_round(index: Size, rings: [Point], radius: F64, size: Point) -> List<Sp
       if not is_in_view(tag, size) { continue }
       if others.any(it => tag.gap_to(it) < tag_spacing or line.gap_to(it) <= 0.0) { continue }
       is_nearer_another = others.any(it => tag.gap_to(it) < tag.gap_to(discs[index]))
-      spots.push(Spot { tag, line, rank: (is_nearer_another, reach, degrees % 30 != 0) })
+      hangings.push(Hanging { tag, line, rank: (is_nearer_another, reach, degrees % 30 != 0) })
     }
   }
 
-  spots
+  hangings
 }
 
 fn tag_at(middle: Point) -> Capsule {

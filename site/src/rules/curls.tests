@@ -1,5 +1,5 @@
 import ../helpers/shorthand { a, left, right }
-import ./studio { guest }
+import ./studio { dare_with_code }
 
 test "a curl runs on over the rollers that made it, and ends where the winding changes" {
   rollers = [
@@ -8,7 +8,7 @@ test "a curl runs on over the rollers that made it, and ends where the winding c
     right(a, :small, 6, 4),
     left(a, :small, 10, 1),
   ]
-  style = guest(studio.encode(rollers))?.style else panic("the link was refused")
+  style = dare_with_code(studio.encode(rollers))?.style else panic("the link was refused")
   curl = Curl { lock: 0, start: 1, size: :small, winding: :clockwise, quarters: 9 }
   for place in 1..10 { expect curl_at(style, 0, place) == curl }
   expect curl.fewest_rollers()

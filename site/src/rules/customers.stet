@@ -8,8 +8,8 @@ import ./walk_in { WalkIn }
 // What a customer looks like. Hair is a hue, a saturation and a lightness.
 pub data Looks { hair: (Int, Int, Int), skin: Text, cape: Text }
 
-// Where a customer came from. One from a link has the link's code.
-pub type Origin = book | studio | link(Text) | walk_in(WalkIn)
+// Where a customer came from. A dare has the code from her link.
+pub type Origin = book | studio | dare(Text) | walk_in(WalkIn)
 
 pub data Customer {
   name: Text,
@@ -25,12 +25,12 @@ pub data Customer {
 pub fn Customer.id(self) -> Text {
   match @origin {
     :book | :studio => @name
-    :link(code) => "{link_prefix}{code}"
+    :dare(code) => "{dare_prefix}{code}"
     :walk_in(walk_in) => walk_in.id()
   }
 }
 
-pub const link_prefix = "link "
+pub const dare_prefix = "link "
 
 pub type Piece = straight(Int) | curl(RollerSize, Winding, Quarters)
 pub data Tress { root: Root, pieces: List<Piece> }

@@ -1,7 +1,7 @@
 import ./roller { Roller }
-import ./studio { encode, guest, model }
+import ./studio { dare_with_code, encode, model }
 
-test "corrections lead from straight hair to a link's style, with just its cart" (
+test "corrections lead from straight hair to a dare's style, with just its cart" (
   rollers: List<Roller>,
   are_alike: Bool,
 ) {
@@ -12,7 +12,8 @@ test "corrections lead from straight hair to a link's style, with just its cart"
   }))
 
   if invented.rollers.is_empty() { return }
-  style = guest(encode(invented.rollers))?.style else panic("the studio's link was refused")
+  style =
+    dare_with_code(encode(invented.rollers))?.style else panic("the studio's link was refused")
   setting = follow(Visit(style)).setting
   for lock in 0..5 { expect setting.shape(lock) == invented.shape(lock) }
 }

@@ -1,11 +1,11 @@
 // Styles that players invent, and the codes that carry them in a link.
 import ./curve { Root }
-import ./customers { Customer, Looks, customers, link_prefix }
+import ./customers { Customer, Looks, customers, dare_prefix }
 import ./roller { Roller, RollerSize, Winding, max_length, max_quarters }
 import ./setting { Cart, Setting }
-import ./strangers { stranger }
 import ./style { Style }
 import ./walk_in { WalkIn }
+import ./walk_in_customer { walk_in_customer }
 
 // Links that have been sent depend on these, so they mustn't change.
 const roots = [-80, -40, 0, 40, 80].map(angle => Root { around: angle, heading: angle })
@@ -23,9 +23,9 @@ pub const model = Customer {
   origin: :studio,
 }
 
-// The model again, bringing a picture of the style in a link. A code is refused unless its rollers
-// all go in, so a link can't ask for the impossible.
-pub fn guest(code: Str) -> Customer? {
+// A dare is the model again, bringing a picture of the style in a link. A code is refused unless
+// its rollers all go in, so a link can't ask for the impossible.
+pub fn dare_with_code(code: Str) -> Customer? {
   claim never panics
   claim terminates
 
@@ -34,14 +34,14 @@ pub fn guest(code: Str) -> Customer? {
     title: "A Friend's Dare",
     request: "Your friend did this to me once, and says that you can't do it again.",
     style: Style(roots, try decode(code)),
-    origin: :link(code),
+    origin: :dare(code),
   }
 }
 
 // Whoever is saved under an id. A dare's id holds its code, so she needs no link.
 pub fn customer_with_id(id: Str) -> Customer? {
-  if id.strip_prefix(link_prefix) is some(code) { return guest(code) }
-  if WalkIn.from_id(id) is some(walk_in) { return stranger(walk_in) }
+  if id.strip_prefix(dare_prefix) is some(code) { return dare_with_code(code) }
+  if WalkIn.from_id(id) is some(walk_in) { return walk_in_customer(walk_in) }
   (customers + [model]).first_where(it => it.id() == id)
 }
 

@@ -24,10 +24,10 @@ test "a code is refused if it's damaged, or if its rollers break a rule" {
     no_such_lock,
     seven_small,
   ] {
-    expect guest(code) is none
+    expect dare_with_code(code) is none
   }
 
-  expect guest(seven_small.first_bytes(24)) is not none
+  expect dare_with_code(seven_small.first_bytes(24)) is not none
 }
 
-test "no text makes the decoder panic" (code: Text) { _ = guest(code) }
+test "no text makes the decoder panic" (code: Text) { _ = dare_with_code(code) }

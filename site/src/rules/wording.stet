@@ -107,8 +107,9 @@ fn set_again(reset: Reset, here: Size) -> Text {
     "{count} {curl.size.name} rollers"
   }
 
-  added = reset.going_in.map(it => "a {recipe(it)}, {spot(it.lock, it.start, here)}")
-  "{run_out(curl.size)}, so make the curl {spot(curl.lock, curl.start, here)} with {fewest}. "
+  added = reset.going_in.map(it => "a {recipe(it)}, {whereabouts(it.lock, it.start, here)}")
+  which = "the curl {whereabouts(curl.lock, curl.start, here)}"
+  "{run_out(curl.size)}, so make {which} with {fewest}. "
     + "Take out {names(reset.coming_out, here)}. Add {added.join(", and ")}."
 }
 
@@ -129,12 +130,12 @@ fn change_after_steps(plan: Plan) -> Text {
 }
 
 // A note that's under lock `here` gives the letter of any other.
-fn spot(lock: Size, start: Int, here: Size) -> Text {
+fn whereabouts(lock: Size, start: Int, here: Size) -> Text {
   if lock == here { "at {start} cm" } else { "at {start} cm on lock {letter(lock)}" }
 }
 
 fn name(roller: Roller, here: Size) -> Text {
-  "the {roller.size.name} roller {spot(roller.lock, roller.start, here)}"
+  "the {roller.size.name} roller {whereabouts(roller.lock, roller.start, here)}"
 }
 
 fn names(rollers: [Roller], here: Size) -> Text { in_a_row(rollers.map(it => name(it, here))) }

@@ -9,7 +9,7 @@ import ../helpers/seeing {
 }
 import ../helpers/sketch { Glass, Sketch }
 import ../rules/roller { Roller }
-import ../rules/studio { guest }
+import ../rules/studio { dare_with_code }
 
 with test_tabs
 
@@ -79,7 +79,7 @@ test "on a phone, Medusa's C is shown alone and large, and can be counted throug
 
 test "a close look at a crowded dare outlines a roller, and shows its curl only with Peek" {
   set_time_limit(3m)
-  dare = guest("000700870107018703df078f088f0b570f1f") else panic("that code is damaged")
+  dare = dare_with_code("000700870107018703df078f088f0b570f1f") else panic("that code is damaged")
   (locks, tab) = (picture_of(dare), open_for(dare))
   press_letter(tab, "D")
   expect_alone(tab, locks, 3)

@@ -70,7 +70,7 @@ view Share() {
   <button
     class="primary big"
     disabled={salon.setting.rollers.is_empty()}
-    on.click={links.copy_link(links.link_to(salon.setting.rollers))}
+    on.click={links.copy_link(links.link_to_dare(salon.setting.rollers))}
   >
     <Icon name={icons.link}/>
     "Copy a link"

@@ -10,7 +10,7 @@ import ../helpers/seeing {
 import ../helpers/sketch { Glass, Sketch }
 import ../rules/curve { Point }
 import ../rules/roller { Roller }
-import ../rules/studio { guest }
+import ../rules/studio { dare_with_code }
 
 with test_tabs
 
@@ -77,7 +77,7 @@ fn is_under_a_number(point: Point, numbered: [Point]) -> Bool {
 
 test "where two numbers would run together, only one is painted" {
   // Lock C bends across lock D, with its 15 half a centimeter from that one's 10.
-  customer = guest("0834") else panic("that code is damaged")
+  customer = dare_with_code("0834") else panic("that code is damaged")
   locks = picture_of(customer)
   glass = look_closely(open_for(customer), locks)
   expect read(glass, locks[2].at(15.0), Lettering { ..numbers, half_width: 1.6 }, is_pale) == "15"

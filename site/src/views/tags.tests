@@ -7,9 +7,9 @@ import ../helpers/playing { dry }
 import ../helpers/seeing { red_round, tags_of }
 import ../helpers/sketch { Glass, Sketch }
 import ../rules/roller { Roller }
-import ../rules/strangers { stranger }
-import ../rules/studio { guest }
+import ../rules/studio { dare_with_code }
 import ../rules/walk_in { Level, WalkIn }
+import ../rules/walk_in_customer { walk_in_customer }
 
 with test_tabs
 
@@ -21,7 +21,7 @@ test "on a crowded head, each ring's line leads to its own distance" {
     (Level.outrageous, 6, 390, 844, "42324"),
     (Level.tricky, 7, 390, 844, "6336"),
   )
-  customer = stranger(WalkIn { level, number })
+  customer = walk_in_customer(WalkIn { level, number })
   (pictured, tab) = (picture_of(customer), open_for(customer))
   tab.set_reduced_motion(true)
   tab.resize(width, height, pixel_ratio: 3.0)
@@ -43,7 +43,7 @@ test "rings that lie on each other stay but have no tags, until a close look par
   set_time_limit(2m)
 
   // Lock C bends across lock D, with its 15 half a centimeter from that one's 10.
-  dare = guest("0834") else panic("that code is damaged")
+  dare = dare_with_code("0834") else panic("that code is damaged")
   pictured = picture_of(dare)
   var dried = copy pictured
   for (lock, start) in [(2, 15), (3, 10)] {

@@ -32,7 +32,7 @@ table request_for(cut: Cut) -> Str {
   :flip       => "Turn the ends up, dear. I could do with the cheering."
 }
 
-pub fn stranger(walk_in: WalkIn) -> Customer {
+pub fn walk_in_customer(walk_in: WalkIn) -> Customer {
   turn = Int(walk_in.level) * last_number + walk_in.number - 1
   Customer {
     name: names[turn % names.size],
