@@ -4,7 +4,7 @@ import storage
 import ./rules/customers { Customer, dare_prefix }
 import ./rules/ledger { Run }
 import ./rules/studio { customer_with_id }
-import ./rules/visit { Card, Stars, Visit }
+import ./rules/visit { SavedVisit, Stars, Visit }
 import ./rules/walk_in { Level }
 import ./rules/walk_in_customer { walk_in_customer }
 
@@ -12,16 +12,17 @@ import ./rules/walk_in_customer { walk_in_customer }
 data Saved {
   seated: Text = "",
   dare: Text = "",
-  cards: Map<Text, Card> = Map(),
+  visits: Map<Text, SavedVisit> = Map(),
   stars: Map<Text, Stars> = Map(),
   runs: Map<Text, Run> = Map(),
 }
 
-Saved is Json
+// Saves that players already have call the visits "cards".
+Saved is Json { visits as "cards" }
 
 // A save from before the book had a dare names none, but it may hold some.
 fn Saved.latest_dare(self) -> Text {
-  ids = @cards.keys() + [@seated, @dare]
+  ids = @visits.keys() + [@seated, @dare]
   ids.last_where(it => it.starts_with(dare_prefix)) else ""
 }
 
@@ -29,7 +30,7 @@ live store = storage.slot("set-the-curls", Saved {})
 
 pub fn last_seated() -> Text { @store.value.seated }
 pub fn dare() -> Customer? { customer_with_id(@store.value.latest_dare()) }
-pub fn card(id: Str) -> Card? { @store.value.cards.get(id) }
+pub fn saved_visit(id: Str) -> SavedVisit? { @store.value.visits.get(id) }
 pub fn best_stars(id: Str) -> Int { @store.value.stars.get(id) else 0 }
 pub fn served(level: Level) -> Int { ledger.count_served(@store.value.stars, level) }
 pub fn run_of(level: Level) -> Run { ledger.run_of(@store.value.runs, level) }
@@ -42,7 +43,7 @@ pub fn save(id: Str, visit: Visit) {
   @store.change(saved => {
     saved.dare = saved.latest_dare()
     saved.seated = id
-    saved.cards[id] = visit.card()
+    saved.visits[id] = visit.saved()
     if visit.is_finished() {
       ledger.record_win(edit saved.stars, edit saved.runs, id, visit.stars())
     }

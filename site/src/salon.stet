@@ -8,7 +8,7 @@ import ./rules/placing { put_near }
 import ./rules/roller { Roller }
 import ./rules/setting { Setting }
 import ./rules/studio { customer_with_id }
-import ./rules/visit { Card, Verdict, Visit }
+import ./rules/visit { SavedVisit, Verdict, Visit }
 import ./rules/wording { explain }
 import ./sound
 
@@ -88,10 +88,10 @@ task remember_link {
 
 // The studio has no picture to judge by, so only its rollers are taken from what's saved.
 fn resumed(customer: Customer) -> Visit {
-  card = progress.card(customer.id()) else Card {}
+  saved = progress.saved_visit(customer.id()) else SavedVisit {}
   Visit(
     customer.style,
-    card: if customer.origin == :studio { Card { rollers: card.rollers } } else { card },
+    saved: if customer.origin == :studio { SavedVisit { rollers: saved.rollers } } else { saved },
   )
 }
 
@@ -113,9 +113,9 @@ pub fn start_over() {
 // Another tab may have the same customer. This one takes up what that one saves, so as never to
 // save over it. If the storage has been cleared, what's in the chair is all that's left.
 task follow_other_tabs {
-  restart on progress.card(@customer.id())
+  restart on progress.saved_visit(@customer.id())
 
-  if progress.card(@customer.id()) is none { return }
+  if progress.saved_visit(@customer.id()) is none { return }
   saved = resumed(@customer)
   if saved != @settled { begin(copy @customer, saved) }
 }

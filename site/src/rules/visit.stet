@@ -33,33 +33,33 @@ pub type Visit {
   claim every method except [dry] { @dried == old @dried }
 
 // A visit as it's saved. It may have been edited by hand, so its rollers aren't trusted to fit.
-pub data Card {
+pub data SavedVisit {
   rollers: List<Roller> = [],
   dried: List<Roller>? = none,
   dryings: u32 = 0,
   has_peeked: Bool = false,
 }
 
-pub Card is Json
+pub SavedVisit is Json
 
-pub fn Visit.new(style: Style, card: Card = Card {}) -> Visit {
-  claim result.style == style and result.dryings == card.dryings
-  claim result.has_peeked == card.has_peeked
+pub fn Visit.new(style: Style, saved: SavedVisit = SavedVisit {}) -> Visit {
+  claim result.style == style and result.dryings == saved.dryings
+  claim result.has_peeked == saved.has_peeked
 
-  // Nothing is dry unless the card says that it was dried.
-  claim (result.dried is none) == (card.dried is none)
+  // Nothing is dry unless the save says that it was dried.
+  claim (result.dried is none) == (saved.dried is none)
 
   Visit {
     style,
-    setting: style.set_with(card.rollers),
-    dried: card.dried.map(rollers => style.set_with(rollers)),
-    dryings: card.dryings,
-    has_peeked: card.has_peeked,
+    setting: style.set_with(saved.rollers),
+    dried: saved.dried.map(rollers => style.set_with(rollers)),
+    dryings: saved.dryings,
+    has_peeked: saved.has_peeked,
   }
 }
 
-pub fn Visit.card(self) -> Card {
-  Card {
+pub fn Visit.saved(self) -> SavedVisit {
+  SavedVisit {
     rollers: @setting.rollers,
     dried: @dried?.rollers,
     dryings: @dryings,
@@ -67,9 +67,9 @@ pub fn Visit.card(self) -> Card {
   }
 }
 
-// Putting a visit on its card and taking it off again loses nothing.
-pub proof fn card_brings_it_back(visit: Visit) {
-  claim Visit(visit.style, card: visit.card()) == visit
+// Saving a visit and taking it up again loses nothing.
+pub proof fn comes_back_as_saved(visit: Visit) {
+  claim Visit(visit.style, saved: visit.saved()) == visit
 }
 
 pub fn Visit.set(edit self, setting: Setting) {

@@ -72,11 +72,11 @@ test "drying the same hair twice counts once" {
   expect visit.dryings == 1
 }
 
-test "a visit comes back from its card as it was" (first: List<Place>, second: List<Place>) {
+test "a visit comes back from its save as it was" (first: List<Place>, second: List<Place>) {
   var visit = new_visit()
   visit.set(visit.style.set_with(first.map(it => curl(0, it))))
   visit.dry()
   visit.peek()
   visit.set(visit.style.set_with(second.map(it => curl(1, it))))
-  expect Visit(visit.style, card: visit.card()) == visit
+  expect Visit(visit.style, saved: visit.saved()) == visit
 }
