@@ -2,7 +2,7 @@
 import browser
 import router
 import widgets/toasts
-import ./rules/customers { Customer }
+import ./rules/customer { Customer }
 import ./rules/roller { Roller }
 import ./rules/studio { dare_with_code, encode }
 import ./rules/walk_in { WalkIn }

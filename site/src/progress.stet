@@ -1,9 +1,9 @@
 // What the browser remembers between visits to the page.
 import json { Json }
 import storage
-import ./rules/customers { Customer, dare_prefix }
+import ./rules/customer { Customer }
+import ./rules/ids { customer_with_id, is_dare_id }
 import ./rules/ledger { Run }
-import ./rules/studio { customer_with_id }
 import ./rules/visit { SavedVisit, Stars, Visit }
 import ./rules/walk_in { Level }
 import ./rules/walk_in_customer { walk_in_customer }
@@ -23,7 +23,7 @@ Saved is Json { visits as "cards" }
 // A save from before the book had a dare names none, but it may hold some.
 fn Saved.latest_dare(self) -> Text {
   ids = @visits.keys() + [@seated, @dare]
-  ids.last_where(it => it.starts_with(dare_prefix)) else ""
+  ids.last_where(it => is_dare_id(it)) else ""
 }
 
 live store = storage.slot("set-the-curls", Saved {})
@@ -52,7 +52,7 @@ pub fn save(id: Str, visit: Visit) {
 
 pub fn save_linked(id: Str) {
   @store.change(saved => {
-    saved.dare = if id.starts_with(dare_prefix) { id } else { saved.latest_dare() }
+    saved.dare = if is_dare_id(id) { id } else { saved.latest_dare() }
     saved.seated = id
   })
 }

@@ -3,11 +3,12 @@ import extra/undo { History }
 import ./drag
 import ./links
 import ./progress
-import ./rules/customers { Customer, customers }
+import ./rules/customer { Customer }
+import ./rules/customers { customers }
+import ./rules/ids { customer_with_id, id_of }
 import ./rules/placing { put_near }
 import ./rules/roller { Roller }
 import ./rules/setting { Setting }
-import ./rules/studio { customer_with_id }
 import ./rules/visit { SavedVisit, Verdict, Visit }
 import ./rules/wording { explain }
 import ./sound
@@ -71,9 +72,9 @@ pub live next_customer = if @customer.origin is :walk_in(walk_in) {
 
 // The next of the nine customers who has no stars yet.
 fn next_in_book() -> Customer? {
-  after = customers.find_where(it => it.id() == @customer.id()).map(it => it + 1) else 0
+  after = customers.find_where(it => id_of(it) == id_of(@customer)).map(it => it + 1) else 0
   in_turn = customers[after..] + customers[..after]
-  in_turn.first_where(it => progress.best_stars(it.id()) == 0)
+  in_turn.first_where(it => progress.best_stars(id_of(it)) == 0)
 }
 
 fn first_customer() -> Customer {
@@ -83,19 +84,19 @@ fn first_customer() -> Customer {
 
 // A dare or a walk-in counts as seated as soon as her link is opened, even if no roller is touched.
 task remember_link {
-  if links.linked_customer() is some(linked) { progress.save_linked(linked.id()) }
+  if links.linked_customer() is some(linked) { progress.save_linked(id_of(linked)) }
 }
 
 // The studio has no picture to judge by, so only its rollers are taken from what's saved.
 fn resumed(customer: Customer) -> Visit {
-  saved = progress.saved_visit(customer.id()) else SavedVisit {}
+  saved = progress.saved_visit(id_of(customer)) else SavedVisit {}
   Visit(
     customer.style,
     saved: if customer.origin == :studio { SavedVisit { rollers: saved.rollers } } else { saved },
   )
 }
 
-fn save() { progress.save(@customer.id(), @visit) }
+fn save() { progress.save(id_of(@customer), @visit) }
 
 // Brings a customer to the chair, with the rollers that they were left in.
 pub fn seat(customer: Customer) {
@@ -113,9 +114,9 @@ pub fn start_over() {
 // Another tab may have the same customer. This one takes up what that one saves, so as never to
 // save over it. If the storage has been cleared, what's in the chair is all that's left.
 task follow_other_tabs {
-  restart on progress.saved_visit(@customer.id())
+  restart on progress.saved_visit(id_of(@customer))
 
-  if progress.saved_visit(@customer.id()) is none { return }
+  if progress.saved_visit(id_of(@customer)) is none { return }
   saved = resumed(@customer)
   if saved != @settled { begin(copy @customer, saved) }
 }

@@ -1,6 +1,8 @@
 // The styles that the mirror is tested on: the nine customers', a dare's and a walk-in's.
 import test_tabs { BrowserTab }
-import ../rules/customers { Customer, customers }
+import ../rules/customer { Customer }
+import ../rules/customers { customers }
+import ../rules/ids { id_of }
 import ../rules/studio { dare_with_code }
 import ../rules/walk_in { WalkIn }
 import ../rules/walk_in_customer { walk_in_customer }
@@ -37,5 +39,5 @@ pub fn picture_of(customer: Customer) -> List<Sketch> {
 // A save in which she's in the chair, and has been dried once with her locks like these.
 pub fn dried_as(customer: Customer, locks: [Sketch]) -> Text {
   rollers = locks.flat_map(it => it.rollers)
-  seating(customer.id(), set: rollers, dried: rollers, dryings: 1)
+  seating(id_of(customer), set: rollers, dried: rollers, dryings: 1)
 }

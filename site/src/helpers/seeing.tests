@@ -2,7 +2,7 @@
 import math { tau }
 import test_tabs { TestColor }
 import ../rules/curve { Point }
-import ../rules/customers { Customer }
+import ../rules/customer { Customer }
 import ./reading { Lettering, read }
 import ./sketch { Glass, Sketch, step }
 

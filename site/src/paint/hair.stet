@@ -2,7 +2,7 @@
 import browser
 import math { pi }
 import ../rules/curve { Point, Pose, steps_per_cm }
-import ../rules/customers { Looks }
+import ../rules/customer { Looks }
 import ../rules/roller { Roller }
 import ./pen { Pen, circle, cream, fill, ink, line_through, stroke, write }
 import ./portrait { hair_color }

@@ -1,6 +1,7 @@
 import random
 import ../helpers/legible { Seen, expect_legible }
-import ../rules/customers { Customer, customers }
+import ../rules/customer { Customer }
+import ../rules/customers { customers }
 import ../rules/roller { Bend }
 import ../rules/walk_in { Level, WalkIn }
 import ../rules/walk_in_customer { walk_in_customer }

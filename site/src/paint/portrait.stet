@@ -2,7 +2,7 @@
 import browser
 import math { pi }
 import ../rules/curve { Point, scalp_radius }
-import ../rules/customers { Looks }
+import ../rules/customer { Looks }
 import ./pen { Pen, circle, cream, fill, ink, oval, stroke }
 import ./scene { Mood }
 

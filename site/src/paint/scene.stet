@@ -1,6 +1,6 @@
 // What the mirror should show.
 import ../rules/curve { Pose, Root, curvatures, trace }
-import ../rules/customers { Looks }
+import ../rules/customer { Looks }
 import ../rules/roller { Bend, Roller }
 
 pub type Mood = calm | dozing | delighted | aghast

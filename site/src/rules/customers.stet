@@ -1,39 +1,9 @@
-// The appointment book. Each style is written as its locks, from root to tip.
+// The nine customers, and the styles that they bring.
 import ./curve { Root }
-import ./roller { Bend, Quarters, Roller, RollerSize, Winding }
-import ./setting { Cart, Setting }
-import ./style { Style }
-import ./walk_in { WalkIn }
-
-// What a customer looks like. Hair is a hue, a saturation and a lightness.
-pub data Looks { hair: (Int, Int, Int), skin: Text, cape: Text }
-
-// Where a customer came from. A dare has the code from her link.
-pub type Origin = book | studio | dare(Text) | walk_in(WalkIn)
-
-pub data Customer {
-  name: Text,
-  title: Text,
-  request: Text,
-  thanks: Text,
-  looks: Looks,
-  style: Style,
-  origin: Origin = :book,
-}
-
-// What a customer's rollers and stars are saved under.
-pub fn Customer.id(self) -> Text {
-  match @origin {
-    :book | :studio => @name
-    :dare(code) => "{dare_prefix}{code}"
-    :walk_in(walk_in) => walk_in.id()
-  }
-}
-
-pub const dare_prefix = "link "
-
-pub type Piece = straight(Int) | curl(RollerSize, Winding, Quarters)
-pub data Tress { root: Root, pieces: List<Piece> }
+import ./customer { Customer, Looks }
+import ./roller { Quarters, RollerSize }
+import ./setting { Cart }
+import ./tress { Piece, Tress, design }
 
 fn right(size: RollerSize, quarters: Quarters) -> Piece { :curl(size, :clockwise, quarters) }
 fn left(size: RollerSize, quarters: Quarters) -> Piece { :curl(size, :counterclockwise, quarters) }
@@ -47,51 +17,7 @@ fn pair(around: Int, heading: Int, pieces: [Piece]) -> List<Tress> {
   tress(around, heading, pieces).flat_map(it => [it.mirrored(), it])
 }
 
-pub fn Tress.mirrored(self) -> Tress {
-  Tress {
-    root: Root { around: -@root.around, heading: -@root.heading },
-    pieces: @pieces.map(piece => match piece {
-      :straight(_) => piece
-      :curl(size, winding, quarters) => :curl(size, winding.opposite(), quarters)
-    }),
-  }
-}
-
-pub fn Tress.shape(self) -> List<Bend> {
-  @pieces.flat_map(piece => List.filled(piece.length(), piece.bend()))
-}
-
-pub fn Piece.bend(self) -> Bend {
-  if self is :curl(size, winding, _) { :curl(size, winding) } else { :straight }
-}
-
-fn Piece.length(self) -> Int {
-  match self {
-    :straight(length) => length
-    :curl(size, _, quarters) => size.cm_per_quarter * quarters
-  }
-}
-
-// The book is made when the page is built, so a style there that outruns its cart stops the build.
-pub fn design(cart: Cart, tresses: [Tress]) -> Style {
-  left_to_right = tresses.sorted_by(it => it.root.around)
-  var recipe = Setting(left_to_right.map(it => it.pieces.sum(piece => piece.length())), cart)
-  for lock, tress in left_to_right {
-    var start = 0
-    for piece in tress.pieces {
-      if piece is :curl(size, winding, quarters) {
-        recipe.add(Roller { lock, start, size, winding, quarters }) catch _ {
-          panic("a style needs more rollers than its cart has")
-        }
-      }
-
-      start += piece.length()
-    }
-  }
-
-  Style(left_to_right.map(it => it.root), recipe)
-}
-
+// These are made when the page is built, so a style that outruns its cart stops the build.
 pub const customers: List<Customer> = [
   Customer {
     name: "Dot",

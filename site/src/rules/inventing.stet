@@ -3,10 +3,10 @@
 import random { Rng }
 import ./clearance { Spot, hangs_free, keep_apart, look_alike, middle_line }
 import ./curve { Root }
-import ./customers { Piece, Tress, design }
 import ./roller { RollerSize, Winding }
 import ./setting { Cart }
 import ./style { Style }
+import ./tress { Piece, Tress, design }
 import ./walk_in { Level, WalkIn }
 
 const shortest_lock = 10

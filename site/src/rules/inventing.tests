@@ -4,6 +4,7 @@ import sha256
 import ../helpers/sketch { Sketch, sketch }
 import ../paint/camera { Bounds, Camera, bounds_around, bounds_of_lock }
 import ./curve { Point }
+import ./customers { customers }
 import ./mending { follow }
 import ./roller { Bend }
 import ./studio { encode }
@@ -177,7 +178,7 @@ fn on_a_phone(bounds: Bounds) -> F64 { Camera.fitting(bounds, 314.0, 198.0).scal
 
 test "on a phone, no walk-in is drawn smaller than Medusa, and a close look is half as large again" {
   set_time_limit(2m)
-  medusa = on_a_phone(bounds_around(customers.customers[8].style.traces()))
+  medusa = on_a_phone(bounds_around(customers[8].style.traces()))
   for style in styles_of(each(Level.all)) {
     expect on_a_phone(bounds_around(style.traces())) >= medusa
     expect style.traces().all(it => on_a_phone(bounds_of_lock(it)) >= 1.5 * medusa)

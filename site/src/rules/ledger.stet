@@ -1,5 +1,6 @@
 // The book's record of wins: everyone's best stars, and each level's run.
 import json { Json }
+import ./ids { id_of_walk_in, walk_in_with_id }
 import ./visit { Stars, max_stars }
 import ./walk_in { Level, WalkIn, last_number }
 
@@ -30,21 +31,21 @@ pub fn record_win(edit stars: Map<Text, Stars>, edit runs: Map<Text, Run>, id: S
   // Only a walk-in's first win changes a run, and only her own level's.
   claim every level: Level {
     before = run_of(old runs, level)
-    is_hers = WalkIn.from_id(id) is some(walk_in) and walk_in.level == level
+    is_hers = walk_in_with_id(id) is some(walk_in) and walk_in.level == level
     run_of(runs, level) == if is_first and is_hers { before.after(earned) } else { before }
   }
 
-  if not stars.has(id) and WalkIn.from_id(id) is some(walk_in) {
+  if not stars.has(id) and walk_in_with_id(id) is some(walk_in) {
     runs[walk_in.level.name] = run_of(runs, walk_in.level).after(earned)
   }
 
   stars[id] = max(stars.get(id) else 1, earned)
 }
 
-fn is_served(stars: Map<Text, Stars>, walk_in: WalkIn) -> Bool { stars.has(walk_in.id()) }
+fn is_served(stars: Map<Text, Stars>, walk_in: WalkIn) -> Bool { stars.has(id_of_walk_in(walk_in)) }
 
 pub fn count_served(stars: Map<Text, Stars>, level: Level) -> Int {
-  stars.count((id, _) => WalkIn.from_id(id)?.level == some(level))
+  stars.count((id, _) => walk_in_with_id(id)?.level == some(level))
 }
 
 // The walk-in on a level's card.

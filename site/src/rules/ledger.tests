@@ -4,7 +4,7 @@ test "the ledger agrees with a plain list of first wins" (wins: List<(Level, Ear
   var stars = Map<Text, Stars>(), runs = Map<Text, Run>(), firsts = List<(WalkIn, Int)>()
   for (level, number, earned) in wins {
     walk_in = WalkIn { level, number }
-    record_win(edit stars, edit runs, walk_in.id(), earned)
+    record_win(edit stars, edit runs, id_of_walk_in(walk_in), earned)
     record_win(edit stars, edit runs, "Dot", 1)
     if not firsts.any(it => it.0 == walk_in) { firsts.push((walk_in, earned)) }
   }
@@ -26,7 +26,7 @@ test "a level's card goes up to No. 999, and then back to No. 1" {
   for number in 1..=999 {
     next = next_in_line(stars, :tricky)
     expect next.number == number
-    record_win(edit stars, edit runs, next.id(), 3)
+    record_win(edit stars, edit runs, id_of_walk_in(next), 3)
   }
 
   expect next_in_line(stars, :tricky).number == 1 and count_served(stars, :tricky) == 999

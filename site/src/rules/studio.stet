@@ -1,11 +1,9 @@
 // Styles that players invent, and the codes that carry them in a link.
 import ./curve { Root }
-import ./customers { Customer, Looks, customers, dare_prefix }
+import ./customer { Customer, Looks }
 import ./roller { Roller, RollerSize, Winding, max_length, max_quarters }
 import ./setting { Cart, Setting }
 import ./style { Style }
-import ./walk_in { WalkIn }
-import ./walk_in_customer { walk_in_customer }
 
 // Links that have been sent depend on these, so they mustn't change.
 const roots = [-80, -40, 0, 40, 80].map(angle => Root { around: angle, heading: angle })
@@ -36,13 +34,6 @@ pub fn dare_with_code(code: Str) -> Customer? {
     style: Style(roots, try decode(code)),
     origin: :dare(code),
   }
-}
-
-// Whoever is saved under an id. A dare's id holds its code, so she needs no link.
-pub fn customer_with_id(id: Str) -> Customer? {
-  if id.strip_prefix(dare_prefix) is some(code) { return dare_with_code(code) }
-  if WalkIn.from_id(id) is some(walk_in) { return walk_in_customer(walk_in) }
-  (customers + [model]).first_where(it => it.id() == id)
 }
 
 // Each roller is one number, in hexadecimal.

@@ -27,10 +27,3 @@ pub fn WalkIn.from_code(code: Str) -> WalkIn? {
   walk_in = WalkIn { level, number: try Number.of(try (try digits).to_int()) }
   if walk_in.code() == code { walk_in } else { none }
 }
-
-const id_prefix = "walk-in "
-
-// What her rollers and stars are saved under.
-pub fn WalkIn.id(self) -> Text { "{id_prefix}{@code()}" }
-
-pub fn WalkIn.from_id(id: Str) -> WalkIn? { WalkIn.from_code(try id.strip_prefix(id_prefix)) }

@@ -1,9 +1,11 @@
+import ./ids { id_of_walk_in, walk_in_with_id }
+
 test "every walk-in comes back from her code, and from her id" {
   for level in Level.all {
     for number in 1..=999 {
       walk_in = WalkIn { level, number }
       expect WalkIn.from_code(walk_in.code()) == some(walk_in)
-      expect WalkIn.from_id(walk_in.id()) == some(walk_in)
+      expect walk_in_with_id(id_of_walk_in(walk_in)) == some(walk_in)
     }
   }
 }

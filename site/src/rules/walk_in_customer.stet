@@ -1,5 +1,5 @@
 // Who each walk-in is: her name, her looks and what she says.
-import ./customers { Customer, Looks }
+import ./customer { Customer, Looks }
 import ./inventing { Cut, cut_of, invent }
 import ./walk_in { WalkIn, last_number }
 

@@ -5,7 +5,9 @@ import widgets/dialog
 import ../double_press
 import ../paint/cameo { paint_cameo }
 import ../progress
-import ../rules/customers { Customer, customers }
+import ../rules/customer { Customer }
+import ../rules/customers { customers }
+import ../rules/ids { id_of }
 import ../rules/studio { model }
 import ../rules/visit { max_stars }
 import ../rules/walk_in { Level }
@@ -13,7 +15,7 @@ import ../salon
 import ./speech { Stars }
 
 pub view Book(on.close) {
-  earned = customers.sum(it => progress.best_stars(it.id()))
+  earned = customers.sum(it => progress.best_stars(id_of(it)))
   walk_ins = Level.all.map(level => progress.next_in_line(level))
   dares: List<Customer> = if progress.dare() is some(dare) { [dare] } else { [] }
 
@@ -31,7 +33,7 @@ pub view Book(on.close) {
       </button>
     </header>
     <ul>
-      for customer in customers + walk_ins + [model] + dares key customer.id() {
+      for customer in customers + walk_ins + [model] + dares key id_of(customer) {
         <li>
           <Appointment
             customer={customer}
@@ -47,7 +49,7 @@ pub view Book(on.close) {
 }
 
 view Appointment(customer: Customer, on.choose) {
-  is_seated = customer.id() == salon.customer.id()
+  is_seated = id_of(customer) == id_of(salon.customer)
 
   <button
     class="plain appointment"
@@ -61,7 +63,7 @@ view Appointment(customer: Customer, on.choose) {
     if customer.origin == :studio {
       <small>"Invent one to share"</small>
     } else {
-      <Stars count={progress.best_stars(customer.id())}/>
+      <Stars count={progress.best_stars(id_of(customer))}/>
     }
     if customer.origin is :walk_in(walk_in) { <Record level={walk_in.level}/> }
   </button>
