@@ -1,5 +1,5 @@
 // Finding where a lock first strays from the picture, and what to do about it.
-import ./quarters { has_whole_quarters }
+import ./proofs/quarters { has_whole_quarters }
 import ./roller { Bend, Quarters, Roller, RollerSize, max_quarters }
 import ./setting { Setting }
 

@@ -1,5 +1,5 @@
 // The curls in a picture, and the fewest rollers that make each.
-import ./quarters
+import ./proofs/quarters
 import ./roller { Bend, Place, Roller, RollerSize, Winding, are_apart, max_length, max_quarters }
 import ./style { Style }
 

@@ -5,7 +5,7 @@ import ../helpers/sketch { Sketch, sketch }
 import ../paint/camera { Bounds, Camera, bounds_around, bounds_of_lock }
 import ./curve { Point }
 import ./customers { customers }
-import ./mending { follow }
+import ./proofs/mending { follow }
 import ./roller { Bend }
 import ./studio { encode }
 import ./visit { Visit }

@@ -1,6 +1,6 @@
 // What has to be done before a correction's change can be made, and doing all of it.
 import ./correction { Correction, correct }
-import ./counting
+import ./proofs/counting
 import ./roller { Roller, RollerSize }
 import ./setting { Setting }
 import ./style { Style }

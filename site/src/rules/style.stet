@@ -1,7 +1,7 @@
 // The hairdos that customers bring pictures of.
 import ./curve { Pose, Root, curvatures, trace }
 import ./placing { put_near }
-import ./quarters
+import ./proofs/quarters
 import ./roller { Bend, Roller }
 import ./setting { Setting, keeps_the_rules }
 

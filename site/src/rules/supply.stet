@@ -1,6 +1,6 @@
 // Where a correction gets its roller from.
-import ./counting { are_right }
 import ./curls { Curl, curl_at }
+import ./proofs/counting { are_right }
 import ./roller { Roller, RollerSize, are_apart, max_length }
 import ./setting { Setting }
 import ./style { Style }

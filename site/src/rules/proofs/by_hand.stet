@@ -1,10 +1,10 @@
 // Following a correction by hand. The page never calls this file, which is here for its claims.
-import ./correction { Fix }
-import ./placing { put_near }
-import ./plan { Plan, can_be_followed, plan_for }
-import ./roller { Roller }
-import ./setting { Setting, keeps_the_rules }
-import ./style { Style, put_in_by_hand }
+import ../correction { Fix }
+import ../placing { put_near }
+import ../plan { Plan, can_be_followed, plan_for }
+import ../roller { Roller }
+import ../setting { Setting, keeps_the_rules }
+import ../style { Style, put_in_by_hand }
 
 // Does what a lock's note says, in its order, with the bench's own tools. Then it looks whether Fix
 // it would have left the same rollers.

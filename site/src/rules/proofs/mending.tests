@@ -1,5 +1,5 @@
-import ./roller { Roller }
-import ./studio { dare_with_code, encode, model }
+import ../roller { Roller }
+import ../studio { dare_with_code, encode, model }
 
 test "corrections lead from straight hair to a dare's style, with just its cart" (
   rollers: List<Roller>,

@@ -1,8 +1,8 @@
 // Why a roller can always be freed: the cart has enough to make every curl on its fewest rollers.
-import ./curls { Curl, curl_at }
-import ./roller { Roller, RollerSize, are_apart, max_quarters }
-import ./setting { Setting }
-import ./style { Style }
+import ../curls { Curl, curl_at }
+import ../roller { Roller, RollerSize, are_apart, max_quarters }
+import ../setting { Setting }
+import ../style { Style }
 
 pub spec fn are_right(style: Style, rollers: [Roller], size: RollerSize) -> Bool {
   every roller in rollers { roller.size != size or style.agrees_with(roller) }

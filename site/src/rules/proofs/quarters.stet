@@ -1,6 +1,6 @@
 // Hair turns by whole quarters. A correction counts on that to find a roller for a pictured curl.
-import ./roller { Bend, RollerSize }
-import ./setting { Setting }
+import ../roller { Bend, RollerSize }
+import ../setting { Setting }
 
 // How many more centimeters it takes to finish the quarter turn that's under way at `place`.
 pub spec fn left_of_quarter(shape: [Bend], place: Int) -> Int {
