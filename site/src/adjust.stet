@@ -2,6 +2,7 @@
 import ./choice
 import ./rules/copying { copied_across }
 import ./rules/placing { next_start }
+import ./rules/resizing { resized_for }
 import ./rules/roller { Quarters, Roller, RollerSize, Winding, max_quarters }
 import ./rules/wording { explain_change, explain_copy }
 import ./salon
@@ -32,7 +33,7 @@ pub fn resize(size: RollerSize) {
   index = salon.selected else return
   change(it => {
     it = match salon.verdicts[it.lock] {
-      :strays(plan) => plan.correction.fix.resized(salon.setting, index, size)
+      :strays(plan) => resized_for(plan.correction.fix, salon.setting, index, size)
       :wet | :right => Roller { ..it, size }
     }
   })

@@ -1,6 +1,6 @@
 // Finding where a lock first strays from the picture, and what to do about it.
 import ./proofs/quarters { has_whole_quarters }
-import ./roller { Bend, Quarters, Roller, RollerSize, max_quarters }
+import ./roller { Bend, Quarters, Roller, max_quarters }
 import ./setting { Setting }
 
 // Each names a roller by its index in the setting.
@@ -206,17 +206,6 @@ pub fn Fix.index(self) -> Size? {
     :add(_) => none
     :slide(index, _) | :wind(index, _) | :swap(index, _) | :remove(index) => index
   }
-}
-
-// What the roller at `index` becomes when it's given another size. A swap names its size before its
-// turns, so a roller that's following one drops to those turns if its own wouldn't fit.
-pub fn Fix.resized(self, setting: Setting, index: Size, size: RollerSize) -> Roller {
-  roller = Roller { ..setting.rollers[index], size }
-  :swap(named, advised) = self else return roller
-  fits = setting.is_long_enough(roller)
-    and setting.rollers.all(it => it == setting.rollers[index] or it.is_clear_of(roller))
-  if fits or named != index or advised.size != size { return roller }
-  Roller { ..roller, quarters: min(roller.quarters, advised.quarters) }
 }
 
 // The roller that the fix leaves in the hair.

@@ -3,6 +3,8 @@ import ./proofs/quarters
 import ./roller { Bend, Place, Roller, RollerSize, Winding, are_apart, max_length, max_quarters }
 import ./style { Style }
 
+part proofs/curls
+
 // A stretch of the picture that bends one way, for as far as it does.
 pub data Curl { lock: Size, start: Place, size: RollerSize, winding: Winding, quarters: Size }
 
@@ -81,18 +83,4 @@ pub fn Curl.fewest_rollers(self) -> List<Roller> {
     winding: @winding,
     quarters: min(@quarters - max_quarters * index, max_quarters),
   })
-}
-
-// A right roller is wholly in any curl that it touches.
-pub proof fn stays_in_its_curl(style: Style, curl: Curl, roller: Roller) {
-  require curl.is_in(style) and style.agrees_with(roller) and curl.is_on(roller)
-  claim roller.bend() == curl.bend() and curl.start <= roller.start and roller.end() <= curl.end()
-}
-
-pub proof fn is_on_one_curl(style: Style, one: Curl, other: Curl, roller: Roller) {
-  require one.is_in(style) and other.is_in(style) and style.agrees_with(roller)
-  require one.is_on(roller) and other.is_on(roller)
-  claim one == other
-
-  stays_in_its_curl(style, one, roller)
 }

@@ -6,6 +6,8 @@ import ./roller { Roller }
 import ./setting { Setting }
 import ./style { Style }
 
+part proofs/visit
+
 pub const max_stars = 3
 const dryings_for_two_stars = 3
 
@@ -65,11 +67,6 @@ pub fn Visit.saved(self) -> SavedVisit {
     dryings: @dryings,
     has_peeked: @has_peeked,
   }
-}
-
-// Saving a visit and taking it up again loses nothing.
-pub proof fn comes_back_as_saved(visit: Visit) {
-  claim Visit(visit.style, saved: visit.saved()) == visit
 }
 
 pub fn Visit.set(edit self, setting: Setting) {
@@ -188,18 +185,6 @@ pub fn Visit.is_finished(self) -> Bool {
   }
 
   true
-}
-
-// A whole turn, as the player sees it. The page never calls this. It's here for its claim, which is
-// that whatever came before, a hairdo that's set and dried wins just when it's the pictured one.
-pub fn Visit.wins_with(self, setting: Setting) -> Bool {
-  require @style.suits(setting)
-  claim result == every lock in 0..@lock_count() { setting.shape(lock) == @style.shape(lock) }
-
-  var visit = copy self
-  visit.set(setting)
-  visit.dry()
-  visit.is_finished()
 }
 
 // The stars that the visit has earned, or else those that it earns if the next drying is right.

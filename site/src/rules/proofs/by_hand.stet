@@ -1,7 +1,8 @@
-// Following a correction by hand. The page never calls this file, which is here for its claims.
+// Following a correction by hand comes to the same as Fix it.
 import ../correction { Fix }
 import ../placing { put_near }
 import ../plan { Plan, can_be_followed, plan_for }
+import ../resizing { resized_for }
 import ../roller { Roller }
 import ../setting { Setting, keeps_the_rules }
 import ../style { Style, put_in_by_hand }
@@ -170,7 +171,7 @@ fn swap(edit hair: Setting, index: Size, roller: Roller) {
     and hair.rollers[index].start == roller.start
   claim succeeds and hair.rollers == (old hair).rollers.with_item_at(index, roller)
 
-  resized = Fix.swap(index, roller).resized(hair, index, roller.size)
+  resized = resized_for(Fix.swap(index, roller), hair, index, roller.size)
   prove fits_at(hair, index, resized)
   hair.change(index, resized)
   hair.change(index, Roller { ..hair.rollers[index], quarters: roller.quarters })

@@ -1,4 +1,4 @@
-// Where the corrections lead. The page never calls this file, which is here for its claims.
+// Where the corrections lead: Dry it and Fix it always reach the picture.
 import ../correction { correct, is_as_pictured, makes_a_later_curl }
 import ../curls { Curl }
 import ../plan { Plan, can_be_followed, plan_for }
