@@ -1,63 +1,45 @@
-// The marks that show where each lock first strays: a ring, and a tag with the distance.
+// How a lock is marked where it first strays: a ring, and a tag with the distance. A ring's middle
+// and radius are in centimeters, like the picture that it's on. All the rest is in pixels, so that
+// it can be read however far the camera pulls back.
 import browser
-import ../rules/curve { Point, scalp_radius, steps_per_cm }
+import ../rules/curve { Point }
 import ./camera { Camera }
-import ./pen { Pen, circle, fill, line_through, stroke, write }
-import ./scene { Scene }
-import ./tagging { line_width, place_tags, ring_width, tag_edge, tag_height, tag_width }
+import ./pen { Pen, circle, fill, in_pixels, line_through, stroke, write }
 
 const alarm = "#c8202f"
-const ring_radius = 0.9
 
-// A mark has no tag if there's no room for one.
-pub data Mark { place: Size, ring: Point, tag: Point? = none }
+pub const ring_radius_cm = 0.9
 
-pub fn marks_of(scene: Scene, camera: Camera) -> List<Mark> {
-  var marks = List<Mark>()
-  for index, lock in scene.locks {
-    if not scene.shows(index) { continue }
-    place = lock.stray else continue
-    marks.push(Mark { place, ring: scene.picture[index][place * steps_per_cm].at })
-  }
+// A ring is red, with white on both sides.
+pub const ring_width = 6.5
+const red_width = 3.5
 
-  hair = scene.traces().flat_map(poses => poses.map(it => it.at))
-  rings = marks.map(it => camera.pixel(it.ring))
-  tags = place_tags(
-    rings,
-    ring_radius * camera.scale,
-    camera.size,
-    pixel => clearance(camera.point(pixel), hair),
-  )
-  for index, tag in tags { marks[index].tag = tag.map(pixel => camera.point(pixel)) }
-  marks
+pub const line_width = 3.0
+pub const tag_width = 44.0
+pub const tag_height = 20.0
+pub const tag_edge = 1.5
+
+// `place` is the distance from the root. A mark has no tag if there's no room for one.
+pub data Mark { place: Size, ring_cm: Point, tag: Point? = none }
+
+pub fn paint_ring(pen: Pen, mark: Mark, camera: Camera) {
+  circle(pen, mark.ring_cm, ring_radius_cm)
+  stroke(pen, "white", ring_width / camera.scale)
+  stroke(pen, alarm, red_width / camera.scale)
 }
 
-// How far a tag's middle is from the head and all the hair.
-fn clearance(tag: Point, hair: [Point]) -> F64 {
-  var least = tag.distance_to(Point {}) - scalp_radius
-  for point in hair { least = min(least, tag.distance_to(point)) }
-  least
-}
+pub fn paint_tag(pen: Pen, mark: Mark, camera: Camera) {
+  tag = mark.tag else return
+  (ring, radius) = (camera.pixel(mark.ring_cm), ring_radius_cm * camera.scale)
+  in_pixels(pen, () => {
+    line_through(pen, [ring + (tag - ring) * (radius / ring.distance_to(tag)), tag])
+    stroke(pen, alarm, line_width)
 
-// `pixel` is the size of one, in centimeters.
-pub fn paint_ring(pen: Pen, mark: Mark, pixel: F64) {
-  circle(pen, mark.ring, ring_radius)
-  stroke(pen, "white", ring_width * pixel)
-  stroke(pen, alarm, 3.5 * pixel)
-}
-
-pub fn paint_tag(pen: Pen, mark: Mark, pixel: F64) {
-  (ring, some(tag)) = (mark.ring, mark.tag) else return
-  line_through(pen, [ring + (tag - ring) * (ring_radius / ring.distance_to(tag)), tag])
-  stroke(pen, alarm, line_width * pixel)
-
-  pen.save()
-  pen.translate(tag.x, tag.y)
-  pen.scale(pixel, pixel)
-  pen.begin_path()
-  pen.round_rect(-tag_width / 2.0, -tag_height / 2.0, tag_width, tag_height, tag_height / 2.0)
-  fill(pen, alarm)
-  stroke(pen, "white", tag_edge)
-  write(pen, "{mark.place} cm", Point {}, 11.0, "white")
-  pen.restore()
+    pen.translate(tag.x, tag.y)
+    pen.begin_path()
+    pen.round_rect(-tag_width / 2.0, -tag_height / 2.0, tag_width, tag_height, tag_height / 2.0)
+    fill(pen, alarm)
+    stroke(pen, "white", tag_edge)
+    write(pen, "{mark.place} cm", Point {}, 11.0, "white")
+  })
 }

@@ -5,8 +5,10 @@ import ../rules/customers { customers }
 import ../rules/roller { Bend }
 import ../rules/walk_in { Level, WalkIn }
 import ../rules/walk_in_customer { walk_in_customer }
+import ./camera { Camera }
 import ./motion { Motion }
-import ./scene { LockScene }
+import ./scene { LockScene, Scene }
+import ./tagging { marks_of }
 
 // The mirror's pixels at 320 by 568, 568 by 320, 360 by 640, 390 by 844 and 1280 by 800.
 const mirrors: List<(F64, F64)> = [
@@ -57,11 +59,7 @@ fn left_out(scene: Scene) -> Int {
     marks = marks_of(scene, camera)
     shown = List.filled_by(scene.locks.size, it => it).filter(it => scene.shows(it))
     expect marks.map(it => some(it.place)) == shown.map(it => scene.locks[it].stray)
-    seen = marks.map(it => Seen {
-      ring: camera.pixel(it.ring),
-      tag: it.tag.map(tag => camera.pixel(tag)),
-    })
-
+    seen = marks.map(it => Seen { ring: camera.pixel(it.ring_cm), tag: it.tag })
     expect_legible(seen, 0.9 * camera.scale, camera.size)
     missing += marks.count(it => it.tag is none)
   }

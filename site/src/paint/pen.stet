@@ -25,6 +25,15 @@ pub fn begin(canvas: HTMLCanvasElement, pen: Pen, bounds: Bounds) -> Camera {
   camera
 }
 
+// Has the pen draw in the canvas's own pixels, as a Camera gives them, for a while.
+pub fn in_pixels(pen: Pen, paint: fn()) {
+  ratio = window.device_pixel_ratio
+  pen.save()
+  pen.set_transform(ratio, 0, 0, ratio, 0, 0)
+  paint()
+  pen.restore()
+}
+
 pub fn fill(pen: Pen, color: Str) {
   pen.fill_style = color
   pen.fill()

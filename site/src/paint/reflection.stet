@@ -4,12 +4,13 @@ import ../rules/curve { toward, trace }
 import ../rules/roller { Roller }
 import ../rules/wording { letter }
 import ./hair { paint_lock, paint_measure, paint_silhouette, paint_stretch }
-import ./marks { Mark, marks_of, paint_ring, paint_tag }
+import ./marks { Mark, paint_ring, paint_tag }
 import ./motion { Motion }
 import ./pen { Pen, begin, circle, cream, fill, ink, stroke, write }
 import ./portrait { paint_portrait }
 import ./props { paint_confetti, paint_curlers, paint_hood }
 import ./scene { Scene }
+import ./tagging { marks_of }
 
 // The layers, from the back. In a close look, the notches and the letter go over the hair and over
 // the ring too, which passes just where the notches on either side of it are. Only the dryer's hood
@@ -55,8 +56,8 @@ pub fn paint_reflection(
       :bold_measure => paint_measure(pen, scene.shown_picture(), is_bold: true)
       :hair => paint_locks(pen, scene, motion)
       :letters | :lone_letter => paint_letters(pen, scene)
-      :rings => for mark in marks { paint_ring(pen, mark, 1.0 / camera.scale) }
-      :tags => for mark in marks { paint_tag(pen, mark, 1.0 / camera.scale) }
+      :rings => for mark in marks { paint_ring(pen, mark, camera) }
+      :tags => for mark in marks { paint_tag(pen, mark, camera) }
       :hood => paint_hood(pen, motion.hood.value, motion.seconds_drying)
       :confetti => paint_confetti(pen, motion.seconds_delighted)
     }

@@ -1,23 +1,40 @@
-// Finding room for the tags that hang from the red rings. Everything here is in pixels, so that a
-// tag can be read however far the camera pulls back.
-import ../rules/curve { Point, toward }
-
-pub const tag_width = 44.0
-pub const tag_height = 20.0
-pub const tag_edge = 1.5
-pub const line_width = 3.0
-
-// This is with the white on both sides of the red.
-pub const ring_width = 6.5
+// Where the marks go. Finding room for their tags is done in pixels.
+import ../rules/curve { Point, scalp_radius, steps_per_cm, toward }
+import ./camera { Camera }
+import ./marks { Mark, line_width, ring_radius_cm, ring_width, tag_edge, tag_height, tag_width }
+import ./scene { Scene }
 
 // The least glass between a tag and another lock's ring or tag.
 const tag_spacing = 3.0
 
-// How much the mirror's frame may round off a corner.
-const corner_radius = 49.0
+// How much the mirror's frame may round off a corner of the canvas. It's the frame's largest
+// radius, less its border and the canvas's inset, all three from views/mirror.css.
+const corner_radius = 72.0 - 20.0 - 3.0
 
 // How far outside its ring a tag's middle may be.
 const reaches = [28.0, 40.0, 56.0, 76.0]
+
+pub fn marks_of(scene: Scene, camera: Camera) -> List<Mark> {
+  var marks = List<Mark>()
+  for index, lock in scene.locks {
+    if not scene.shows(index) { continue }
+    place = lock.stray else continue
+    marks.push(Mark { place, ring_cm: scene.picture[index][place * steps_per_cm].at })
+  }
+
+  hair = scene.traces().flat_map(poses => poses.map(it => it.at))
+  (rings, radius) = (marks.map(it => camera.pixel(it.ring_cm)), ring_radius_cm * camera.scale)
+  tags = place_tags(rings, radius, camera.size, tag => room_round(camera.point(tag), hair))
+  for index, tag in tags { marks[index].tag = tag }
+  marks
+}
+
+// How far a point is from the head and all the hair. Like them, it's in centimeters.
+fn room_round(point: Point, hair: [Point]) -> F64 {
+  var least = point.distance_to(Point {}) - scalp_radius
+  for other in hair { least = min(least, point.distance_to(other)) }
+  least
+}
 
 // All that's within `radius` of a straight stretch. A ring, a line and a tag each have this shape.
 data Capsule { from: Point, to: Point, radius: F64 }
@@ -65,7 +82,7 @@ fn Hanging.clashes_with(self, other: Hanging) -> Bool {
 
 // Where each ring's tag goes on a canvas of this size, or none if there's no room for it. Of ways
 // to hang it that are equally good, it takes the one with the most `clearance`.
-pub fn place_tags(
+fn place_tags(
   rings: [Point],
   radius: F64,
   size: Point,

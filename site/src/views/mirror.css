@@ -1,4 +1,6 @@
-/* The frame's dotted outline is a row of light bulbs. */
+/* The frame's dotted outline is a row of light bulbs. Its largest radius, less its border and the
+   canvas's inset, is `corner_radius` in paint/tagging.stet, which keeps the tags out of the corners.
+   So if you change any of the three, change that too. */
 .mirror {
   position: relative;
   min-height: 0;
