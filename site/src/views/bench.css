@@ -167,7 +167,7 @@ button.letter[aria-pressed="true"] { box-shadow: 0 0 0 3px #ffd95a, 0 0 0 5px va
   pointer-events: none;
 }
 
-/* On a phone, a note with several steps takes the bench's whole width, and its button goes below. */
+/* On a small screen, a note with several steps takes the bench's width, with its button below. */
 @media (max-width: 860px) {
   .note.long { grid-column: 1 / -1; flex-direction: column; align-items: stretch; gap: 4px; }
   .note.long button { align-self: end; }

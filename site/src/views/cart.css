@@ -50,14 +50,9 @@
   pointer-events: none;
 }
 
+/* Four trays have no room for their labels beside their rollers. */
 @media (max-width: 1100px) {
   .tray { flex-direction: column; justify-content: end; gap: 2px; text-align: center; font-size: 13px; }
   .tray small { font-size: 10px; }
   .barrel { width: calc(8px + var(--girth) * 5px); }
-}
-
-@media (max-width: 359px), (max-width: 779px) and (orientation: landscape) {
-  .cart { gap: 0; padding: 4px; }
-  .tray { padding-inline: 0; font-size: 11px; }
-  .tray small { white-space: normal; }
 }

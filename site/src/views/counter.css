@@ -34,19 +34,11 @@
 .peek small { display: block; min-width: 5.4em; color: inherit; font-size: 11px; font-weight: 400; }
 .peek[aria-pressed="true"] { background: #ffd95a; }
 
+/* Smaller buttons still fit in one row under the mirror. */
 @media (max-width: 1000px) {
   .counter { gap: 5px; }
   .big, .quiet { min-height: 40px; font-size: 1rem; }
   .round { width: 38px; }
   .big, .peek { padding-inline: 10px; }
   .peek :global(svg) { display: none; }
-}
-
-/* One row leaves more of a small phone for the mirror. */
-@media (max-width: 359px), (max-width: 779px) and (orientation: landscape) {
-  .counter { gap: 4px; }
-  .big, .quiet { font-size: 0.9rem; }
-  .round { width: 34px; min-width: 0; }
-  .big, .peek { padding-inline: 5px; }
-  .big :global(svg) { display: none; }
 }

@@ -22,6 +22,7 @@
 .marquee button { border: 0; color: inherit; background: none; box-shadow: none; }
 .marquee button:hover { background: #fff2; }
 
+/* On a small screen, the buttons have only their icons. */
 @media (max-width: 860px) {
   .marquee { gap: 0; padding-inline: 12px 4px; }
   .marquee h1 { font-size: 1.3rem; }

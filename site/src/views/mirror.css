@@ -22,6 +22,7 @@ canvas {
   height: calc(100% - 6px);
 }
 
+/* On a small screen, a thinner frame leaves more of the glass. */
 @media (max-width: 860px) {
   .mirror {
     border-width: 10px;

@@ -37,6 +37,7 @@ p { margin: 0; }
 .stars :global(svg) { width: 20px; height: 20px; }
 .earned :global(svg) { color: var(--ink); fill: #ffcf33; }
 
+/* In one column, the mirror isn't beside the bubble. */
 @media (max-width: 860px) and (orientation: portrait) {
   .speech::before { display: none; }
   h2 { font-size: 1.15rem; }

@@ -74,15 +74,10 @@ button[aria-pressed="true"] { border-color: var(--ink); color: white; background
 .refusal { margin: 0; color: var(--alarm); font-size: 13px; font-weight: 600; text-align: center; }
 .refusal:not(:empty) { margin-top: 6px; }
 
+/* On a small screen, the tools are in two low rows. */
 @media (max-width: 860px) {
   .tools { min-height: 0; padding: 4px 10px 6px; font-size: 13px; }
   .controls { display: grid; grid-template-columns: auto auto; }
   legend { margin: 0; font-size: 11px; line-height: 1.3; }
   button { flex: 0 1 auto; width: 42px; min-width: 0; height: 34px; }
-}
-
-/* On a small phone, the seven buttons in a row share what width there is. */
-@media (max-width: 359px), (max-width: 779px) and (orientation: landscape) {
-  .tools { padding-inline: 6px; }
-  .controls { grid-template-columns: minmax(0, 4fr) minmax(0, 3fr); column-gap: 8px; }
 }
