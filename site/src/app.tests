@@ -10,6 +10,18 @@ test "the first customer is in the chair with her picture" {
   expect tab.is_visible(role(:img, "Dot in the mirror, with a silhouette of The Big Flip"))
 }
 
+test "the example in README.md wins Dot's Big Flip, and the page says what it shows" {
+  tab = open_salon()
+  set_dots_left(tab)
+  expect tab.is_visible("Lock A, 5 to 11 cm")
+  playing.set_dots_top(tab)
+  expect tab.is_visible("Lock B, 4 to 10 cm")
+  playing.set_dots_right(tab)
+  expect tab.is_visible("Lock C, 5 to 11 cm")
+  dry(tab)
+  expect tab.is_visible("Made in 1 drying") and tab.is_visible(role(:img, "3 of 3 stars"))
+}
+
 test "the right rollers make the style on the first drying, and are then left alone" {
   tab = open_salon()
   set_dots_hair(tab)
